@@ -25,9 +25,7 @@ pub fn Hall.lamp(self, index: Int) -> Point { @lamp_routes[index].end() }
 pub fn Hall.lamps(self) -> List<Point> { @lamp_routes.map(route => route.end()) }
 pub fn Hall.exit(self) -> Point { @exit_route.end() }
 
-pub fn Hall.contains(self, point: Point) -> Bool {
-  0 < point.x < @level.columns * tile and 0 < point.y < @level.rows * tile
-}
+pub fn Hall.contains(self, point: Point) -> Bool { @level.distance_outside(point) < 0 }
 
 // The same level and seed always give the same hall.
 pub fn Hall.new(level: Level, seed: Int) -> Hall {

@@ -14,7 +14,10 @@ fn to_units(tiles: F64) -> Int {
   (tiles * F64(tile)).round().to_int() else panic("{tiles} tiles isn't a distance")
 }
 
-pub fn Vector.length(self) -> F64 { (@x * @x + @y * @y).sqrt() }
+pub fn Vector.dot(self, other: Vector) -> F64 { @x * other.x + @y * other.y }
+pub fn Vector.length(self) -> F64 { @dot(self).sqrt() }
+
+pub fn Vector.part_along(self, line: Vector) -> Vector { line * (@dot(line) / line.dot(line)) }
 
 pub fn Vector.limited_to(self, length: F64) -> Vector {
   if @length() <= length { self } else { self * (length / @length()) }

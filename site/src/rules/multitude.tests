@@ -1,0 +1,73 @@
+import ./hall { Hall }
+import ./level { Level }
+import ./mirror { Mirror }
+import ./point { Point }
+import ./vector { Vector, distance }
+
+fn shown(hall: Hall, source: Point) -> List<Phantom> {
+  Multitude(source, hall, 60).phantoms.values()
+}
+
+fn is_on_pane(place: Vector, mirror: Mirror) -> Bool {
+  detour = (place - Vector.of(mirror.from)).length() + (place - Vector.of(mirror.to)).length()
+  detour.is_near(distance(mirror.from, mirror.to), 0.000001)
+}
+
+// Looking back along a ray, you see its source straight ahead, as far off as the light has come.
+// That only works out if every bounce obeyed the law of reflection.
+test "a reflection is where a ray that really meets its mirrors seems to come from" (
+  level: Level,
+  seed: u32,
+) {
+  hall = Hall(level, seed)
+  source = hall.lamp(0)
+  for phantom in shown(hall, source) {
+    var at = Vector.of(source), traveled = 0.0
+    for i, bounce in phantom.ray {
+      expect is_on_pane(bounce.at, phantom.reflection.mirrors[i])
+      traveled += (bounce.at - at).length()
+      at = bounce.at
+    }
+
+    expect phantom.ray.size == phantom.reflection.mirrors.size
+    expect (Vector.of(phantom.reflection.position) - at).length().is_near(traveled, 0.000001)
+  }
+}
+
+test "no two flames are in one place, and none hides the real one" (level: Level, seed: u32) {
+  hall = Hall(level, seed)
+  places = shown(hall, hall.lamp(0)).map(phantom => phantom.reflection.position) + [hall.lamp(0)]
+  expect Set.of(places).size == places.size
+}
+
+test "there are dozens of reflections, which move forward, backward and sideways" {
+  hall = Hall(each(Level.vestibule, Level.gallery, Level.ballroom, Level.labyrinth), each(1..=5))
+  phantoms = shown(hall, hall.lamp(0))
+  expect 24 <= phantoms.size <= 60
+  ways = Set.of(phantoms.map(phantom => phantom.reflection.turn(Vector { x: 1.0 }).to_point()))
+  expect ways.size == 4
+}
+
+test "a flame that comes up to a pane meets its twin there" (level: Level, seed: u32) {
+  hall = Hall(level, seed)
+  pane = hall.mirrors[4..].first_where(mirror => mirror.slant == :upright) else return
+  twin = Point { x: pane.from.x + 1_600, y: pane.from.y + 4_000 }
+  source = Point { x: pane.from.x - 1_600, y: twin.y }
+  expect shown(hall, source).any(phantom => phantom.reflection.position == twin)
+}
+
+test "reflections fade in, and those that lose their light fade out and go" {
+  hall = Hall(:gallery, 1)
+  var multitude = Multitude(hall.lamp(0), hall, 30)
+  multitude.fade(0.175)
+  expect multitude.phantoms.all((_, phantom) => phantom.presence == 0.5)
+  multitude.fade(1.0)
+
+  multitude.follow(hall.lamp(1))
+  multitude.trace_light()
+  multitude.fade(0.35)
+  expect multitude.phantoms.any((_, phantom) => phantom.presence == 0.5)
+  multitude.fade(0.35)
+  expect multitude.phantoms.size == 30
+  expect multitude.phantoms.all((_, phantom) => phantom.presence == 1.0)
+}

@@ -37,7 +37,7 @@ pub fn put_up_mirrors(level: Level, kept_free: [Point], edit rng: Rng) -> List<M
 }
 
 fn Glazier.try_pane(edit self, from: Point, slant: Slant, length: Int) {
-  step = tile_step(slant)
+  step = slant.step()
   touched = List.filled_by(length + 1, i => from.plus(Point { x: step.x * i, y: step.y * i }))
 
   // A corner that's outside the hall has no group, and two in one group would close a loop.
@@ -56,13 +56,6 @@ fn Glazier.try_pane(edit self, from: Point, slant: Slant, length: Int) {
   }
 
   @mirrors.push(Mirror { slant, from, to: touched[length] })
-}
-
-table tile_step(slant: Slant) -> Point {
-  :level   => corner(1, 0)
-  :upright => corner(0, 1)
-  :falling => corner(1, 1)
-  :rising  => corner(1, -1)
 }
 
 fn corner(column: Int, row: Int) -> Point { Point { x: column * tile, y: row * tile } }

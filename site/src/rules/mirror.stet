@@ -1,5 +1,5 @@
 // A pane of glass that reflects on both sides, and the room that the candle needs beside it.
-import ./point { Point, squared_distance }
+import ./point { Point, squared_distance, tile }
 
 part mirror_lemmas
 
@@ -20,6 +20,16 @@ pub fn Slant.offset(self, point: Point) -> Int {
     :upright => point.x
     :falling => point.x - point.y
     :rising => point.x + point.y
+  }
+}
+
+// From one corner of a tile to the next, along a line of this slant.
+pub fn Slant.step(self) -> Point {
+  match self {
+    :level => Point { x: tile, y: 0 }
+    :upright => Point { x: 0, y: tile }
+    :falling => Point { x: tile, y: tile }
+    :rising => Point { x: tile, y: -tile }
   }
 }
 

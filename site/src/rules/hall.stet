@@ -60,9 +60,8 @@ fn middle_of_tile(column: Int, row: Int) -> Point {
 fn loneliest(routes: [Route], taken: [Point], edit rng: Rng) -> Int {
   var best = 0, best_score = 0.0
   for index, route in routes {
-    end = route.end()
-    if end != middle_of_tile(end.x / tile, end.y / tile) { continue }
-    room = taken.map(other => distance(end, other)).min() else 1.0
+    if not route.ends_mid_tile() { continue }
+    room = taken.map(other => distance(route.end(), other)).min() else 1.0
     score = min(room, 4.0) * (2.0 + rng.float())
     if score > best_score { (best, best_score) = (index, score) }
   }

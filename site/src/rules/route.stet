@@ -14,6 +14,10 @@ pub fn Route.new(start: Point) -> Route { Route { points: [start] } }
 pub fn Route.end(self) -> Point { @points[@points.size - 1] }
 pub fn Route.legs(self) -> Int { @points.size - 1 }
 
+pub fn Route.ends_mid_tile(self) -> Bool {
+  @end().x.floor_mod(tile) == tile / 2 and @end().y.floor_mod(tile) == tile / 2
+}
+
 // The route begins at `start`, and the candle touches no glass on any leg of it.
 pub spec fn Route.is_open_from(self, start: Point, mirrors: [Mirror]) -> Bool {
   @points[0] == start

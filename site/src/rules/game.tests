@@ -1,0 +1,83 @@
+import ./hall { Hall }
+import ./level { Level }
+import ./player
+import ./point { Point }
+import ./vector { Vector, distance }
+
+const frame = 1.0 / 40.0
+
+fn wake(edit game: Game) {
+  while game.phase is :blinded(_) { _ = game.advance(Vector {}, frame) }
+}
+
+// Stops when the phase changes, or after a minute and a half.
+fn walk_to(edit game: Game, goal: Point) {
+  wake(edit game)
+  var way = player.way_to(goal, game)
+  for _ in 0..3_600 {
+    if game.phase is not :gliding { return }
+    _ = game.advance(player.steer_along(edit way, game), frame)
+  }
+}
+
+// Throws the candle from side to side until the knocks put it out.
+fn snuff(edit game: Game) {
+  wake(edit game)
+  var way = 1.0
+  while game.phase is :gliding {
+    if game.advance(Vector { y: way }, frame) is some(:knock(_)) { way = -way }
+    if game.candle.velocity.length() < 0.01 { way = -way }
+  }
+}
+
+test "a careful player can light every lamp and leave, in any hall" (level: Level, seed: u32) {
+  var game = Game(Hall(level, seed), seed)
+  for _ in 0..=level.lamps { walk_to(edit game, player.next_goal(game)) }
+  expect game.phase == :escaped and game.matches == spare_matches
+  expect game.marks.count(mark => mark.event == :lamp_lit) == level.lamps
+}
+
+test "the candle strays in the dark, away from where it was last seen" (level: Level, seed: u32) {
+  var game = Game(Hall(level, seed), seed)
+  wake(edit game)
+  expect distance(game.candle.position, game.hall.entrance) > 0.9
+  expect game.seconds == 0.0 and game.trail.length() == 0.0
+}
+
+test "the exit stays shut while a lamp is dark" {
+  var game = Game(Hall(:vestibule, 1), 1)
+  walk_to(edit game, game.hall.lamp(0))
+  walk_to(edit game, game.hall.exit())
+  expect distance(game.candle.position, game.hall.exit()) < 0.1
+  expect game.phase == :gliding and game.is_lit == [true, false]
+}
+
+test "two matches relight the candle, and the third time it stays out" {
+  var game = Game(Hall(:vestibule, 1), 1)
+  for left in [1, 0] {
+    snuff(edit game)
+    expect game.phase == :blinded(:snuffed)
+    wake(edit game)
+    expect game.matches == left and game.candle.strength == 1.0
+  }
+
+  snuff(edit game)
+  expect game.phase == :lost
+  expect game.advance(Vector { x: 1.0 }, 5.0) is none and game.phase == :lost
+}
+
+test "however it's been steered, the candle can still get to a lamp" (
+  seed: u16,
+  pushes: List<(i8, i8)>,
+) {
+  var game = Game(Hall(:labyrinth, seed), seed)
+  for (x, y) in pushes {
+    wake(edit game)
+    for _ in 0..30 { _ = game.advance(Vector { x: F64(x), y: F64(y) }, frame) }
+    for _ in 0..80 { _ = game.advance(Vector {}, frame) }
+  }
+
+  before = game.lamps_lit()
+  walk_to(edit game, player.next_goal(game))
+  expect game.lamps_lit() > before
+}

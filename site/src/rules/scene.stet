@@ -1,0 +1,115 @@
+// A game, and all the flames that show in it.
+import ./game { Event, Game }
+import ./multitude { Multitude, Phantom }
+import ./point { Point, tile }
+import ./vector { Vector }
+
+// The most reflections that the candle and each lamp have.
+const candle_crowd = 60
+const lamp_crowd = 28
+
+// The candle's light is traced again each time that it has moved this far.
+const retrace_distance = tile / 5
+
+pub type Origin = candle | lamp(Int)
+
+// `phantom` is none for a real flame.
+pub data Flame { origin: Origin, position: Point, phantom: Phantom? = none }
+
+pub fn Flame.presence(self) -> F64 { @phantom?.presence else 1.0 }
+pub fn Flame.is_mine(self) -> Bool { @origin == :candle and @phantom is none }
+
+// Which way this flame goes when the candle goes in `direction`.
+pub fn Flame.turn(self, direction: Vector) -> Vector {
+  if @origin is :lamp(_) { return Vector {} }
+  @phantom.map(phantom => phantom.reflection.turn(direction)) else direction
+}
+
+pub type Scene {
+  pub readonly game: Game,
+  of_candle: Multitude,
+  // The key is the lamp's index.
+  of_lamps: Map<Int, Multitude> = Map(),
+  last_traced_at: Point,
+}
+  claim @of_candle.source == @game.candle.position and @of_candle.glass == @game.hall.mirrors
+  claim every i, multitude in @of_lamps {
+    0 <= i < @game.is_lit.size
+      and @game.is_lit[i]
+      and multitude.source == @game.hall.lamp(i)
+      and multitude.glass == @game.hall.mirrors
+  }
+
+pub fn Scene.new(game: Game) -> Scene {
+  Scene { game, of_candle: candle_multitude(game), last_traced_at: game.candle.position }
+}
+
+// The candle's reflections are all there from the start, or the real flame would stand out.
+fn candle_multitude(game: Game) -> Multitude {
+  claim result.source == game.candle.position and result.glass == game.hall.mirrors
+
+  var multitude = Multitude(game.candle.position, game.hall, candle_crowd)
+  multitude.fade(1.0)
+  multitude
+}
+
+pub fn Scene.advance(edit self, steering: Vector, seconds: F64) -> Event? {
+  event = @game.advance(steering, seconds)
+  position = @game.candle.position
+  if event is some(:woke(_)) {
+    @of_candle = candle_multitude(@game)
+    @last_traced_at = position
+  } else if position != @of_candle.source {
+    @of_candle.follow(position)
+  }
+
+  if not position.is_within(retrace_distance, @last_traced_at) {
+    @of_candle.trace_light()
+    @last_traced_at = position
+  }
+
+  for i, is_lit in @game.is_lit {
+    if is_lit and not @of_lamps.has(i) {
+      @of_lamps[i] = Multitude(@game.hall.lamp(i), @game.hall, lamp_crowd)
+    }
+  }
+
+  @of_candle.fade(seconds)
+
+  // A lamp's multitude comes up slowly, for the pleasure of it.
+  for _, edit multitude in @of_lamps { multitude.fade(seconds / 3.0) }
+  event
+}
+
+// The flame is the candle or a lit lamp, or else a true reflection of one in this hall's mirrors.
+spec fn Flame.belongs_in(self, game: Game) -> Bool {
+  match @origin {
+    :candle => @comes_from(game.candle.position, game)
+    :lamp(i) =>
+      0 <= i < game.is_lit.size and game.is_lit[i] and @comes_from(game.hall.lamp(i), game)
+  }
+}
+
+spec fn Flame.comes_from(self, source: Point, game: Game) -> Bool {
+  phantom = @phantom else return @position == source
+  phantom.reflection.is_of(source, game.hall.mirrors) and @position == phantom.reflection.position
+}
+
+// Every flame that there is to draw.
+pub fn Scene.flames(self) -> List<Flame> {
+  claim every flame in result { flame.belongs_in(@game) }
+  claim result.size >= 1 and result[0].is_mine()
+
+  var flames = flames_of(:candle, @of_candle)
+  for i, multitude in @of_lamps { flames.append(flames_of(:lamp(i), multitude)) }
+  flames
+}
+
+fn flames_of(origin: Origin, multitude: Multitude) -> List<Flame> {
+  var flames: List<Flame> = [Flame { origin, position: multitude.source }]
+  for _, phantom in multitude.phantoms {
+    flames.push(Flame { origin, position: phantom.reflection.position, phantom })
+  }
+
+  flames
+}

@@ -1,0 +1,63 @@
+import ./game { Game, reach }
+import ./hall { Hall }
+import ./player
+import ./vector { Vector }
+
+const frame = 1.0 / 40.0
+
+fn rest(edit scene: Scene, seconds: Int) {
+  for _ in 0..seconds * 40 { _ = scene.advance(Vector {}, frame) }
+}
+
+// Steers to the next dark lamp. Returns how many frames had a false flame on top of a dark lamp.
+fn light_a_lamp(edit scene: Scene) -> Int {
+  rest(edit scene, 3)
+  var way = player.way_to(player.next_goal(scene.game), scene.game), near_misses = 0
+  lit_before = scene.game.is_lit
+  while scene.advance(player.steer_along(edit way, scene.game), frame) != some(:lamp_lit) {
+    expect scene.game.is_lit == lit_before
+    for i, lamp in scene.game.hall.lamps() {
+      is_covered =
+        scene.flames().any(flame => not flame.is_mine() and flame.position.is_within(reach, lamp))
+      if is_covered and not lit_before[i] { near_misses += 1 }
+    }
+  }
+
+  near_misses
+}
+
+test "reflections pass over dark lamps without lighting them" {
+  var scene = Scene(Game(Hall(:gallery, 3), 3))
+  expect light_a_lamp(edit scene) > 10
+  expect scene.game.lamps_lit() == 1
+}
+
+test "each lamp that's lit adds a multitude of its own" {
+  var scene = Scene(Game(Hall(:gallery, 3), 3))
+  expect scene.flames().all(flame => flame.origin == :candle)
+  for lamp in 0..3 {
+    _ = light_a_lamp(edit scene)
+    expect scene.flames().count(flame => flame.origin == :lamp(lamp)) == 1 + 28
+    expect not scene.flames().any(flame => flame.origin == :lamp(lamp + 1))
+  }
+}
+
+test "when the candle's bearer wakes, only the real flame is real, and none is dimmer" {
+  var scene = Scene(Game(Hall(:gallery, 3), 3))
+  while scene.advance(Vector {}, frame) is none {}
+  expect scene.flames().count(flame => flame.is_mine()) == 1
+  expect scene.flames().size >= 24 and scene.flames().all(flame => flame.presence() == 1.0)
+}
+
+test "a flame moves the way that `turn` says" {
+  var scene = Scene(Game(Hall(:gallery, 3), 3))
+  rest(edit scene, 2)
+  before = scene.flames()
+  _ = scene.advance(Vector { x: 0.8, y: 0.3 }, frame)
+  after = scene.flames()
+  step = Vector.of(after[0].position.minus(before[0].position))
+  expect step.length() > 0.0
+  for i, flame in before {
+    expect after[i].position == flame.position.plus(flame.turn(step).to_point())
+  }
+}

@@ -1,7 +1,9 @@
-import ./rules/mirror
+import ./controls
+import ./stage { Stage }
 
 view Page() {
-  <main class="flow">
-    <h1>"Which Flame Is Mine"</h1>
+  <main class="dark" on.keydown={controls.press(event)} on.keyup={controls.release(event)}>
+    <header><h1>"Which Flame Is Mine"</h1></header>
+    <Stage/>
   </main>
 }

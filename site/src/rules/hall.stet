@@ -25,6 +25,9 @@ pub fn Hall.lamp(self, index: Int) -> Point { @lamp_routes[index].end() }
 pub fn Hall.lamps(self) -> List<Point> { @lamp_routes.map(route => route.end()) }
 pub fn Hall.exit(self) -> Point { @exit_route.end() }
 
+// The mirrors that stand inside the four walls.
+pub fn Hall.panes(self) -> [Mirror] { @mirrors[4..] }
+
 pub fn Hall.contains(self, point: Point) -> Bool { @level.distance_outside(point) < 0 }
 
 // The same level and seed always give the same hall.

@@ -11,7 +11,7 @@ const seconds_to_appear = 0.35
 const seconds_to_vanish = 0.7
 
 // Reflections are kept up to this far outside the walls, so that the walls show themselves too.
-pub const fringe = tile * 8 / 10
+pub const fringe = tile / 2
 
 // Different sequences of mirrors can make the very same reflection. They do just when they agree
 // on this point, which lies on none of the lines that a pane can stand on.

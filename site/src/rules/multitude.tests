@@ -50,7 +50,7 @@ test "there are dozens of reflections, which move forward, backward and sideways
 
 test "a flame that comes up to a pane meets its twin there" (level: Level, seed: u32) {
   hall = Hall(level, seed)
-  pane = hall.mirrors[4..].first_where(mirror => mirror.slant == :upright) else return
+  pane = hall.panes().first_where(mirror => mirror.slant == :upright) else return
   twin = Point { x: pane.from.x + 1_600, y: pane.from.y + 4_000 }
   source = Point { x: pane.from.x - 1_600, y: twin.y }
   expect shown(hall, source).any(phantom => phantom.reflection.position == twin)

@@ -1,0 +1,73 @@
+// Draws on the canvas in the hall's own measure, which is tiles.
+import browser
+import math { tau }
+import ../rules/vector { Vector }
+import ./camera { Camera }
+
+pub data Brush {
+  pen: CanvasRenderingContext2D,
+  camera: Camera,
+  // How many of the screen's own pixels there are to one of the page's.
+  pixel_ratio: F64,
+  // The time in seconds, for whatever flickers or pulses.
+  clock: F64,
+}
+
+// What's drawn next is placed on the floor, and turns with the hall.
+pub fn Brush.on_floor(self) {
+  corner = @camera.pixel_of(Vector {}) * @pixel_ratio
+  across = @camera.direction_on_screen(Vector { x: 1.0 }) * (@camera.pixels_per_tile * @pixel_ratio)
+  @pen.set_transform(across.x, across.y, -across.y, across.x, corner.x, corner.y)
+}
+
+// What's drawn next stands upright with its origin at `place`. `lean` tips its top to the right.
+pub fn Brush.standing_at(
+  self,
+  place: Vector,
+  size: F64 = 1.0,
+  lean: F64 = 0.0,
+  stretch: F64 = 1.0,
+) {
+  origin = @camera.pixel_of(place) * @pixel_ratio
+  scale = @camera.pixels_per_tile * @pixel_ratio * size
+  @pen.set_transform(scale, 0, -lean * scale, scale * stretch, origin.x, origin.y)
+}
+
+pub fn Brush.stroke_line(self, points: [Vector], color: Str, width: F64) {
+  @pen.begin_path()
+  for point in points { @pen.line_to(point.x, point.y) }
+  @stroke(color, width)
+}
+
+pub fn Brush.stroke_circle(self, center: Vector, radius: F64, color: Str, width: F64) {
+  @pen.begin_path()
+  @pen.arc(center.x, center.y, radius, 0, tau)
+  @stroke(color, width)
+}
+
+pub fn Brush.stroke(self, color: Str, width: F64) {
+  @pen.stroke_style = color
+  @pen.line_width = width
+  @pen.stroke()
+}
+
+// A soft round light. `rgb` is three numbers, such as "255 200 120".
+pub fn Brush.glow(self, center: Vector, radius: F64, rgb: Str, alpha: F64) {
+  light = @pen.create_radial_gradient(center.x, center.y, 0, center.x, center.y, radius)
+  light.add_color_stop(0, tint(rgb, alpha))
+  light.add_color_stop(0.4, tint(rgb, alpha * 0.3))
+  light.add_color_stop(1, tint(rgb, 0.0))
+  @pen.fill_style = light
+  @pen.fill_rect(center.x - radius, center.y - radius, 2.0 * radius, 2.0 * radius)
+}
+
+pub const gold = "246 200 116"
+pub const silver = "176 212 245"
+
+pub fn tint(rgb: Str, alpha: F64) -> Text { "rgb({rgb} / {alpha.clamp(0.0, 1.0).to_fixed(3)})" }
+
+// Goes smoothly from 0 to 1 as `value` goes from `start` to `end`, which may be the lower.
+pub fn ramp(value: F64, start: F64, end: F64) -> F64 {
+  share = ((value - start) / (end - start)).clamp(0.0, 1.0)
+  share * share * (3.0 - 2.0 * share)
+}

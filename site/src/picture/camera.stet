@@ -1,0 +1,57 @@
+// Fits a hall on the canvas. On a tall screen it's given a quarter turn, with the entrance below.
+import ../rules/level { Level }
+import ../rules/vector { Vector }
+
+// The tiles of darkness that are left around the walls.
+const margin = 0.55
+
+pub data Camera {
+  // The middle of the canvas, in pixels.
+  center: Vector = Vector {},
+  // The hall's width and depth, in tiles.
+  size: Vector = Vector {},
+  pixels_per_tile: F64 = 1.0,
+  is_turned: Bool = false,
+}
+
+pub fn Camera.fitting(level: Level, width: F64, height: F64) -> Camera {
+  size = Vector { x: F64(level.columns), y: F64(level.rows) }
+  long_side = max(width, height) / (size.x + 2.0 * margin)
+  short_side = min(width, height) / (size.y + 2.0 * margin)
+  Camera {
+    center: Vector { x: width, y: height } / 2.0,
+    size,
+    pixels_per_tile: max(min(long_side, short_side), 1.0),
+    is_turned: height > width,
+  }
+}
+
+pub fn Camera.direction_on_screen(self, direction: Vector) -> Vector {
+  if @is_turned { Vector { x: direction.y, y: -direction.x } } else { direction }
+}
+
+pub fn Camera.direction_in_hall(self, direction: Vector) -> Vector {
+  if @is_turned { Vector { x: -direction.y, y: direction.x } } else { direction }
+}
+
+pub fn Camera.pixel_of(self, place: Vector) -> Vector {
+  @center + @direction_on_screen(place - @size / 2.0) * @pixels_per_tile
+}
+
+pub fn Camera.place_at(self, pixel: Vector) -> Vector {
+  @size / 2.0 + @direction_in_hall(pixel - @center) / @pixels_per_tile
+}
+
+test "the whole hall is on the canvas, whichever way up that is" (level: Level) {
+  (width, height) = each((1280.0, 600.0), (390.0, 700.0), (500.0, 500.0))
+  camera = Camera.fitting(level, width, height)
+  corner = each(Vector {}, camera.size)
+  pixel = camera.pixel_of(corner)
+  expect 0.0 < pixel.x < width and 0.0 < pixel.y < height
+  expect (camera.place_at(pixel) - corner).length() < 0.000001
+}
+
+test "on a tall screen, up leads away from the entrance" {
+  camera = Camera.fitting(:vestibule, 390.0, 700.0)
+  expect camera.direction_in_hall(Vector { y: -1.0 }) == Vector { x: 1.0 }
+}

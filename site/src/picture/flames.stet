@@ -1,0 +1,60 @@
+// Draws the flames. Nothing here asks whether one is real, so the picture can't give that away.
+import browser
+import ../rules/candle { top_speed }
+import ../rules/game { Game }
+import ../rules/multitude { fringe }
+import ../rules/scene { Flame }
+import ../rules/vector { Vector }
+import ./brush { Brush, ramp }
+import ./sprites { Sprites }
+
+// How a flame looks in this frame.
+pub data Look { place: Vector, alpha: F64, size: F64, velocity: Vector }
+
+pub fn look_of(flame: Flame, game: Game) -> Look {
+  beyond_wall = F64(game.hall.level.distance_outside(flame.position))
+  strength = if flame.origin == :candle { game.candle.strength } else { 1.0 }
+  Look {
+    place: Vector.of(flame.position),
+    alpha: flame.presence() * ramp(beyond_wall, F64(fringe), 0.0) * ramp(strength, 0.0, 0.2),
+    size: 0.3 + 0.58 * strength,
+    velocity: flame.turn(game.candle.velocity),
+  }
+}
+
+pub fn draw_pools(brush: Brush, looks: [Look], sprites: Sprites) {
+  // The more flames there are, the less each may add, or the floor would wash out.
+  share = min(1.0, (45.0 / F64(looks.size + 1)).sqrt())
+  for look in looks {
+    brush.pen.global_alpha = look.alpha * share
+    brush.standing_at(look.place, size: 3.0 * look.size)
+    stamp(brush, sprites.pool)
+  }
+
+  brush.pen.global_alpha = 1
+}
+
+pub fn draw_flames(brush: Brush, looks: [Look], sprites: Sprites) {
+  // They're all one flame, so they flicker as one.
+  flicker = 0.05 * (brush.clock * 11.0).sin() + 0.035 * (brush.clock * 23.3).sin()
+  sway = 0.04 * (brush.clock * 3.1).sin() + 0.02 * (brush.clock * 7.7).sin()
+  for look in looks {
+    brush.pen.global_alpha = look.alpha
+    brush.standing_at(look.place)
+    stamp(brush, sprites.saucer)
+
+    // A flame streams out behind its own motion.
+    wind = brush.camera.direction_on_screen(look.velocity) / top_speed
+    brush.standing_at(
+      look.place,
+      size: look.size,
+      lean: sway - 1.3 * wind.x,
+      stretch: 1.0 + flicker + 0.55 * wind.y,
+    )
+    stamp(brush, sprites.flame)
+  }
+
+  brush.pen.global_alpha = 1
+}
+
+fn stamp(brush: Brush, sprite: OffscreenCanvas) { brush.pen.draw_image(sprite, -0.5, -0.5, 1, 1) }

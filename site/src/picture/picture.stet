@@ -1,0 +1,45 @@
+// Puts the picture together, from the floor up.
+import browser
+import ../rules/game { Game }
+import ../rules/scene { Scene }
+import ./brush { Brush, ramp }
+import ./flames { Look }
+import ./room
+import ./sprites { Sprites }
+
+pub fn draw(brush: Brush, scene: Scene, sprites: Sprites) {
+  (pen, game) = (brush.pen, scene.game)
+  pen.reset_transform()
+  pen.global_composite_operation = :source_over
+  pen.fill_style = "#07060d"
+  pen.fill_rect(0, 0, pen.canvas.width, pen.canvas.height)
+  pen.line_cap = :round
+  pen.line_join = :round
+  room.draw_floor(brush)
+
+  looks = scene.flames().map(flame => {
+    look = flames.look_of(flame, game)
+    Look { ..look, alpha: look.alpha * sight(game) }
+  })
+
+  // Light adds up the same in any order, so the real flame is neither above nor below the rest.
+  pen.global_composite_operation = :lighter
+  flames.draw_pools(brush, looks, sprites)
+  pen.global_composite_operation = :source_over
+  room.draw_inlay(brush, game.hall)
+  pen.global_composite_operation = :lighter
+  room.draw_glimmer(brush, game.hall)
+  room.draw_walls(brush)
+  room.draw_doors(brush, game)
+  room.draw_lamps(brush, game)
+  flames.draw_flames(brush, looks, sprites)
+}
+
+// How well the flames can be seen, from 0 to 1. The candle only strays while it's 0.
+fn sight(game: Game) -> F64 {
+  match game.phase {
+    :blinded(cause) => ramp(cause.seconds - game.seconds_in_phase, 0.3, 0.9)
+    :gliding => ramp(game.seconds_in_phase, 0.0, 0.7)
+    :escaped | :lost => 1.0
+  }
+}

@@ -1,0 +1,110 @@
+// Draws what stands still: the floor, the walls, the glass, the doors and the lamps.
+import browser
+import ../rules/game { Game }
+import ../rules/hall { Hall }
+import ../rules/mirror { Mirror }
+import ../rules/vector { Vector }
+import ./brush { Brush, gold, ramp, silver, tint }
+
+pub fn draw_floor(brush: Brush) {
+  brush.on_floor()
+  brush.pen.fill_style = "#100d1c"
+  brush.pen.fill_rect(0, 0, brush.camera.size.x, brush.camera.size.y)
+}
+
+// Dark marble diamonds, which are drawn over the pools of light so that the light picks them out.
+pub fn draw_inlay(brush: Brush, hall: Hall) {
+  brush.on_floor()
+  brush.pen.begin_path()
+  for column in 0..hall.level.columns {
+    for row in 0..hall.level.rows {
+      (x, y) = (F64(column), F64(row))
+      brush.pen.move_to(x + 0.5, y)
+      brush.pen.line_to(x + 1.0, y + 0.5)
+      brush.pen.line_to(x + 0.5, y + 1.0)
+      brush.pen.line_to(x, y + 0.5)
+    }
+  }
+
+  brush.pen.fill_style = "rgb(4 3 12 / 0.3)"
+  brush.pen.fill()
+}
+
+pub fn draw_walls(brush: Brush) {
+  brush.on_floor()
+  size = brush.camera.size
+  for (gap, width, alpha) in [(0.0, 0.022, 0.5), (0.07, 0.01, 0.25)] {
+    brush.pen.begin_path()
+    brush.pen.rect(-gap, -gap, size.x + 2.0 * gap, size.y + 2.0 * gap)
+    brush.stroke(tint(gold, alpha), width)
+  }
+}
+
+pub fn ends_of(mirror: Mirror) -> List<Vector> { [Vector.of(mirror.from), Vector.of(mirror.to)] }
+
+// The glass only shows as a sheen that drifts across the hall, wherever the candle may be.
+pub fn draw_glimmer(brush: Brush, hall: Hall) {
+  brush.on_floor()
+  for mirror in hall.panes() {
+    middle = Vector.of(mirror.from.plus(mirror.to)) / 2.0
+    sheen = ramp((middle.x * 0.7 + middle.y * 0.4 - brush.clock * 0.6).sin(), 0.2, 1.0)
+    brush.stroke_line(ends_of(mirror), tint(silver, hall.level.glimmer * (0.3 + sheen)), 0.02)
+  }
+}
+
+pub fn draw_doors(brush: Brush, game: Game) {
+  brush.on_floor()
+  draw_door(brush, Vector { y: Vector.of(game.hall.entrance).y }, tint(gold, 0.55))
+  exit = Vector { x: brush.camera.size.x, y: Vector.of(game.hall.exit()).y }
+  if game.is_exit_open() {
+    brush.glow(exit, 1.5 + 0.15 * (brush.clock * 2.0).sin(), silver, 0.6)
+    draw_door(brush, exit, "#eef7ff")
+  } else {
+    draw_door(brush, exit, tint(silver, 0.6))
+  }
+}
+
+// A door is drawn as on an architect's plan, with two leaves that swing outward.
+fn draw_door(brush: Brush, middle: Vector, color: Str) {
+  outward = if middle.x > 0.0 { 1.0 } else { -1.0 }
+  for side in [-1.0, 1.0] {
+    hinge = middle + Vector { y: 0.36 * side }
+    brush.pen.begin_path()
+    brush.pen.move_to(hinge.x, hinge.y)
+    brush.pen.line_to(hinge.x + 0.36 * outward, hinge.y)
+    brush.pen.quadratic_curve_to(
+      middle.x + 0.34 * outward,
+      middle.y + 0.02 * side,
+      middle.x,
+      middle.y,
+    )
+    brush.stroke(color, 0.016)
+  }
+
+  brush.stroke_line([middle + Vector { y: -0.36 }, middle + Vector { y: 0.36 }], color, 0.06)
+}
+
+pub fn draw_lamps(brush: Brush, game: Game) {
+  for i, lamp in game.hall.lamps() {
+    brush.standing_at(Vector.of(lamp))
+    rgb = if game.is_lit[i] { gold } else { silver }
+    brush.glow(Vector { y: -0.1 }, 0.75, rgb, 0.24 + 0.07 * (brush.clock * 1.7 + F64(i)).sin())
+    draw_lantern(brush, tint(rgb, 0.95))
+  }
+}
+
+// The right half of a lantern, from its roof down to its foot.
+const lantern_outline = [
+  (0.0, -0.47), (0.22, -0.34), (0.19, -0.34), (0.13, 0.12), (0.17, 0.18), (0.0, 0.18),
+]
+
+fn draw_lantern(brush: Brush, color: Str) {
+  for side in [-1.0, 1.0] {
+    brush.stroke_line(lantern_outline.map(((x, y)) => Vector { x: x * side, y }), color, 0.022)
+  }
+
+  brush.stroke_line([Vector { x: -0.19, y: -0.34 }, Vector { x: 0.19, y: -0.34 }], color, 0.014)
+  brush.stroke_line([Vector { x: -0.13, y: 0.12 }, Vector { x: 0.13, y: 0.12 }], color, 0.014)
+  brush.stroke_line([Vector { y: 0.12 }, Vector { y: 0.02 }], color, 0.022)
+  brush.stroke_circle(Vector { y: -0.515 }, 0.045, color, 0.016)
+}

@@ -1,0 +1,75 @@
+// There can be two hundred flames, so one is painted ahead of time and then stamped.
+import browser
+import math { tau }
+import ../rules/mirror { candle_radius }
+import ../rules/point { tile }
+
+// Each sprite is this many pixels square, and is painted as if it ran from -0.5 to 0.5.
+const side = 192.0
+
+pub data Sprites {
+  // The light that a flame throws on the floor.
+  pool: OffscreenCanvas,
+  saucer: OffscreenCanvas,
+  flame: OffscreenCanvas,
+}
+
+pub fn Sprites.new() -> Sprites {
+  Sprites { pool: sprite(paint_pool), saucer: sprite(paint_saucer), flame: sprite(paint_flame) }
+}
+
+fn sprite(paint: fn(OffscreenCanvasRenderingContext2D)) -> OffscreenCanvas {
+  canvas = OffscreenCanvas(side, side)
+  if canvas.get_context("2d") is some(pen) {
+    pen.set_transform(side, 0, 0, side, side / 2.0, side / 2.0)
+    paint(pen)
+  }
+
+  canvas
+}
+
+fn paint_pool(pen: OffscreenCanvasRenderingContext2D) {
+  light = pen.create_radial_gradient(0, 0, 0, 0, 0, 0.5)
+  for (at, alpha) in [(0.0, 0.3), (0.15, 0.2), (0.35, 0.09), (0.65, 0.025), (1.0, 0.0)] {
+    light.add_color_stop(at, "rgb(255 138 52 / {alpha})")
+  }
+
+  pen.fill_style = light
+  pen.fill_rect(-0.5, -0.5, 1, 1)
+}
+
+// The rim is exactly as wide as the player, so two saucers touch where there's glass.
+fn paint_saucer(pen: OffscreenCanvasRenderingContext2D) {
+  pen.arc(0, 0, F64(candle_radius) / F64(tile) - 0.005, 0, tau)
+  pen.fill_style = "rgb(255 170 80 / 0.07)"
+  pen.fill()
+  pen.stroke_style = "rgb(246 200 116 / 0.3)"
+  pen.line_width = 0.01
+  pen.stroke()
+}
+
+fn paint_flame(pen: OffscreenCanvasRenderingContext2D) {
+  body = pen.create_linear_gradient(0, 0.05, 0, -0.33)
+  body.add_color_stop(0, "rgb(70 110 255 / 0.75)")
+  body.add_color_stop(0.2, "rgb(255 170 70)")
+  body.add_color_stop(0.65, "rgb(255 190 80)")
+  body.add_color_stop(1, "rgb(255 110 30 / 0.5)")
+  pen.fill_style = body
+  pen.shadow_color = "rgb(255 130 30)"
+  pen.shadow_blur = side * 0.1
+  fill_teardrop(pen, bottom: 0.05, top: -0.33, half_width: 0.085)
+
+  pen.fill_style = "rgb(255 250 226)"
+  pen.shadow_color = "rgb(255 240 190)"
+  pen.shadow_blur = side * 0.03
+  fill_teardrop(pen, bottom: 0.005, top: -0.2, half_width: 0.046)
+}
+
+fn fill_teardrop(pen: OffscreenCanvasRenderingContext2D, bottom: F64, top: F64, half_width: F64) {
+  waist = (bottom + top) / 2.0
+  pen.begin_path()
+  pen.move_to(0, bottom)
+  pen.bezier_curve_to(half_width * 1.2, bottom, half_width, waist, 0, top)
+  pen.bezier_curve_to(-half_width, waist, -half_width * 1.2, bottom, 0, bottom)
+  pen.fill()
+}

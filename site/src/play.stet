@@ -1,0 +1,15 @@
+// The game that's being played.
+import ./rules/game { Game }
+import ./rules/hall { Hall }
+import ./rules/scene { Scene }
+import ./rules/vector { Vector }
+
+// A long frame is played in several steps of at most this many seconds.
+const longest_step = 0.025
+
+pub var scene = Scene(Game(Hall(:vestibule, 1), 1))
+
+pub fn advance(steering: Vector, seconds: F64) {
+  steps = (seconds / longest_step).ceil().to_int_clamped(1, 10)
+  for _ in 0..steps { _ = @scene.advance(steering, seconds / F64(steps)) }
+}

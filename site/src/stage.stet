@@ -1,0 +1,41 @@
+// The canvas, and the loop that plays and draws each frame.
+import browser
+import ./controls
+import ./picture/brush { Brush }
+import ./picture/camera { Camera }
+import ./picture/picture
+import ./picture/sprites { Sprites }
+import ./play
+
+// A hidden tab gets no frames, so a longer gap than this counts as this.
+const longest_frame_ms = 100.0
+
+pub view Stage() {
+  <canvas role="img" aria-label="The hall, seen from above" on.mount={await run(element)}></canvas>
+}
+
+fn run(canvas: HTMLCanvasElement) {
+  pen = canvas.get_context("2d", alpha: false) else return
+  sprites = Sprites()
+  var last_frame = await Window.next_frame()
+  loop {
+    now = await Window.next_frame()
+    seconds = min(now - last_frame, longest_frame_ms) / 1000.0
+    last_frame = now
+
+    (width, height) = (F64(canvas.client_width), F64(canvas.client_height))
+    camera = Camera.fitting(play.scene.game.hall.level, width, height)
+    play.advance(camera.direction_in_hall(controls.steering()), seconds)
+
+    pixel_ratio = min(window.device_pixel_ratio, 2.0)
+    resize(canvas, width * pixel_ratio, height * pixel_ratio)
+    picture.draw(Brush { pen, camera, pixel_ratio, clock: now / 1000.0 }, play.scene, sprites)
+  }
+}
+
+// Setting a canvas's size is slow, even if that leaves it the same.
+fn resize(canvas: HTMLCanvasElement, width: F64, height: F64) {
+  (columns, rows) = (width.round().to_int_clamped(1, 8192), height.round().to_int_clamped(1, 8192))
+  if canvas.width != columns { canvas.width = columns }
+  if canvas.height != rows { canvas.height = rows }
+}

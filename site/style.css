@@ -4,12 +4,18 @@
 
 :root {
   --night: #07060d;
+  --gold: #f6c874;
+  --silver: #b0d4f5;
+  --ember: #ff8f6b;
+  --parchment: #e9dfcd;
+  --faint: #a39a8e;
   --font-heading: "Iowan Old Style", "Palatino Linotype", Palatino, Georgia, "Liberation Serif", serif;
   --font-sans: var(--font-heading);
   --font-size: 17px;
 }
 
-body { background: var(--night); }
+body, main { background: var(--night); color: var(--parchment); }
+h1, h2 { font-weight: 400; letter-spacing: 0; }
 
 main {
   display: grid;
@@ -17,4 +23,19 @@ main {
   height: 100dvh;
 }
 
+main > header {
+  display: grid;
+  grid-template-columns: 1fr auto 1fr;
+  align-items: center;
+  gap: 0.2rem 1rem;
+  padding: 0.6rem 1.5rem 0;
+}
+
+main > header h1 { margin: 0; font-size: 1.35rem; }
+
 canvas { width: 100%; height: 100%; }
+
+@media (max-width: 720px) {
+  main > header { grid-template-columns: 1fr auto; padding-inline: 1rem; }
+  main > header dl { grid-area: 2 / 1 / 3 / 3; }
+}

@@ -1,4 +1,5 @@
 // The game that's being played.
+import ./narrator
 import ./rules/game { Game }
 import ./rules/hall { Hall }
 import ./rules/scene { Scene }
@@ -11,5 +12,9 @@ pub var scene = Scene(Game(Hall(:vestibule, 1), 1))
 
 pub fn advance(steering: Vector, seconds: F64) {
   steps = (seconds / longest_step).ceil().to_int_clamped(1, 10)
-  for _ in 0..steps { _ = @scene.advance(steering, seconds / F64(steps)) }
+  for _ in 0..steps {
+    if @scene.advance(steering, seconds / F64(steps)) is some(event) { narrator.hear(event) }
+  }
+
+  narrator.watch(@scene)
 }

@@ -28,14 +28,6 @@ fn run(canvas: HTMLCanvasElement) {
     play.advance(camera.direction_in_hall(controls.steering()), seconds)
 
     pixel_ratio = min(window.device_pixel_ratio, 2.0)
-    resize(canvas, width * pixel_ratio, height * pixel_ratio)
     picture.draw(Brush { pen, camera, pixel_ratio, clock: now / 1000.0 }, play.scene, sprites)
   }
-}
-
-// Setting a canvas's size is slow, even if that leaves it the same.
-fn resize(canvas: HTMLCanvasElement, width: F64, height: F64) {
-  (columns, rows) = (width.round().to_int_clamped(1, 8192), height.round().to_int_clamped(1, 8192))
-  if canvas.width != columns { canvas.width = columns }
-  if canvas.height != rows { canvas.height = rows }
 }

@@ -1,10 +1,12 @@
 // Plays the page through its keys. The page never says where the real candle is, so a twin of its
 // scene is given the same steering, and the tests ask that.
-import test_tabs { BrowserTab, TestColor, css, open_blank_tab, wait }
+import test_tabs { BrowserTab, TestColor, css, open_blank_tab, role, wait }
 import ./picture/camera { Camera }
 import ./rules/game { Game }
 import ./rules/hall { Hall }
 import ./rules/level { Level }
+import ./rules/mirror { is_clear }
+import ./rules/player
 import ./rules/point { Point }
 import ./rules/scene { Scene }
 import ./rules/vector { Vector }
@@ -14,6 +16,7 @@ pub data Visitor { tab: BrowserTab, twin: Scene, held: Set<Text> = Set() }
 pub fn Visitor.new(level: Level = :vestibule, seed: Int = 1) -> Visitor {
   tab = open_blank_tab()
   tab.set_frame_rate(10)
+  tab.resize(740, 480)
   tab.visit("/")
   var visitor = Visitor { tab, twin: Scene(Game(Hall(level, seed), seed)) }
   visitor.hold([], frames: 30)
@@ -28,8 +31,11 @@ pub fn Visitor.hold(edit self, keys: [Text], frames: Int = 1) {
   }
 
   @held = Set.of(keys)
-  steering = Vector { x: axis(keys, "left", "right"), y: axis(keys, "up", "down") }
-  @pass_time(steering, frames)
+  @pass_time(steering_of(keys), frames)
+}
+
+fn steering_of(keys: [Text]) -> Vector {
+  Vector { x: axis(keys, "left", "right"), y: axis(keys, "up", "down") }
 }
 
 fn axis(keys: [Text], backward: Str, forward: Str) -> F64 {
@@ -40,6 +46,60 @@ fn axis(keys: [Text], backward: Str, forward: Str) -> F64 {
 pub fn Visitor.pass_time(edit self, steering: Vector, frames: Int) {
   wait(100ms * frames)
   for _ in 0..frames * 4 { _ = @twin.advance(steering, 0.025) }
+}
+
+// Steers to the goal in short pushes. It stops there, or as soon as the game takes over.
+pub fn Visitor.walk_to(edit self, goal: Point) {
+  var way = player.way_to(goal, @twin.game)
+  while @twin.game.phase == :gliding and not @twin.game.candle.position.is_within(2_000, goal) {
+    steering = player.steer_along(edit way, @twin.game)
+    var keys = List<Text>()
+    if steering.x.abs() > 0.3 {
+      keys.push(if steering.x < 0.0 { "left" } else { "right" })
+    }
+
+    if steering.y.abs() > 0.3 {
+      keys.push(if steering.y < 0.0 { "up" } else { "down" })
+    }
+
+    @hold(if @twin.game.candle.velocity.length() > 0.95 { [] } else { keys })
+  }
+
+  @hold([])
+}
+
+pub fn Visitor.wait_to_wake(edit self) {
+  while @twin.game.phase is :blinded(_) { @hold([]) }
+  @hold([], frames: 8)
+}
+
+// Rushes down the longest clear run, again and again, until the flame goes out.
+pub fn Visitor.snuff(edit self) {
+  while @twin.game.phase == :gliding {
+    key = ["left", "right", "up", "down"].max_by(key => clear_run(@twin.game, key)) else "up"
+    @hold([key], frames: 3)
+    while @twin.game.phase == :gliding and @twin.game.candle.velocity.length() > 0.1 {
+      @hold([key])
+    }
+  }
+
+  @hold([])
+}
+
+fn clear_run(game: Game, key: Text) -> Int {
+  (from, way) = (game.candle.position, steering_of([key]))
+  ends = List.filled_by(20, i => from.plus((way * (F64(i) / 2.0)).to_point()))
+  ends.count(end => is_clear(game.hall.mirrors, from, end))
+}
+
+pub fn Visitor.narration(self) -> Text { @tab.texts(css(".dashboard p")).join("") }
+
+// The lamps, the matches and the time.
+pub fn Visitor.tally(self) -> List<Text> { @tab.texts(css(".tally dd")) }
+
+pub fn Visitor.gauge(self, label: Str) -> Int {
+  value = @tab.attribute(css("[role=meter][aria-label={label}]"), "aria-valuenow")
+  value?.to_int() else panic("there's no {label} gauge")
 }
 
 pub fn Visitor.pixel_of(self, place: Point) -> Vector {
@@ -55,6 +115,6 @@ pub fn Visitor.color_at(self, place: Point) -> TestColor {
 // Nothing else is as bright as the heart of a flame, which is just above its wick.
 pub fn Visitor.sees_flame_at(self, place: Point) -> Bool {
   pixel = @pixel_of(place)
-  color = @tab.color_at(css("canvas"), pixel.x, pixel.y - 3.0)
+  color = @tab.color_at(css("canvas"), pixel.x, pixel.y - 2.0)
   color.r > 245 and color.g > 215
 }

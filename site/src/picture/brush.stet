@@ -13,6 +13,18 @@ pub data Brush {
   clock: F64,
 }
 
+// Makes the canvas the size that the camera expects, and empties it.
+pub fn Brush.clear(self) {
+  (canvas, size) = (@pen.canvas, @camera.center * 2.0 * @pixel_ratio)
+  (width, height) = (size.x.ceil().to_int_clamped(1, 8192), size.y.ceil().to_int_clamped(1, 8192))
+
+  // Setting a canvas's size is slow, even if that leaves it the same.
+  if canvas.width != width { canvas.width = width }
+  if canvas.height != height { canvas.height = height }
+  @pen.reset_transform()
+  @pen.clear_rect(0, 0, width, height)
+}
+
 // What's drawn next is placed on the floor, and turns with the hall.
 pub fn Brush.on_floor(self) {
   corner = @camera.pixel_of(Vector {}) * @pixel_ratio

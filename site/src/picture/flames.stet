@@ -2,10 +2,12 @@
 import browser
 import ../rules/candle { top_speed }
 import ../rules/game { Game }
+import ../rules/mirror { candle_radius }
+import ../rules/point { tile }
 import ../rules/multitude { fringe }
 import ../rules/scene { Flame }
 import ../rules/vector { Vector }
-import ./brush { Brush, ramp }
+import ./brush { Brush, ramp, silver, tint }
 import ./sprites { Sprites }
 
 // How a flame looks in this frame.
@@ -22,16 +24,27 @@ pub fn look_of(flame: Flame, game: Game) -> Look {
   }
 }
 
+// Pools of light are large and blurred, so it's far quicker, and no worse, to draw them coarsely.
+const light_map_ratio = 0.125
+
 pub fn draw_pools(brush: Brush, looks: [Look], sprites: Sprites) {
+  map = sprites.light_map
+  pen = map.get_context("2d") else return
+  coarse = Brush { ..brush, pen, pixel_ratio: light_map_ratio }
+  coarse.clear()
+  pen.global_composite_operation = :lighter
+
   // The more flames there are, the less each may add, or the floor would wash out.
   share = min(1.0, (45.0 / F64(looks.size + 1)).sqrt())
   for look in looks {
-    brush.pen.global_alpha = look.alpha * share
-    brush.standing_at(look.place, size: 3.0 * look.size)
-    stamp(brush, sprites.pool)
+    pen.global_alpha = look.alpha * share
+    coarse.standing_at(look.place, size: 3.0 * look.size)
+    stamp(coarse, sprites.pool)
   }
 
-  brush.pen.global_alpha = 1
+  stretch = brush.pixel_ratio / light_map_ratio
+  brush.pen.set_transform(stretch, 0, 0, stretch, 0, 0)
+  brush.pen.draw_image(map, 0, 0)
 }
 
 pub fn draw_flames(brush: Brush, looks: [Look], sprites: Sprites) {
@@ -55,6 +68,28 @@ pub fn draw_flames(brush: Brush, looks: [Look], sprites: Sprites) {
   }
 
   brush.pen.global_alpha = 1
+}
+
+const spark_seconds = 0.7
+
+// A knock makes the glass flash beside the candle, and so beside each of its reflections too.
+pub fn draw_sparks(brush: Brush, flames: [Flame], game: Game) {
+  mark = game.marks.last() else return
+  :knock(lost) = mark.event else return
+  fading = ramp(game.seconds - mark.seconds, spark_seconds, 0.0)
+  if fading == 0.0 { return }
+
+  brush.on_floor()
+  for flame in flames {
+    if flame.origin != :candle { continue }
+    look = look_of(flame, game)
+    toward = flame.turn(lost / lost.length())
+    contact = look.place
+      + flame.turn(Vector.of(mark.at.minus(game.candle.position)))
+      + toward * (F64(candle_radius) / F64(tile))
+    along = Vector { x: -toward.y, y: toward.x } * (0.34 - 0.2 * fading)
+    brush.stroke_line([contact - along, contact + along], tint(silver, look.alpha * fading), 0.024)
+  }
 }
 
 fn stamp(brush: Brush, sprite: OffscreenCanvas) { brush.pen.draw_image(sprite, -0.5, -0.5, 1, 1) }

@@ -2,14 +2,15 @@
 import browser
 import ../rules/game { Game }
 import ../rules/scene { Scene }
-import ./brush { Brush, ramp }
+import ../rules/vector { Vector }
+import ./brush { Brush, gold, ramp, tint }
 import ./flames { Look }
 import ./room
 import ./sprites { Sprites }
 
 pub fn draw(brush: Brush, scene: Scene, sprites: Sprites) {
   (pen, game) = (brush.pen, scene.game)
-  pen.reset_transform()
+  brush.clear()
   pen.global_composite_operation = :source_over
   pen.fill_style = "#07060d"
   pen.fill_rect(0, 0, pen.canvas.width, pen.canvas.height)
@@ -17,7 +18,8 @@ pub fn draw(brush: Brush, scene: Scene, sprites: Sprites) {
   pen.line_join = :round
   room.draw_floor(brush)
 
-  looks = scene.flames().map(flame => {
+  burning = scene.flames()
+  looks = burning.map(flame => {
     look = flames.look_of(flame, game)
     Look { ..look, alpha: look.alpha * sight(game) }
   })
@@ -33,6 +35,17 @@ pub fn draw(brush: Brush, scene: Scene, sprites: Sprites) {
   room.draw_doors(brush, game)
   room.draw_lamps(brush, game)
   flames.draw_flames(brush, looks, sprites)
+  flames.draw_sparks(brush, burning, game)
+  if game.phase == :blinded(:dazzled) { draw_dazzle(brush, game) }
+}
+
+// A lamp that has just caught swells with light, and sends a ring out across the floor.
+fn draw_dazzle(brush: Brush, game: Game) {
+  (place, age) = (Vector.of(game.candle.position), game.seconds_in_phase)
+  strength = ramp(age, 0.0, 0.4) * ramp(age, 2.1, 0.6)
+  brush.on_floor()
+  brush.glow(place, 2.0 + 3.0 * age, gold, 0.6 * strength)
+  brush.stroke_circle(place, 0.3 + 4.0 * age, tint(gold, 0.35 * strength), 0.02)
 }
 
 // How well the flames can be seen, from 0 to 1. The candle only strays while it's 0.

@@ -12,10 +12,17 @@ pub data Sprites {
   pool: OffscreenCanvas,
   saucer: OffscreenCanvas,
   flame: OffscreenCanvas,
+  // The pools are gathered on this small canvas, which is then stretched over the floor.
+  light_map: HTMLCanvasElement,
 }
 
 pub fn Sprites.new() -> Sprites {
-  Sprites { pool: sprite(paint_pool), saucer: sprite(paint_saucer), flame: sprite(paint_flame) }
+  Sprites {
+    pool: sprite(paint_pool),
+    saucer: sprite(paint_saucer),
+    flame: sprite(paint_flame),
+    light_map: document.create_element("canvas"),
+  }
 }
 
 fn sprite(paint: fn(OffscreenCanvasRenderingContext2D)) -> OffscreenCanvas {

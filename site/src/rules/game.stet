@@ -26,8 +26,8 @@ pub type Phase = gliding | blinded(Blindness) | escaped | lost
 // `knock` has the velocity that the glass took away.
 pub type Event = knock(Vector) | lamp_lit | snuffed | woke(Blindness) | escaped
 
-// Something that happened, and how many steps the trail had by then.
-pub data Mark { event: Event, at: Point, step: Int }
+// Something that happened, with the time on the clock and how many steps the trail had by then.
+pub data Mark { event: Event, at: Point, seconds: F64, step: Int }
 
 pub type Game {
   pub readonly hall: Hall,
@@ -87,8 +87,18 @@ pub fn Game.new(hall: Hall, seed: Int) -> Game {
 
 pub fn Game.lamps_lit(self) -> Int { @is_lit.count(it => it) }
 pub fn Game.is_exit_open(self) -> Bool { @is_lit.all(it => it) }
+pub fn Game.is_at_exit(self) -> Bool { can_reach(@candle, @hall.exit(), @hall) }
 pub fn Game.is_over(self) -> Bool { @phase is :escaped | :lost }
 pub fn Game.knocks(self) -> Int { @marks.count(mark => mark.event is :knock(_)) }
+
+pub fn Game.dark_lamps(self) -> List<Point> {
+  var lamps = List<Point>()
+  for i, is_lit in @is_lit {
+    if not is_lit { lamps.push(@hall.lamp(i)) }
+  }
+
+  lamps
+}
 
 // Plays a moment of the game, which should be no longer than a frame or two.
 pub fn Game.advance(edit self, steering: Vector, seconds: F64) -> Event? {
@@ -106,7 +116,7 @@ pub fn Game.advance(edit self, steering: Vector, seconds: F64) -> Event? {
     else => none
   }
 
-  @marks.push(Mark { event, at: @candle.position, step: @trail.steps.size })
+  @marks.push(Mark { event, at: @candle.position, seconds: @seconds, step: @trail.steps.size })
   event
 }
 
@@ -129,7 +139,7 @@ fn Game.glide(edit self, steering: Vector, seconds: F64) -> Event? {
     return Event.lamp_lit
   }
 
-  if @is_exit_open() and can_reach(@candle, @hall.exit(), @hall) {
+  if @is_exit_open() and @is_at_exit() {
     @begin(:escaped)
     return Event.escaped
   }

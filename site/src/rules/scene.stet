@@ -1,5 +1,5 @@
 // A game, and all the flames that show in it.
-import ./game { Event, Game }
+import ./game { Event, Game, reach }
 import ./multitude { Multitude, Phantom }
 import ./point { Point, tile }
 import ./vector { Vector }
@@ -79,6 +79,19 @@ pub fn Scene.advance(edit self, steering: Vector, seconds: F64) -> Event? {
   // A lamp's multitude comes up slowly, for the pleasure of it.
   for _, edit multitude in @of_lamps { multitude.fade(seconds / 3.0) }
   event
+}
+
+// Whether a reflection that moves just as the candle does has come to a dark lamp, which is the
+// moment when someone who's been following it finds out.
+pub fn Scene.is_decoy_at_lamp(self) -> Bool {
+  askew = Vector { x: 1.0, y: 2.0 }
+  lamps = @game.dark_lamps()
+  @of_candle.phantoms.any((_, phantom) => {
+    reflection = phantom.reflection
+    phantom.presence == 1.0
+      and lamps.any(lamp => reflection.position.is_within(reach / 2, lamp))
+      and reflection.turn(askew) == askew
+  })
 }
 
 // The flame is the candle or a lit lamp, or else a true reflection of one in this hall's mirrors.

@@ -1,0 +1,36 @@
+.tally { display: flex; gap: 2rem; margin: 0; }
+.tally div { display: flex; align-items: baseline; gap: 0.6rem; }
+.tally dd { margin: 0; color: var(--gold); font-size: 1.15rem; font-variant-numeric: lining-nums tabular-nums; }
+
+dt, .gauge span {
+  color: var(--faint);
+  font-size: 0.72rem;
+  font-weight: 400;
+  letter-spacing: 0.14em;
+  text-transform: uppercase;
+}
+
+/* Its height is fixed, or the hall would change size whenever the words took another line. */
+.dashboard {
+  display: grid;
+  grid-template-columns: 9rem minmax(0, 1fr) 9rem;
+  align-items: center;
+  gap: 0 2rem;
+  width: min(100%, 68rem);
+  height: 4rem;
+  margin: 0 auto;
+  padding: 0 1.5rem 0.6rem;
+}
+
+.dashboard p { margin: 0; font-size: 1.1rem; font-style: italic; line-height: 1.25; text-align: center; text-wrap: balance; }
+.alarming { --gold: var(--ember); color: var(--ember); }
+
+.track { position: relative; height: 4px; margin-top: 0.2rem; border-radius: 2px; background: #ffffff1f; }
+.fill { height: 100%; border-radius: inherit; background: var(--gold); box-shadow: 0 0 8px var(--gold); }
+.limit { position: absolute; top: -4px; width: 2px; height: 12px; background: var(--faint); }
+
+@media (max-width: 720px) {
+  .tally { justify-content: space-between; gap: 1rem; }
+  .dashboard { grid-template: 3.4rem auto / 1fr 1fr; height: 6.4rem; padding-inline: 1rem; }
+  .dashboard p { grid-area: 1 / 1 / 2 / 3; font-size: 1rem; }
+}

@@ -1,0 +1,61 @@
+import test_tabs
+import ./visitor { Visitor }
+
+with test_tabs
+
+test "lighting a lamp is counted, dazzles the player, and adds the lamp's reflections" {
+  set_time_limit(2m)
+  var visitor = Visitor()
+  expect visitor.tally() == ["0 of 2", "2", "0:01"]
+  lamp = visitor.twin.game.hall.lamp(0)
+  visitor.walk_to(lamp)
+  expect visitor.tally()[0] == "1 of 2"
+  expect visitor.narration() == "The lamp catches! Dazzled, you stray a few steps…"
+
+  visitor.wait_to_wake()
+  expect visitor.narration() == "Find yourself again. The lamps’ flames never move."
+  hall = visitor.twin.game.hall
+  added = visitor.twin.flames()
+    .filter(flame => flame.origin == :lamp(0) and hall.contains(flame.position))
+  expect added.size > 12 and added.all(flame => visitor.sees_flame_at(flame.position))
+}
+
+test "no flame can be seen at the moment when the candle strays" {
+  set_time_limit(2m)
+  var visitor = Visitor()
+  visitor.walk_to(visitor.twin.game.hall.lamp(0))
+  while visitor.twin.game.seconds_in_phase < 2.2 { visitor.hold([]) }
+  expect not visitor.twin.flames().any(flame => visitor.sees_flame_at(flame.position))
+}
+
+test "a knock is explained for a few seconds, and weakens the flame until it recovers" {
+  set_time_limit(2m)
+  var visitor = Visitor()
+  while visitor.twin.game.knocks() == 0 { visitor.hold(["up"]) }
+  expect visitor.narration() == "Glass. Wherever two flames touch, there’s a mirror between them."
+  expect 50 < visitor.gauge("Flame") < 90
+  visitor.hold([], frames: 45)
+  expect visitor.narration().starts_with("Which flame is yours?")
+  expect visitor.gauge("Flame") == 100 and visitor.gauge("Pace") == 0
+}
+
+test "going too fast brings a warning, and a snuffed flame costs a match" {
+  set_time_limit(2m)
+  var visitor = Visitor()
+  while not visitor.twin.game.candle.is_too_fast() { visitor.hold(["down"]) }
+  expect visitor.narration() == "Too fast! Ease off, or the flame will die."
+  expect visitor.gauge("Pace") > 57
+  visitor.hold(["down"], frames: 20)
+  expect visitor.narration() == "The flame is out. You stumble about, feeling for a match…"
+  expect visitor.gauge("Flame") == 0
+  visitor.wait_to_wake()
+  expect visitor.tally()[1] == "1" and visitor.gauge("Flame") == 100
+}
+
+test "the exit says why it's shut" {
+  set_time_limit(2m)
+  var visitor = Visitor()
+  visitor.walk_to(visitor.twin.game.hall.exit())
+  visitor.hold([], frames: 45)
+  expect visitor.narration() == "The door stays shut until every lamp is lit."
+}

@@ -17,6 +17,14 @@
 body, main { background: var(--night); color: var(--parchment); }
 h1, h2 { font-weight: 400; letter-spacing: 0; }
 
+dt, .caption {
+  color: var(--faint);
+  font-size: 0.72rem;
+  font-weight: 400;
+  letter-spacing: 0.14em;
+  text-transform: uppercase;
+}
+
 main {
   display: grid;
   grid-template: auto minmax(0, 1fr) auto / minmax(0, 1fr);
@@ -33,7 +41,12 @@ main > header {
 
 main > header h1 { margin: 0; font-size: 1.35rem; }
 
-canvas { width: 100%; height: 100%; }
+/* The mask keeps a glow from ending in a hard line at the canvas's edge. */
+canvas {
+  width: 100%;
+  height: 100%;
+  mask: linear-gradient(transparent, black 14px, black calc(100% - 14px), transparent);
+}
 
 @media (max-width: 720px) {
   main > header { grid-template-columns: 1fr auto; padding-inline: 1rem; }

@@ -2,14 +2,6 @@
 .tally div { display: flex; align-items: baseline; gap: 0.6rem; }
 .tally dd { margin: 0; color: var(--gold); font-size: 1.15rem; font-variant-numeric: lining-nums tabular-nums; }
 
-dt, .gauge span {
-  color: var(--faint);
-  font-size: 0.72rem;
-  font-weight: 400;
-  letter-spacing: 0.14em;
-  text-transform: uppercase;
-}
-
 /* Its height is fixed, or the hall would change size whenever the words took another line. */
 .dashboard {
   display: grid;

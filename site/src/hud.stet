@@ -53,7 +53,7 @@ view Gauge(label: Str, percent: Int, is_alarming: Bool, limit: Int? = none) {
     aria-label={label}
     aria-valuenow={percent}
   >
-    <span>{label}</span>
+    <span class="caption">{label}</span>
     <div class="track">
       <div class="fill" style.width="{percent}%"></div>
       if limit is some(mark) { <div class="limit" style.left="{mark}%"></div> }

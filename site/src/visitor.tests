@@ -9,9 +9,16 @@ import ./rules/mirror { is_clear }
 import ./rules/player
 import ./rules/point { Point }
 import ./rules/scene { Scene }
-import ./rules/vector { Vector }
+import ./rules/vector { Vector, distance }
 
-pub data Visitor { tab: BrowserTab, twin: Scene, held: Set<Text> = Set() }
+pub data Visitor {
+  tab: BrowserTab,
+  twin: Scene,
+  held: Set<Text> = Set(),
+  // These are counted here, to check the page's own figures.
+  tiles_walked: F64 = 0.0,
+  ticks_awake: Int = 0,
+}
 
 pub fn Visitor.new(level: Level = :vestibule, seed: Int = 1) -> Visitor {
   tab = open_blank_tab()
@@ -21,6 +28,12 @@ pub fn Visitor.new(level: Level = :vestibule, seed: Int = 1) -> Visitor {
   var visitor = Visitor { tab, twin: Scene(Game(Hall(level, seed), seed)) }
   visitor.hold([], frames: 30)
   visitor
+}
+
+// Call this when the page has just entered a hall. It waits until the player can steer.
+pub fn Visitor.start_twin(edit self, level: Level, seed: Int) {
+  @twin = Scene(Game(Hall(level, seed), seed))
+  @wait_to_wake()
 }
 
 // Holds down just these arrow keys, for some tenths of a second.
@@ -45,7 +58,14 @@ fn axis(keys: [Text], backward: Str, forward: Str) -> F64 {
 // Lets the page run, while the twin is steered as the page should be.
 pub fn Visitor.pass_time(edit self, steering: Vector, frames: Int) {
   wait(100ms * frames)
-  for _ in 0..frames * 4 { _ = @twin.advance(steering, 0.025) }
+  for _ in 0..frames * 4 {
+    (was_awake, before) = (@twin.game.phase == :gliding, @twin.game.candle.position)
+    _ = @twin.advance(steering, 0.025)
+    if was_awake {
+      @tiles_walked += distance(before, @twin.game.candle.position)
+      @ticks_awake += 1
+    }
+  }
 }
 
 // Steers to the goal in short pushes. It stops there, or as soon as the game takes over.
@@ -71,6 +91,13 @@ pub fn Visitor.walk_to(edit self, goal: Point) {
 pub fn Visitor.wait_to_wake(edit self) {
   while @twin.game.phase is :blinded(_) { @hold([]) }
   @hold([], frames: 8)
+}
+
+pub fn Visitor.finish(edit self) {
+  while not @twin.game.is_over() {
+    @wait_to_wake()
+    @walk_to(player.next_goal(@twin.game))
+  }
 }
 
 // Rushes down the longest clear run, again and again, until the flame goes out.

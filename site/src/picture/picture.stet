@@ -1,10 +1,11 @@
 // Puts the picture together, from the floor up.
 import browser
 import ../rules/game { Game }
-import ../rules/scene { Scene }
+import ../rules/scene { Flame, Scene }
 import ../rules/vector { Vector }
 import ./brush { Brush, gold, ramp, tint }
 import ./flames { Look }
+import ./plan
 import ./room
 import ./sprites { Sprites }
 
@@ -21,7 +22,7 @@ pub fn draw(brush: Brush, scene: Scene, sprites: Sprites) {
   burning = scene.flames()
   looks = burning.map(flame => {
     look = flames.look_of(flame, game)
-    Look { ..look, alpha: look.alpha * sight(game) }
+    Look { ..look, alpha: look.alpha * sight(flame, game) }
   })
 
   // Light adds up the same in any order, so the real flame is neither above nor below the rest.
@@ -31,6 +32,7 @@ pub fn draw(brush: Brush, scene: Scene, sprites: Sprites) {
   room.draw_inlay(brush, game.hall)
   pen.global_composite_operation = :lighter
   room.draw_glimmer(brush, game.hall)
+  if game.is_over() { plan.draw(brush, game) }
   room.draw_walls(brush)
   room.draw_doors(brush, game)
   room.draw_lamps(brush, game)
@@ -48,11 +50,13 @@ fn draw_dazzle(brush: Brush, game: Game) {
   brush.stroke_circle(place, 0.3 + 4.0 * age, tint(gold, 0.35 * strength), 0.02)
 }
 
-// How well the flames can be seen, from 0 to 1. The candle only strays while it's 0.
-fn sight(game: Game) -> F64 {
+// How well a flame can be seen, from 0 to 1. The candle only strays while it's 0 for them all, and
+// the real ones only stand out once the game is over.
+fn sight(flame: Flame, game: Game) -> F64 {
   match game.phase {
     :blinded(cause) => ramp(cause.seconds - game.seconds_in_phase, 0.3, 0.9)
     :gliding => ramp(game.seconds_in_phase, 0.0, 0.7)
-    :escaped | :lost => 1.0
+    :escaped | :lost if flame.phantom is none => 1.0
+    :escaped | :lost => ramp(game.seconds_in_phase, 2.0, 0.2)
   }
 }

@@ -31,6 +31,7 @@ pub type Candle {
 pub fn Candle.new(position: Point) -> Candle { Candle { position } }
 pub fn Candle.is_out(self) -> Bool { @strength <= 0.0 }
 pub fn Candle.is_too_fast(self) -> Bool { @velocity.length() > calm_speed }
+pub fn Candle.halt(edit self) { @velocity = Vector {} }
 
 // Moves the candle, and returns the velocity that it lost if it knocked against the glass.
 pub fn Candle.glide(edit self, steering: Vector, seconds: F64, mirrors: [Mirror]) -> Vector? {

@@ -166,6 +166,7 @@ fn Game.begin(edit self, phase: Phase) {
     @is_exit_open() and can_reach(@candle, @hall.exit(), @hall)
   }
 
+  @candle.halt()
   @phase = phase
   @seconds_in_phase = 0.0
 }

@@ -1,0 +1,33 @@
+.results {
+  display: flex;
+  flex-wrap: wrap;
+  align-items: center;
+  justify-content: space-between;
+  gap: 0.7rem 2rem;
+  width: min(100%, 76rem);
+  margin: 0 auto;
+  padding: 0 1.5rem 1rem;
+  animation: appear 1s;
+}
+
+h2 { margin: 0; color: var(--gold); font-size: 1.6rem; }
+
+.figures { display: flex; gap: 1.6rem; margin: 0; }
+.figures dd { margin: 0; font-size: 1.3rem; font-variant-numeric: lining-nums; }
+
+.legend { display: flex; flex-wrap: wrap; gap: 0 0.9rem; margin: 0; padding: 0; color: var(--faint); font-size: 0.82rem; list-style: none; }
+.legend li { display: flex; align-items: center; gap: 0.35rem; margin: 0; }
+.legend li::before { content: ""; width: 1rem; }
+.glass::before { border-top: 3px solid var(--silver); }
+.steered::before { border-top: 3px solid var(--gold); }
+.strayed::before { border-top: 3px dotted #c3a6ff; }
+.legend .knock::before { content: "✕"; width: auto; color: var(--ember); }
+.legend .snuffed::before { width: 0.7rem; height: 0.7rem; border: 2px solid var(--ember); border-radius: 50%; }
+
+@keyframes appear { from { opacity: 0; } }
+
+@media (max-width: 720px) {
+  .results { gap: 0.5rem 1rem; padding-inline: 1rem; }
+  h2 { font-size: 1.3rem; }
+  .figures dd { font-size: 1.1rem; }
+}

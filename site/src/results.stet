@@ -1,0 +1,56 @@
+// What's shown under the floor plan when a game is over.
+import ./hud { clock_text }
+import ./play
+
+pub view Results() {
+  live level = play.scene.game.hall.level
+  live has_escaped = play.scene.game.phase == :escaped
+
+  <footer class="results">
+    <div>
+      <h2>
+        if @has_escaped { "You found the way out" } else { "Your last flame is out" }
+      </h2>
+      <Legend/>
+    </div>
+    <Figures/>
+    <div class="row">
+      if not @has_escaped {
+        <button class="primary" autofocus on.click={play.enter_new(@level)}>
+          "Try a new hall"
+        </button>
+      } else if @level.next() is some(next) {
+        <button class="primary" autofocus on.click={play.enter_new(next)}>
+          "On to {next.title}"
+        </button>
+      } else {
+        <button class="primary" autofocus on.click={play.enter_new(@level)}>
+          "Another labyrinth"
+        </button>
+      }
+      <button on.click={play.enter_again()}>"Same hall again"</button>
+    </div>
+  </footer>
+}
+
+view Figures() {
+  live time = clock_text(play.scene.game.seconds)
+  live tiles = play.scene.game.trail.length().to_fixed(0)
+  live knocks = play.scene.game.knocks()
+
+  <dl class="figures">
+    <div><dt>"Time"</dt><dd>{@time}</dd></div>
+    <div><dt>"Tiles"</dt><dd>{@tiles}</dd></div>
+    <div><dt>"Knocks"</dt><dd>{@knocks}</dd></div>
+  </dl>
+}
+
+view Legend() {
+  <ul class="legend" aria-label="Key to the floor plan">
+    <li class="glass">"mirror"</li>
+    <li class="steered">"your path"</li>
+    <li class="strayed">"in the dark"</li>
+    <li class="knock">"knock"</li>
+    <li class="snuffed">"went out"</li>
+  </ul>
+}

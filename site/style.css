@@ -40,9 +40,12 @@ main > header {
 }
 
 main > header h1 { margin: 0; font-size: 1.35rem; }
+main > footer { grid-row: 3; }
+.tools { display: flex; justify-self: end; }
 
 /* The mask keeps a glow from ending in a hard line at the canvas's edge. */
 canvas {
+  grid-row: 2;
   width: 100%;
   height: 100%;
   mask: linear-gradient(transparent, black 14px, black calc(100% - 14px), transparent);

@@ -1,6 +1,8 @@
 // The game that's being played.
+import ./invitation { Invitation }
 import ./narrator
-import ./rules/game { Game }
+import ./records
+import ./rules/game { Event, Game }
 import ./rules/hall { Hall }
 import ./rules/level { Level }
 import ./rules/scene { Scene }
@@ -9,23 +11,40 @@ import ./rules/vector { Vector }
 // A long frame is played in several steps of at most this many seconds.
 const longest_step = 0.025
 
-pub var scene = Scene(Game(Hall(:vestibule, 1), 1))
-var seed = 1
+// This is none until a hall has been entered, and `scene` only holds a place until then.
+pub var entered: Invitation? = none
+pub var scene = scene_for(Invitation { level: :vestibule, seed: 0 })
 
-pub fn enter(level: Level, hall_seed: Int) {
-  @seed = hall_seed
-  @scene = Scene(Game(Hall(level, hall_seed), hall_seed))
+// A game waits, just as it was left, while the player is in the foyer.
+pub var is_in_foyer = true
+pub live can_resume = @entered is not none and not @scene.game.is_over()
+
+pub fn scene_for(hall: Invitation) -> Scene { Scene(Game(Hall(hall.level, hall.seed), hall.seed)) }
+
+pub fn enter(hall: Invitation) {
+  @entered = hall
+  @scene = scene_for(hall)
+  @is_in_foyer = false
   narrator.fall_silent()
 }
 
-pub fn enter_new(level: Level) { enter(level, Random.below(1_000_000)) }
-pub fn enter_again() { enter(@scene.game.hall.level, @seed) }
+pub fn enter_new(level: Level) { enter(Invitation.random(level)) }
+pub fn enter_again() { enter(@entered else return) }
+pub fn go_to_foyer() { @is_in_foyer = true }
+pub fn resume() { @is_in_foyer = false }
 
 pub fn advance(steering: Vector, seconds: F64) {
   steps = (seconds / longest_step).ceil().to_int_clamped(1, 10)
   for _ in 0..steps {
-    if @scene.advance(steering, seconds / F64(steps)) is some(event) { narrator.hear(event) }
+    if @scene.advance(steering, seconds / F64(steps)) is some(event) { react_to(event) }
   }
 
   narrator.watch(@scene)
+}
+
+fn react_to(event: Event) {
+  narrator.hear(event)
+  if event == :escaped {
+    records.note_escape(@scene.game.hall.level, @scene.game.seconds)
+  }
 }

@@ -1,6 +1,19 @@
 // What's shown under the floor plan when a game is over.
+import icons { Icon }
+import widgets/toasts
 import ./hud { clock_text }
 import ./play
+
+action copy_link() {
+  skip if running
+
+  link = (play.entered else return).link()
+  if await Clipboard.write(link) {
+    toasts.show("Copied. The link leads to this very hall.", kind: :success)
+  } else {
+    toasts.show("This browser wouldn’t copy it. The link is {link}", duration: 0s)
+  }
+}
 
 pub view Results() {
   live level = play.scene.game.hall.level
@@ -29,6 +42,14 @@ pub view Results() {
         </button>
       }
       <button on.click={play.enter_again()}>"Same hall again"</button>
+      <button
+        class="icon"
+        aria-label="Copy a link to this hall"
+        data-tip="Copy a link to this hall"
+        on.click={copy_link()}
+      >
+        <Icon name={icons.link}/>
+      </button>
     </div>
   </footer>
 }

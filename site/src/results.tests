@@ -29,6 +29,12 @@ test "the exit shows the true floor plan, the path and the figures, and leads to
   expect tab.texts(css(".figures dd")) == [time, visitor.tiles_walked.to_fixed(0), "1"]
   tab.press("enter")
   expect tab.texts(css("h1")) == ["The Gallery"] and visitor.tally() == ["0 of 3", "2", "0:00"]
+
+  // The time is remembered, and the next hall is the one to start in.
+  tab.visit("/")
+  expect tab.texts(css(".doorway small"))[..2] == ["2 lamps · best {time}", "3 lamps"]
+  tab.click("Light the candle")
+  expect tab.texts(css("h1")) == ["The Gallery"]
 }
 
 test "losing the last flame ends the game, and the same hall can be tried again" {
@@ -41,6 +47,11 @@ test "losing the last flame ends the game, and the same hall can be tried again"
 
   expect visitor.tab.texts(css("h2")) == ["Your last flame is out"]
   expect visitor.tally()[1] == "0" and visitor.tab.is_visible("Try a new hall")
+
+  expect visitor.tab.stored(:local, "which-flame.records") is none
+
+  visitor.tab.click("Copy a link to this hall")
+  expect (visitor.tab.copied() else "").ends_with("/?hall=vestibule&seed=1")
 
   visitor.tab.click("Same hall again")
   visitor.start_twin(:vestibule, 1)

@@ -1,6 +1,7 @@
 // The canvas, and the loop that plays and draws each frame.
 import browser
 import ./controls
+import ./foyer
 import ./picture/brush { Brush }
 import ./picture/camera { Camera }
 import ./picture/picture
@@ -24,10 +25,15 @@ fn run(canvas: HTMLCanvasElement) {
     last_frame = now
 
     (width, height) = (F64(canvas.client_width), F64(canvas.client_height))
-    camera = Camera.fitting(play.scene.game.hall.level, width, height)
-    play.advance(camera.direction_in_hall(controls.steering()), seconds)
-
-    pixel_ratio = min(window.device_pixel_ratio, 2.0)
-    picture.draw(Brush { pen, camera, pixel_ratio, clock: now / 1000.0 }, play.scene, sprites)
+    (pixel_ratio, clock) = (min(window.device_pixel_ratio, 2.0), now / 1000.0)
+    if play.is_in_foyer {
+      camera = Camera.filling(foyer.backdrop.game.hall.level, width, height)
+      foyer.drift(seconds)
+      picture.draw(Brush { pen, camera, pixel_ratio, clock }, foyer.backdrop, sprites)
+    } else {
+      camera = Camera.fitting(play.scene.game.hall.level, width, height)
+      play.advance(camera.direction_in_hall(controls.steering()), seconds)
+      picture.draw(Brush { pen, camera, pixel_ratio, clock }, play.scene, sprites)
+    }
   }
 }

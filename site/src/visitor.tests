@@ -24,7 +24,8 @@ pub fn Visitor.new(level: Level = :vestibule, seed: Int = 1) -> Visitor {
   tab = open_blank_tab()
   tab.set_frame_rate(10)
   tab.resize(740, 480)
-  tab.visit("/")
+  tab.visit("/?hall={level.name}&seed={seed}")
+  tab.click("Enter the hall you were sent")
   var visitor = Visitor { tab, twin: Scene(Game(Hall(level, seed), seed)) }
   visitor.hold([], frames: 30)
   visitor

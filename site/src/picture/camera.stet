@@ -26,6 +26,13 @@ pub fn Camera.fitting(level: Level, width: F64, height: F64) -> Camera {
   }
 }
 
+// Close enough that the floor fills the canvas, and the walls are out of sight.
+pub fn Camera.filling(level: Level, width: F64, height: F64) -> Camera {
+  camera = Camera.fitting(level, width, height)
+  cover = max(max(width, height) / camera.size.x, min(width, height) / camera.size.y)
+  Camera { ..camera, pixels_per_tile: max(cover * 1.03, 1.0) }
+}
+
 pub fn Camera.direction_on_screen(self, direction: Vector) -> Vector {
   if @is_turned { Vector { x: direction.y, y: -direction.x } } else { direction }
 }

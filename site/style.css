@@ -43,14 +43,6 @@ main > header h1 { margin: 0; font-size: 1.35rem; }
 main > footer { grid-row: 3; }
 .tools { display: flex; justify-self: end; }
 
-/* The mask keeps a glow from ending in a hard line at the canvas's edge. */
-canvas {
-  grid-row: 2;
-  width: 100%;
-  height: 100%;
-  mask: linear-gradient(transparent, black 14px, black calc(100% - 14px), transparent);
-}
-
 @media (max-width: 720px) {
   main > header { grid-template-columns: 1fr auto; padding-inline: 1rem; }
   main > header dl { grid-area: 2 / 1 / 3 / 3; }

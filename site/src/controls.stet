@@ -10,13 +10,46 @@ table direction_of(code: Str) -> Vector? {
   else                   => none
 }
 
+// A drag works like a joystick, from wherever it began. Steering toward the pointer would give
+// away which flame is real. These are in pixels.
+pub const stick_radius = 56.0
+const dead_zone = 8.0
+
+pub data Drag { pointer: Int, anchor: Vector, at: Vector, has_moved: Bool = false }
+
 var held_keys = Set<Text>()
+pub var drag: Drag? = none
 
 // The way to go on the screen.
 pub fn steering() -> Vector {
-  var sum = Vector {}
+  var sum = @drag.map(pull_of) else Vector {}
   for code in @held_keys { sum += direction_of(code) else Vector {} }
   sum
+}
+
+fn pull_of(held: Drag) -> Vector {
+  pull = held.at - held.anchor
+  if pull.length() < dead_zone { Vector {} } else { pull / stick_radius }
+}
+
+pub fn begin_drag(event: PointerEvent) {
+  if @drag is not none or event.button != 0 { return }
+  at = Vector { x: event.x, y: event.y }
+  @drag = Drag { pointer: event.id, anchor: at, at }
+}
+
+pub fn move_drag(event: PointerEvent) {
+  if edit @drag is some(held) and held.pointer == event.id {
+    held.at = Vector { x: event.x, y: event.y }
+    if (held.at - held.anchor).length() >= dead_zone { held.has_moved = true }
+
+    // The anchor is towed along behind a long drag, so that turning back takes effect at once.
+    held.anchor = held.at + (held.anchor - held.at).limited_to(stick_radius)
+  }
+}
+
+pub fn end_drag(event: PointerEvent) {
+  if @drag?.pointer == event.id { @drag = none }
 }
 
 pub fn press(event: KeyEvent) {
@@ -27,10 +60,15 @@ pub fn press(event: KeyEvent) {
 
 pub fn release(event: KeyEvent) { @held_keys.swap_remove(event.code) }
 
+pub fn let_go() {
+  @held_keys = Set<Text>()
+  @drag = none
+}
+
 // A key that's let go in another window is never reported.
 task let_go_on_blur {
   loop {
     await Window.wait_for(["blur"])
-    @held_keys = Set<Text>()
+    let_go()
   }
 }

@@ -30,7 +30,7 @@ pub view Foyer() {
       "Work out which, light every lamp, and find the way out."
     </p>
     <FirstChoice/>
-    <p class="hint">"Steer with the arrow keys or W A S D. Go gently."</p>
+    <p class="hint">"Steer with the arrow keys, or drag anywhere. Go gently."</p>
     <ul aria-label="Halls">
       for level in Level.all { <li><Doorway level={level}/></li> }
     </ul>

@@ -12,7 +12,21 @@ import ./play
 const longest_frame_ms = 100.0
 
 pub view Stage() {
-  <canvas role="img" aria-label="The hall, seen from above" on.mount={await run(element)}></canvas>
+  <div class="stage">
+    <canvas
+      role="img"
+      aria-label="The hall, seen from above"
+      on.mount={await run(element)}
+      on.pointerdown={controls.begin_drag(event)}
+      on.pointermove={controls.move_drag(event)}
+      on.pointerup={controls.end_drag(event)}
+      on.pointercancel={controls.end_drag(event)}
+    ></canvas>
+    if controls.drag is some(drag) and drag.has_moved {
+      <div class="stick" style.left="{drag.anchor.x}px" style.top="{drag.anchor.y}px" style.width="{2.0 * controls.stick_radius}px"></div>
+      <div class="stick knob" style.left="{drag.at.x}px" style.top="{drag.at.y}px"></div>
+    }
+  </div>
 }
 
 fn run(canvas: HTMLCanvasElement) {

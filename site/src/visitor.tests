@@ -20,10 +20,16 @@ pub data Visitor {
   ticks_awake: Int = 0,
 }
 
-pub fn Visitor.new(level: Level = :vestibule, seed: Int = 1) -> Visitor {
+pub fn Visitor.new(level: Level = :vestibule, seed: Int = 1, is_on_phone: Bool = false) -> Visitor {
   tab = open_blank_tab()
   tab.set_frame_rate(10)
-  tab.resize(740, 480)
+  if is_on_phone {
+    tab.add_touch_screen()
+    tab.resize(390, 700)
+  } else {
+    tab.resize(740, 480)
+  }
+
   tab.visit("/?hall={level.name}&seed={seed}")
   tab.click("Enter the hall you were sent")
   var visitor = Visitor { tab, twin: Scene(Game(Hall(level, seed), seed)) }

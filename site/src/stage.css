@@ -1,0 +1,23 @@
+.stage { position: relative; grid-row: 2; overflow: hidden; }
+
+/* The mask keeps a glow from ending in a hard line at the canvas's edge. */
+canvas {
+  display: block;
+  width: 100%;
+  height: 100%;
+  mask: linear-gradient(transparent, black 14px, black calc(100% - 14px), transparent);
+  touch-action: none;
+  user-select: none;
+  -webkit-tap-highlight-color: transparent;
+}
+
+.stick {
+  position: absolute;
+  aspect-ratio: 1;
+  border: 1px solid #ffffff38;
+  border-radius: 50%;
+  translate: -50% -50%;
+  pointer-events: none;
+}
+
+.knob { width: 30px; background: #ffffff1c; }

@@ -48,8 +48,12 @@ pub fn move_drag(event: PointerEvent) {
   }
 }
 
-pub fn end_drag(event: PointerEvent) {
-  if @drag?.pointer == event.id { @drag = none }
+// Returns true if the pointer never moved, which makes it a tap.
+pub fn end_drag(event: PointerEvent) -> Bool {
+  held = copy @drag else return false
+  if held.pointer != event.id { return false }
+  @drag = none
+  not held.has_moved
 }
 
 pub fn press(event: KeyEvent) {

@@ -7,6 +7,7 @@ test "lighting a lamp is counted, dazzles the player, and adds the lamp's reflec
   set_time_limit(2m)
   var visitor = Visitor()
   expect visitor.tally() == ["0 of 2", "2", "0:01"]
+  expect visitor.narration().starts_with("Which flame is yours?")
   lamp = visitor.twin.game.hall.lamp(0)
   visitor.walk_to(lamp)
   expect visitor.tally()[0] == "1 of 2"
@@ -35,7 +36,7 @@ test "a knock is explained for a few seconds, and weakens the flame until it rec
   expect visitor.narration() == "Glass. Wherever two flames touch, there’s a mirror between them."
   expect 50 < visitor.gauge("Flame") < 90
   visitor.hold([], frames: 45)
-  expect visitor.narration().starts_with("Which flame is yours?")
+  expect visitor.narration().starts_with("Carry your flame to a dark lamp.")
   expect visitor.gauge("Flame") == 100 and visitor.gauge("Pace") == 0
 }
 

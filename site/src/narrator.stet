@@ -1,6 +1,7 @@
 // The line of text under the hall, which says what's happening and what to do.
 import ./rules/game { Event, Game }
-import ./rules/scene { Scene }
+import ./rules/guess { penalty_seconds }
+import ./rules/scene { Flame, Scene }
 
 // Something that's worth saying for a few seconds, in place of the usual advice.
 var remark: Text? = none
@@ -26,6 +27,24 @@ pub fn hear(event: Event) {
   }
 }
 
+pub fn answer(flame: Flame) {
+  if flame.is_mine() {
+    say("Yes, that one is yours! For a moment, the glass around you gleams.")
+  } else {
+    say("No, that’s {describe(flame)}. The mistake costs {penalty_seconds} seconds.")
+  }
+}
+
+fn describe(flame: Flame) -> Text {
+  phantom = flame.phantom else return "a lamp"
+  whose = if flame.origin == :candle { "your" } else { "a lamp’s" }
+  "{whose} reflection in {phantom.reflection.mirrors.size.with_noun("mirror", "mirrors")}"
+}
+
+pub fn refuse_guess() {
+  say("You get one guess each time that you come out of the dark.")
+}
+
 pub fn watch(scene: Scene) {
   if scene.game.phase != :gliding or @remark is not none { return }
   if scene.game.is_at_exit() {
@@ -35,22 +54,31 @@ pub fn watch(scene: Scene) {
   }
 }
 
-pub fn narration(game: Game) -> Text {
+pub fn narration(scene: Scene) -> Text {
+  game = scene.game
   match game.phase {
     :blinded(:entering) => "You shield the candle, and take a few steps into the dark…"
     :blinded(:dazzled) => "The lamp catches! Dazzled, you stray a few steps…"
     :blinded(:snuffed) => "The flame is out. You stumble about, feeling for a match…"
     :gliding if game.candle.is_too_fast() => "Too fast! Ease off, or the flame will die."
-    :gliding => @remark else advice(game)
+    :gliding => @remark else advice(game, scene.can_guess())
     :escaped | :lost => ""
   }
 }
 
-fn advice(game: Game) -> Str {
+fn advice(game: Game, can_guess: Bool) -> Str {
   if game.is_exit_open() {
     return "Every lamp is lit. Find your flame, and carry it to the bright door."
   }
 
   if game.lamps_lit() > 0 { return "Find yourself again. The lamps’ flames never move." }
-  "Which flame is yours? Move a little, see which ones obey, and carry it to a lamp."
+  if not can_guess {
+    return "Carry your flame to a dark lamp. Where it meets a twin head-on, there’s glass."
+  }
+
+  if game.trail.steps.last()?.is_blind == true {
+    return "Which flame is yours? Use the arrow keys or drag, and see which ones obey."
+  }
+
+  "Carry your flame to a dark lamp. If you think you know which it is, tap it."
 }

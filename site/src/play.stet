@@ -42,6 +42,15 @@ pub fn advance(steering: Vector, seconds: F64) {
   narrator.watch(@scene)
 }
 
+pub fn guess(place: Vector) {
+  if @scene.game.phase != :gliding { return }
+  if not @scene.can_guess() {
+    narrator.refuse_guess()
+  } else if @scene.guess(place) is some(flame) {
+    narrator.answer(flame)
+  }
+}
+
 fn react_to(event: Event) {
   narrator.hear(event)
   if event == :escaped {

@@ -58,11 +58,16 @@ view Figures() {
   live time = clock_text(play.scene.game.seconds)
   live tiles = play.scene.game.trail.length().to_fixed(0)
   live knocks = play.scene.game.knocks()
+  live guesses = play.scene.guesses.size
+  live right_guesses = play.scene.guesses.count(guess => guess.flame.is_mine())
 
   <dl class="figures">
     <div><dt>"Time"</dt><dd>{@time}</dd></div>
     <div><dt>"Tiles"</dt><dd>{@tiles}</dd></div>
     <div><dt>"Knocks"</dt><dd>{@knocks}</dd></div>
+    if @guesses > 0 {
+      <div><dt>"Guessed"</dt><dd>"{@right_guesses} of {@guesses}"</dd></div>
+    }
   </dl>
 }
 

@@ -14,6 +14,7 @@ test "the exit shows the true floor plan, the path and the figures, and leads to
   var visitor = Visitor()
   tab = visitor.tab
   expect middles_of_panes(visitor).count(place => visitor.color_at(place).b < 90) >= 12
+  visitor.click_flame(visitor.twin.game.candle.position)
   visitor.hold(["up"], frames: 5)
   visitor.finish()
   expect tab.texts(css("h2")) == ["You found the way out"]
@@ -26,7 +27,7 @@ test "the exit shows the true floor plan, the path and the figures, and leads to
   }
 
   time = "0:{visitor.ticks_awake / 40}"
-  expect tab.texts(css(".figures dd")) == [time, visitor.tiles_walked.to_fixed(0), "1"]
+  expect tab.texts(css(".figures dd")) == [time, visitor.tiles_walked.to_fixed(0), "1", "1 of 1"]
   tab.press("enter")
   expect tab.texts(css("h1")) == ["The Gallery"] and visitor.tally() == ["0 of 3", "2", "0:00"]
 

@@ -7,6 +7,7 @@ import ./picture/camera { Camera }
 import ./picture/picture
 import ./picture/sprites { Sprites }
 import ./play
+import ./rules/vector { Vector }
 
 // A hidden tab gets no frames, so a longer gap than this counts as this.
 const longest_frame_ms = 100.0
@@ -19,14 +20,30 @@ pub view Stage() {
       on.mount={await run(element)}
       on.pointerdown={controls.begin_drag(event)}
       on.pointermove={controls.move_drag(event)}
-      on.pointerup={controls.end_drag(event)}
-      on.pointercancel={controls.end_drag(event)}
+      on.pointerup={if controls.end_drag(event) { guess_at(event) }}
+      on.pointercancel={_ = controls.end_drag(event)}
     ></canvas>
     if controls.drag is some(drag) and drag.has_moved {
-      <div class="stick" style.left="{drag.anchor.x}px" style.top="{drag.anchor.y}px" style.width="{2.0 * controls.stick_radius}px"></div>
+      <div
+        class="stick"
+        style.left="{drag.anchor.x}px"
+        style.top="{drag.anchor.y}px"
+        style.width="{2.0 * controls.stick_radius}px"
+      ></div>
       <div class="stick knob" style.left="{drag.at.x}px" style.top="{drag.at.y}px"></div>
     }
   </div>
+}
+
+// People point at the body of a flame, which is this many tiles above its wick.
+const flame_body = 0.1
+
+fn guess_at(event: PointerEvent) {
+  camera = Camera.fitting(play.scene.game.hall.level, event.width, event.height)
+  play.guess(camera.place_at(Vector {
+    x: event.x,
+    y: event.y + flame_body * camera.pixels_per_tile,
+  }))
 }
 
 fn run(canvas: HTMLCanvasElement) {

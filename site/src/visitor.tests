@@ -141,6 +141,14 @@ pub fn Visitor.pixel_of(self, place: Point) -> Vector {
   Camera.fitting(@twin.game.hall.level, box.width, box.height).pixel_of(Vector.of(place))
 }
 
+pub fn Visitor.click_flame(edit self, place: Point) {
+  pixel = @pixel_of(place)
+  @tab.point_at(css("canvas"), pixel.x, pixel.y - 5.0)
+  @tab.pointer_down()
+  @tab.pointer_up()
+  _ = @twin.guess(Vector.of(place))
+}
+
 pub fn Visitor.color_at(self, place: Point) -> TestColor {
   pixel = @pixel_of(place)
   @tab.color_at(css("canvas"), pixel.x, pixel.y)

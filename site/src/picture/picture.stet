@@ -3,6 +3,7 @@ import browser
 import ../rules/game { Game }
 import ../rules/scene { Flame, Scene }
 import ../rules/vector { Vector }
+import ./answer
 import ./brush { Brush, gold, ramp, tint }
 import ./flames { Look }
 import ./plan
@@ -38,6 +39,7 @@ pub fn draw(brush: Brush, scene: Scene, sprites: Sprites) {
   room.draw_lamps(brush, game)
   flames.draw_flames(brush, looks, sprites)
   flames.draw_sparks(brush, burning, game)
+  if scene.guesses.last() is some(guess) { answer.draw(brush, guess, game) }
   if game.phase == :blinded(:dazzled) { draw_dazzle(brush, game) }
 }
 

@@ -41,12 +41,13 @@ pub fn draw_walls(brush: Brush) {
 }
 
 pub fn ends_of(mirror: Mirror) -> List<Vector> { [Vector.of(mirror.from), Vector.of(mirror.to)] }
+pub fn middle_of(mirror: Mirror) -> Vector { Vector.of(mirror.from.plus(mirror.to)) / 2.0 }
 
 // The glass only shows as a sheen that drifts across the hall, wherever the candle may be.
 pub fn draw_glimmer(brush: Brush, hall: Hall) {
   brush.on_floor()
   for mirror in hall.panes() {
-    middle = Vector.of(mirror.from.plus(mirror.to)) / 2.0
+    middle = middle_of(mirror)
     sheen = ramp((middle.x * 0.7 + middle.y * 0.4 - brush.clock * 0.6).sin(), 0.2, 1.0)
     brush.stroke_line(ends_of(mirror), tint(silver, hall.level.glimmer * (0.3 + sheen)), 0.02)
   }

@@ -90,6 +90,8 @@ pub fn Game.is_exit_open(self) -> Bool { @is_lit.all(it => it) }
 pub fn Game.is_at_exit(self) -> Bool { can_reach(@candle, @hall.exit(), @hall) }
 pub fn Game.is_over(self) -> Bool { @phase is :escaped | :lost }
 pub fn Game.knocks(self) -> Int { @marks.count(mark => mark.event is :knock(_)) }
+pub fn Game.wakings(self) -> Int { @marks.count(mark => mark.event is :woke(_)) }
+pub fn Game.add_penalty(edit self, seconds: Int) { @seconds += F64(seconds) }
 
 pub fn Game.dark_lamps(self) -> List<Point> {
   var lamps = List<Point>()

@@ -1,5 +1,6 @@
 // A game, and all the flames that show in it.
 import ./game { Event, Game, reach }
+import ./guess { Guess, flame_at, penalty_seconds }
 import ./multitude { Multitude, Phantom }
 import ./point { Point, tile }
 import ./vector { Vector }
@@ -27,6 +28,7 @@ pub fn Flame.turn(self, direction: Vector) -> Vector {
 
 pub type Scene {
   pub readonly game: Game,
+  pub readonly guesses: List<Guess> = [],
   of_candle: Multitude,
   // The key is the lamp's index.
   of_lamps: Map<Int, Multitude> = Map(),
@@ -79,6 +81,19 @@ pub fn Scene.advance(edit self, steering: Vector, seconds: F64) -> Event? {
   // A lamp's multitude comes up slowly, for the pleasure of it.
   for _, edit multitude in @of_lamps { multitude.fade(seconds / 3.0) }
   event
+}
+
+pub fn Scene.can_guess(self) -> Bool {
+  @game.phase == :gliding and @guesses.last()?.waking != @game.wakings()
+}
+
+// Returns the flame that was picked, or none if there's no flame there or no guess to be had.
+pub fn Scene.guess(edit self, place: Vector) -> Flame? {
+  if not @can_guess() { return none }
+  flame = try flame_at(place, @flames())
+  if not flame.is_mine() { @game.add_penalty(penalty_seconds) }
+  @guesses.push(Guess { flame, waking: @game.wakings(), seconds: @game.seconds })
+  flame
 }
 
 // Whether a reflection that moves just as the candle does has come to a dark lamp, which is the

@@ -61,3 +61,20 @@ test "a flame moves the way that `turn` says" {
     expect after[i].position == flame.position.plus(flame.turn(step).to_point())
   }
 }
+
+test "there's one guess for each waking, and only a wrong one costs time" {
+  var scene = Scene(Game(Hall(:gallery, 3), 3))
+  expect scene.guess(Vector.of(scene.game.candle.position)) is none
+  rest(edit scene, 2)
+  started = scene.game.seconds
+  expect scene.guess(Vector { x: -5.0 }) is none and scene.can_guess()
+  expect scene.guess(Vector.of(scene.game.candle.position))?.is_mine() == true
+  expect scene.guess(Vector.of(scene.flames()[1].position)) is none
+  expect scene.game.seconds == started
+
+  _ = light_a_lamp(edit scene)
+  rest(edit scene, 3)
+  before = scene.game.seconds
+  expect scene.guess(Vector.of(scene.game.hall.lamp(0)))?.origin == :lamp(0)
+  expect scene.game.seconds == before + 20.0
+}

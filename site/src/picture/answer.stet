@@ -1,0 +1,58 @@
+// Draws the answer to a guess.
+import browser
+import ../rules/game { Game }
+import ../rules/guess { Guess, answer_seconds }
+import ../rules/multitude { Phantom }
+import ../rules/vector { Vector }
+import ./brush { Brush, ember, gold, ramp, silver, tint }
+import ./room
+
+pub fn draw(brush: Brush, guess: Guess, game: Game) {
+  age = guess.age_in(game) else return
+  alpha = ramp(age, answer_seconds, answer_seconds - 1.5)
+  brush.on_floor()
+  if guess.flame.is_mine() {
+    draw_reward(brush, game, age, alpha)
+    return
+  }
+
+  brush.stroke_circle(Vector.of(guess.flame.position), 0.3, tint(ember, alpha), 0.03)
+  if guess.flame.phantom is some(phantom) { draw_light_path(brush, phantom, age, alpha) }
+}
+
+// A ring goes with the candle for a while, and the glass around it gleams.
+fn draw_reward(brush: Brush, game: Game, age: F64, alpha: F64) {
+  candle = Vector.of(game.candle.position)
+  brush.stroke_circle(candle, 0.34 + ramp(age, 0.4, 0.0), tint(gold, alpha), 0.035)
+  for mirror in game.hall.panes() {
+    nearness = ramp((room.middle_of(mirror) - candle).length(), 2.6, 1.2)
+    brush.stroke_line(room.ends_of(mirror), tint(silver, 0.8 * nearness * alpha), 0.035)
+  }
+}
+
+// A ray runs from the source to each mirror in turn. Seen from the last, it seems to come from the
+// reflection, along the dashed line.
+fn draw_light_path(brush: Brush, phantom: Phantom, age: F64, alpha: F64) {
+  reflection = phantom.reflection
+  var from = Vector.of(reflection.source)
+  brush.stroke_circle(from, 0.3, tint(gold, alpha), 0.03)
+  for i, bounce in phantom.ray {
+    arrived = ramp(age - 0.3 * F64(i), 0.0, 0.3)
+    brush.stroke_line(
+      [from, from + (bounce.at - from) * arrived],
+      tint(gold, alpha * arrived),
+      0.025,
+    )
+    brush.stroke_line(
+      room.ends_of(reflection.mirrors[i]),
+      tint(silver, 0.8 * alpha * arrived),
+      0.04,
+    )
+    from = bounce.at
+  }
+
+  arrived = ramp(age - 0.3 * F64(phantom.ray.size), 0.0, 0.3)
+  brush.pen.set_line_dash([0.08, 0.1])
+  brush.stroke_line([from, Vector.of(reflection.position)], tint(ember, alpha * arrived), 0.025)
+  brush.pen.set_line_dash([])
+}

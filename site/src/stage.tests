@@ -1,0 +1,53 @@
+import test_tabs { css }
+import ./rules/point { Point }
+import ./rules/scene { Flame }
+import ./visitor { Visitor }
+
+with test_tabs
+
+fn reflection_in(visitor: Visitor, mirrors: Int) -> Flame {
+  hall = visitor.twin.game.hall
+  visitor.twin.flames().first_where(flame => {
+    flame.phantom?.reflection.mirrors.size == mirrors and hall.contains(flame.position)
+  }) else panic("there's no such reflection")
+}
+
+test "clicking the real flame rings it for a while, and a second guess is refused" {
+  set_time_limit(2m)
+  var visitor = Visitor()
+  candle = visitor.twin.game.candle.position
+  on_ring = candle.plus(Point { x: 3_400 })
+  expect visitor.color_at(on_ring).r < 180
+  visitor.click_flame(candle)
+  visitor.hold([], frames: 8)
+  expect visitor.narration().starts_with("Yes, that one is yours!")
+  expect visitor.color_at(on_ring).r > 220
+
+  visitor.click_flame(reflection_in(visitor, 1).position)
+  expect visitor.narration() == "You get one guess each time that you come out of the dark."
+  visitor.hold([], frames: 55)
+  expect visitor.color_at(on_ring).r < 180 and visitor.tally()[2] == "0:07"
+}
+
+test "clicking a reflection costs twenty seconds, and shows the mirrors that made it" {
+  set_time_limit(2m)
+  var visitor = Visitor()
+  flame = reflection_in(visitor, 3)
+  visitor.click_flame(flame.position)
+  visitor.hold([], frames: 15)
+  expect visitor.narration()
+    == "No, that’s your reflection in 3 mirrors. The mistake costs 20 seconds."
+  expect visitor.tally()[2] == "0:22"
+  for bounce in flame.phantom?.ray else [] { expect visitor.color_at(bounce.at.to_point()).b > 150 }
+}
+
+test "a drag that starts and ends on a flame isn't a guess" {
+  visitor = Visitor()
+  (tab, pixel) = (visitor.tab, visitor.pixel_of(reflection_in(visitor, 2).position))
+  tab.point_at(css("canvas"), pixel.x, pixel.y)
+  tab.pointer_down()
+  tab.point_at(css("canvas"), pixel.x + 20.0, pixel.y)
+  tab.point_at(css("canvas"), pixel.x, pixel.y)
+  tab.pointer_up()
+  expect visitor.narration().starts_with("Which flame is yours?") and visitor.tally()[2] == "0:01"
+}

@@ -39,9 +39,11 @@ main > header {
   padding: 0.6rem 1.5rem 0;
 }
 
+main > header.floating { position: fixed; right: 0; z-index: 1; }
 main > header h1 { margin: 0; font-size: 1.35rem; }
 main > footer { grid-row: 3; }
-.tools { display: flex; justify-self: end; }
+.tools { display: flex; grid-area: 1 / -2; justify-self: end; }
+.floating .tools { border-radius: var(--radius); background: #07060dcc; }
 
 @media (max-width: 720px) {
   main > header { grid-template-columns: 1fr auto; padding-inline: 1rem; }

@@ -1,20 +1,44 @@
 import icons { Icon }
+import widgets/shortcuts { Command }
 import widgets/toasts
 import widgets/tooltips
 import ./controls
 import ./foyer { Foyer }
+import ./help { Help }
 import ./hud { Dashboard, Tally }
 import ./play
 import ./results { Results }
+import ./sound
 import ./stage { Stage }
+
+type Shortcut = pause | mute | help
+
+const commands: List<Command<Shortcut>> = [
+  Command { id: :pause, label: "Pause, or go on", keys: "p" },
+  Command { id: :mute, label: "Turn the sound off or on", keys: "m" },
+  Command { id: :help, label: "How to play", keys: "?" },
+]
+
+var listener = shortcuts.Listener()
+
+fn press(event: KeyEvent) {
+  match @listener.press(event, commands) {
+    some(_) if event.repeat => return
+    some(:pause) => if play.is_in_foyer { play.resume() } else { play.go_to_foyer() }
+    some(:mute) => sound.toggle()
+    some(:help) => help.open()
+    none => if not play.is_in_foyer { controls.press(event) }
+  }
+}
 
 view Page() {
   live is_over = play.scene.game.is_over()
 
-  <main class="dark" on.keydown={controls.press(event)} on.keyup={controls.release(event)}>
-    if not play.is_in_foyer { <TopBar/> }
+  <main class="dark" on.keydown={press(event)} on.keyup={controls.release(event)}>
+    <TopBar/>
     <Stage/>
     if play.is_in_foyer { <Foyer/> } else if @is_over { <Results/> } else { <Dashboard/> }
+    if help.is_open { <Help><shortcuts.Sheet commands={commands}/></Help> }
     <toasts.ToastList/>
     <tooltips.Tooltips/>
   </main>
@@ -23,13 +47,32 @@ view Page() {
 view TopBar() {
   live level = play.scene.game.hall.level
 
-  <header>
-    <h1>{@level.title}</h1>
-    <Tally/>
+  <header class.floating={play.is_in_foyer}>
+    if not play.is_in_foyer {
+      <h1>{@level.title}</h1>
+      <Tally/>
+    }
     <div class="tools">
-      <button class="ghost icon" aria-label="Pause" data-tip="Pause" on.click={play.go_to_foyer()}>
-        <Icon name={icons.pause}/>
-      </button>
+      <Tool label="How to play" on.click={help.open()}>
+        <Icon name={icons.circle_question_mark}/>
+      </Tool>
+      <Tool
+        label={if sound.is_muted { "Turn the sound on" } else { "Turn the sound off" }}
+        on.click={sound.toggle()}
+      >
+        <Icon name={if sound.is_muted { icons.volume_x } else { icons.volume_2 }}/>
+      </Tool>
+      if play.can_resume and not play.is_in_foyer {
+        <Tool label="Pause" on.click={play.go_to_foyer()}><Icon name={icons.pause}/></Tool>
+      } else if not play.is_in_foyer {
+        <Tool label="Choose a hall" on.click={play.go_to_foyer()}>
+          <Icon name={icons.door_open}/>
+        </Tool>
+      }
     </div>
   </header>
+}
+
+view Tool(label: Str, children: view(), ...button) {
+  <button class="ghost icon" aria-label={label} data-tip={label} ...>children()</button>
 }

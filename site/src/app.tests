@@ -1,4 +1,4 @@
-import test_tabs
+import test_tabs { css, open_tab, role, wait }
 import ./visitor { Visitor }
 
 with test_tabs
@@ -10,4 +10,45 @@ test "each flame in the hall is drawn where the rules put it, and looks like the
   expect flames.size >= 24
   for flame in flames { expect visitor.sees_flame_at(flame.position) }
   for lamp in game.hall.lamps() { expect not visitor.sees_flame_at(lamp) }
+}
+
+test "the game waits while the help is open, and a key that was held is let go" {
+  set_time_limit(2m)
+  visitor = Visitor()
+  tab = visitor.tab
+  tab.key_down("down")
+  tab.press("?")
+  expect tab.is_visible(role(:dialog, "How to play"))
+  wait(3s)
+  tab.press("escape")
+  expect tab.count(role(:dialog)) == 0 and visitor.tally()[2] == "0:01"
+  wait(1s)
+  expect visitor.tally()[2] == "0:02" and visitor.gauge("Pace") == 0
+}
+
+test "P pauses a game and goes on with it, and does nothing before there is one" {
+  tab = open_tab("/")
+  tab.press("p")
+  expect tab.is_visible("Light the candle")
+  tab.click("Light the candle")
+  tab.key_down("p")
+  tab.key_repeat("p")
+  tab.key_up("p")
+  expect tab.is_visible("Back to your candle")
+  tab.press("p")
+  expect tab.texts(css("h1")) == ["The Vestibule"]
+}
+
+test "turning the sound off is remembered" {
+  tab = open_tab("/")
+  tab.click("Turn the sound off")
+  tab.reload()
+  expect tab.is_visible("Turn the sound on")
+  tab.press("m")
+  expect tab.is_visible("Turn the sound off")
+}
+
+test "nothing that's pressed at random breaks the page" {
+  set_time_limit(5m)
+  Visitor().tab.run_random_steps(40)
 }

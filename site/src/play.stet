@@ -7,6 +7,7 @@ import ./rules/hall { Hall }
 import ./rules/level { Level }
 import ./rules/scene { Scene }
 import ./rules/vector { Vector }
+import ./sound
 
 // A long frame is played in several steps of at most this many seconds.
 const longest_step = 0.025
@@ -26,12 +27,16 @@ pub fn enter(hall: Invitation) {
   @scene = scene_for(hall)
   @is_in_foyer = false
   narrator.fall_silent()
+  sound.wake()
 }
 
 pub fn enter_new(level: Level) { enter(Invitation.random(level)) }
 pub fn enter_again() { enter(@entered else return) }
 pub fn go_to_foyer() { @is_in_foyer = true }
-pub fn resume() { @is_in_foyer = false }
+
+pub fn resume() {
+  if @can_resume { @is_in_foyer = false }
+}
 
 pub fn advance(steering: Vector, seconds: F64) {
   steps = (seconds / longest_step).ceil().to_int_clamped(1, 10)
@@ -48,11 +53,13 @@ pub fn guess(place: Vector) {
     narrator.refuse_guess()
   } else if @scene.guess(place) is some(flame) {
     narrator.answer(flame)
+    sound.answer(flame.is_mine())
   }
 }
 
 fn react_to(event: Event) {
   narrator.hear(event)
+  sound.hear(event, @scene.game)
   if event == :escaped {
     records.note_escape(@scene.game.hall.level, @scene.game.seconds)
   }

@@ -2,6 +2,7 @@
 import browser
 import ./controls
 import ./foyer
+import ./help
 import ./picture/brush { Brush }
 import ./picture/camera { Camera }
 import ./picture/picture
@@ -63,7 +64,7 @@ fn run(canvas: HTMLCanvasElement) {
       picture.draw(Brush { pen, camera, pixel_ratio, clock }, foyer.backdrop, sprites)
     } else {
       camera = Camera.fitting(play.scene.game.hall.level, width, height)
-      play.advance(camera.direction_in_hall(controls.steering()), seconds)
+      if not help.is_open { play.advance(camera.direction_in_hall(controls.steering()), seconds) }
       picture.draw(Brush { pen, camera, pixel_ratio, clock }, play.scene, sprites)
     }
   }

@@ -16,7 +16,9 @@ pub fn open() {
 pub view Help(children: view()) {
   <dialog.Dialog aria-label="How to play" class="help" on.close={@is_open = false}>
     <h2 tabindex="-1" autofocus>"How to play"</h2>
-    <p>"Light every lamp, and then leave by the bright door. Steer with the arrow keys or W A S D, or drag anywhere."</p>
+    <p>
+      "Light every lamp, and then leave by the bright door. Steer with the arrow keys or W A S D, or drag anywhere."
+    </p>
     <h3>"Find yourself"</h3>
     <p>
       "Most reflections go backward or sideways, but a few follow you exactly. "

@@ -33,7 +33,8 @@ test "a knock is explained for a few seconds, and weakens the flame until it rec
   set_time_limit(2m)
   var visitor = Visitor()
   while visitor.twin.game.knocks() == 0 { visitor.hold(["up"]) }
-  expect visitor.narration() == "Glass. Wherever two flames touch, there’s a mirror between them."
+  expect visitor.narration()
+    == "Glass! Your flame met its own reflection. Watch for twins closing in."
   expect 50 < visitor.gauge("Flame") < 90
   visitor.hold([], frames: 45)
   expect visitor.narration().starts_with("Carry your flame to a dark lamp.")

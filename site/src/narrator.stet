@@ -21,7 +21,7 @@ pub fn fall_silent() {
 
 pub fn hear(event: Event) {
   if event is :knock(_) {
-    say("Glass. Wherever two flames touch, there’s a mirror between them.")
+    say("Glass! Your flame met its own reflection. Watch for twins closing in.")
   } else {
     fall_silent()
   }
@@ -73,7 +73,7 @@ fn advice(game: Game, can_guess: Bool) -> Str {
 
   if game.lamps_lit() > 0 { return "Find yourself again. The lamps’ flames never move." }
   if not can_guess {
-    return "Carry your flame to a dark lamp. Where it meets a twin head-on, there’s glass."
+    return "Carry your flame to a dark lamp. A twin that comes to meet it is a sign of glass."
   }
 
   if game.trail.steps.last()?.is_blind == true {

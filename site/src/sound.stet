@@ -31,7 +31,9 @@ pub fn hear(event: Event, game: Game) {
   }
 }
 
-pub fn answer(is_right: Bool) { ring(if is_right { [587.33, 880.0] } else { [233.08, 220.0] }, seconds: 1.0) }
+pub fn answer(is_right: Bool) {
+  ring(if is_right { [587.33, 880.0] } else { [233.08, 220.0] }, seconds: 1.0)
+}
 
 // Plays the notes `gap` seconds apart.
 fn ring(notes: [F64], seconds: F64, volume: F64 = 0.09, gap: F64 = 0.13) {

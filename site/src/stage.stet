@@ -64,7 +64,10 @@ fn run(canvas: HTMLCanvasElement) {
       picture.draw(Brush { pen, camera, pixel_ratio, clock }, foyer.backdrop, sprites)
     } else {
       camera = Camera.fitting(play.scene.game.hall.level, width, height)
-      if not help.is_open { play.advance(camera.direction_in_hall(controls.steering()), seconds) }
+      if not help.is_open {
+        play.advance(camera.direction_in_hall(controls.steering()), seconds)
+      }
+
       picture.draw(Brush { pen, camera, pixel_ratio, clock }, play.scene, sprites)
     }
   }

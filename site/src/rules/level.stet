@@ -1,12 +1,13 @@
 import ./point { Point, tile }
 
-// The halls, in the order that they're played. `panes` counts the mirrors inside the walls, and
-// `glimmer` is how much of the glass can be seen, from 0 to 1.
-pub table Level | title: Str      | columns: Int | rows: Int | panes: Int | lamps: Int | glimmer: F64 {
-  vestibule     | "The Vestibule" | 8            | 5         | 16         | 2          | 0.09
-  gallery       | "The Gallery"   | 9            | 6         | 24         | 3          | 0.05
-  ballroom      | "The Ballroom"  | 11           | 7         | 36         | 4          | 0.03
-  labyrinth     | "The Labyrinth" | 12           | 7         | 50         | 5          | 0.02
+// The halls, in the order that they're played. `panes` counts the mirrors inside the walls, `crowd`
+// is the most reflections that the candle has, and `glimmer` is how well the glass shows, up to 1.
+pub table Level | title: Str | columns: Int | rows: Int | panes: Int | lamps: Int | crowd: Size
+    | glimmer: F64 {
+  vestibule | "The Vestibule" | 8  | 5 | 16 | 2 | 40 | 0.09
+  gallery   | "The Gallery"   | 9  | 6 | 24 | 3 | 50 | 0.06
+  ballroom  | "The Ballroom"  | 11 | 7 | 36 | 4 | 60 | 0.04
+  labyrinth | "The Labyrinth" | 12 | 7 | 50 | 5 | 70 | 0.03
 }
 
 pub fn Level.next(self) -> Level? { Level.all.get(Int(self) + 1) }

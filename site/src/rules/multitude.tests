@@ -5,7 +5,7 @@ import ./point { Point }
 import ./vector { Vector, distance }
 
 fn shown(hall: Hall, source: Point) -> List<Phantom> {
-  Multitude(source, hall, 60).phantoms.values()
+  Multitude(source, hall, hall.level.crowd).phantoms.values()
 }
 
 fn is_on_pane(place: Vector, mirror: Mirror) -> Bool {
@@ -43,7 +43,7 @@ test "no two flames are in one place, and none hides the real one" (level: Level
 test "there are dozens of reflections, which move forward, backward and sideways" {
   hall = Hall(each(Level.vestibule, Level.gallery, Level.ballroom, Level.labyrinth), each(1..=5))
   phantoms = shown(hall, hall.lamp(0))
-  expect 24 <= phantoms.size <= 60
+  expect 24 <= phantoms.size <= hall.level.crowd
   ways = Set.of(phantoms.map(phantom => phantom.reflection.turn(Vector { x: 1.0 }).to_point()))
   expect ways.size == 4
 }

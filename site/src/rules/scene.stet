@@ -5,8 +5,7 @@ import ./multitude { Multitude, Phantom }
 import ./point { Point, tile }
 import ./vector { Vector }
 
-// The most reflections that the candle and each lamp have.
-const candle_crowd = 60
+// The most reflections that each lamp has.
 const lamp_crowd = 28
 
 // The candle's light is traced again each time that it has moved this far.
@@ -50,7 +49,7 @@ pub fn Scene.new(game: Game) -> Scene {
 fn candle_multitude(game: Game) -> Multitude {
   claim result.source == game.candle.position and result.glass == game.hall.mirrors
 
-  var multitude = Multitude(game.candle.position, game.hall, candle_crowd)
+  var multitude = Multitude(game.candle.position, game.hall, game.hall.level.crowd)
   multitude.fade(1.0)
   multitude
 }

@@ -24,7 +24,7 @@ var listener = shortcuts.Listener()
 fn press(event: KeyEvent) {
   match @listener.press(event, commands) {
     some(_) if event.repeat => return
-    some(:pause) => if play.is_in_foyer { play.resume() } else { play.go_to_foyer() }
+    some(:pause) => play.toggle_pause()
     some(:mute) => sound.toggle()
     some(:help) => help.open()
     none => if not play.is_in_foyer { controls.press(event) }
@@ -63,7 +63,7 @@ view TopBar() {
         <Icon name={if sound.is_muted { icons.volume_x } else { icons.volume_2 }}/>
       </Tool>
       if play.can_resume and not play.is_in_foyer {
-        <Tool label="Pause" on.click={play.go_to_foyer()}><Icon name={icons.pause}/></Tool>
+        <Tool label="Pause" on.click={play.toggle_pause()}><Icon name={icons.pause}/></Tool>
       } else if not play.is_in_foyer {
         <Tool label="Choose a hall" on.click={play.go_to_foyer()}>
           <Icon name={icons.door_open}/>

@@ -57,6 +57,8 @@ pub fn end_drag(event: PointerEvent) -> Bool {
 }
 
 pub fn press(event: KeyEvent) {
+  // A Mac doesn't report a key that's let go while Command is held.
+  if event.meta { let_go() }
   if direction_of(event.code) is none or event.ctrl or event.meta or event.alt { return }
   event.prevent_default()
   @held_keys.add(event.code)

@@ -67,3 +67,12 @@ test "a drag that the browser cancels stops steering" {
   wait(2s)
   expect visitor.gauge("Pace") == 0 and visitor.tab.count(css(".knob")) == 0
 }
+
+test "a key that's held when Command is pressed is let go" {
+  visitor = Visitor()
+  visitor.tab.key_down("down")
+  wait(300ms)
+  visitor.tab.press("meta+k")
+  wait(2s)
+  expect visitor.gauge("Pace") == 0 and visitor.gauge("Flame") == 100
+}

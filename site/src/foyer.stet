@@ -39,7 +39,7 @@ pub view Foyer() {
 
 view FirstChoice() {
   if play.can_resume {
-    <button class="primary" autofocus on.click={play.resume()}>"Back to your candle"</button>
+    <button class="primary" autofocus on.click={play.toggle_pause()}>"Back to your candle"</button>
   } else if invitation.received is some(hall) and play.entered is none {
     <button class="primary" autofocus on.click={play.enter(hall)}>
       "Enter the hall you were sent"

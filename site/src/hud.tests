@@ -1,4 +1,6 @@
 import test_tabs
+import ./rules/point { Point }
+import ./rules/vector { Vector, distance }
 import ./visitor { Visitor }
 
 with test_tabs
@@ -60,4 +62,23 @@ test "the exit says why it's shut" {
   visitor.walk_to(visitor.twin.game.hall.exit())
   visitor.hold([], frames: 45)
   expect visitor.narration() == "The door stays shut until every lamp is lit."
+}
+
+test "following the wrong flame into a lamp leaves it dark, and the narrator says why" {
+  set_time_limit(2m)
+  var visitor = Visitor(seed: 34)
+  (start, lamp) = (visitor.twin.game.candle.position, visitor.twin.game.hall.lamp(0))
+  askew = Vector { x: 1.0, y: 2.0 }
+  followers = visitor.twin.flames().filter(flame => flame.turn(askew) == askew)
+  decoy = followers.min_by(flame => distance(flame.position, lamp)) else panic("nothing follows")
+  expect not decoy.is_mine()
+
+  // In this hall, the nearest flame that follows the candle is one tile to the lamp's right.
+  expect decoy.position.is_within(200, lamp.plus(Point { x: 10_000 }))
+  while visitor.twin.game.candle.position.x > start.x - 7_000 { visitor.hold(["left"]) }
+  visitor.hold([], frames: 10)
+  expect visitor.sees_flame_at(decoy.position.plus(visitor.twin.game.candle.position.minus(start)))
+  expect visitor.narration()
+    == "A flame passed through a lamp and left it dark. That one isn’t yours."
+  expect visitor.tally()[0] == "0 of 2"
 }

@@ -34,8 +34,9 @@ pub fn enter_new(level: Level) { enter(Invitation.random(level)) }
 pub fn enter_again() { enter(@entered else return) }
 pub fn go_to_foyer() { @is_in_foyer = true }
 
-pub fn resume() {
-  if @can_resume { @is_in_foyer = false }
+// Pauses a game that's under way, or goes on with it.
+pub fn toggle_pause() {
+  if @can_resume { @is_in_foyer = not @is_in_foyer }
 }
 
 pub fn advance(steering: Vector, seconds: F64) {
@@ -48,7 +49,7 @@ pub fn advance(steering: Vector, seconds: F64) {
 }
 
 pub fn guess(place: Vector) {
-  if @scene.game.phase != :gliding { return }
+  if @is_in_foyer or @scene.game.phase != :gliding { return }
   if not @scene.can_guess() {
     narrator.refuse_guess()
   } else if @scene.guess(place) is some(flame) {

@@ -49,6 +49,8 @@ test "losing the last flame ends the game, and the same hall can be tried again"
   expect visitor.tab.texts(css("h2")) == ["Your last flame is out"]
   expect visitor.tally()[1] == "0" and visitor.tab.is_visible("Try a new hall")
 
+  visitor.tab.press("p")
+  expect visitor.tab.is_visible("Your last flame is out")
   expect visitor.tab.stored(:local, "which-flame.records") is none
 
   visitor.tab.click("Copy a link to this hall")

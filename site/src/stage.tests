@@ -51,3 +51,14 @@ test "a drag that starts and ends on a flame isn't a guess" {
   tab.pointer_up()
   expect visitor.narration().starts_with("Which flame is yours?") and visitor.tally()[2] == "0:01"
 }
+
+test "a press that's only released after pausing isn't a guess" {
+  visitor = Visitor()
+  (tab, pixel) = (visitor.tab, visitor.pixel_of(reflection_in(visitor, 2).position))
+  tab.point_at(css("canvas"), pixel.x, pixel.y)
+  tab.pointer_down()
+  tab.press("p")
+  tab.pointer_up()
+  tab.press("p")
+  expect visitor.narration().starts_with("Which flame is yours?") and visitor.tally()[2] == "0:01"
+}

@@ -107,3 +107,8 @@ pub proof fn passing_keeps_clear(
   strip_keeps_clear(:falling, mirror, start, end, along_move, along_pane, whole)
   strip_keeps_clear(:rising, mirror, start, end, along_move, along_pane, whole)
 }
+
+// The candle can always go back the way that it came, so it's never trapped.
+pub proof fn passing_is_reversible(mirror: Mirror, start: Point, end: Point) {
+  claim mirror.lets_pass(start, end) == mirror.lets_pass(end, start)
+}

@@ -35,14 +35,6 @@ proof fn blends_stay_apart(a: Int, b: Int, c: Int, d: Int, gap: Int, s: Int, t: 
   require 0 <= s <= whole and 0 <= t <= whole
   require min(a, b) - max(c, d) >= gap or min(c, d) - max(a, b) >= gap
   claim (blend(a, b, s, whole) - blend(c, d, t, whole)).abs() >= gap * whole
-
-  blend_is_between(a, b, s, whole)
-  blend_is_between(c, d, t, whole)
-}
-
-proof fn blend_is_between(a: Int, b: Int, share: Int, whole: Int) {
-  require 0 <= share <= whole
-  claim min(a, b) * whole <= blend(a, b, share, whole) <= max(a, b) * whole
 }
 
 proof fn square_grows(small: Int, large: Int) {
@@ -53,7 +45,4 @@ proof fn square_grows(small: Int, large: Int) {
 proof fn diagonal_gap_is_enough(dx: Int, dy: Int, whole: Int) {
   require 0 <= whole and (dx + dy).abs() >= diagonal_radius * whole
   claim dx * dx + dy * dy >= (candle_radius * whole) * (candle_radius * whole)
-
-  square_grows(diagonal_radius * whole, dx + dy)
-  square_grows(0, dx - dy)
 }

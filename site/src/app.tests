@@ -1,4 +1,5 @@
 import test_tabs { css, open_tab, role, wait }
+import ./rules/point { Point }
 import ./visitor { Visitor }
 
 with test_tabs
@@ -10,6 +11,20 @@ test "each flame in the hall is drawn where the rules put it, and looks like the
   expect flames.size >= 24
   for flame in flames { expect visitor.sees_flame_at(flame.position) }
   for lamp in game.hall.lamps() { expect not visitor.sees_flame_at(lamp) }
+}
+
+test "the dark lamps and the exit are drawn in silver where they are, and the entrance in gold" {
+  visitor = Visitor()
+  hall = visitor.twin.game.hall
+  for lamp in hall.lamps() {
+    wick = visitor.color_at(lamp.plus(Point { y: 700 }))
+    expect wick.b > 120 and wick.b > wick.r
+  }
+
+  // A door's lines add up to white where they meet in its middle, so this looks to one side.
+  exit = visitor.color_at(Point { x: 80_000, y: hall.exit().y + 2_000 })
+  entrance = visitor.color_at(Point { x: 0, y: hall.entrance.y + 2_000 })
+  expect exit.b > 160 and entrance.r > 160 and entrance.b < entrance.r - 40
 }
 
 test "the game waits while the help is open, and a key that was held is let go" {

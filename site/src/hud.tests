@@ -16,7 +16,8 @@ test "lighting a lamp is counted, dazzles the player, and adds the lamp's reflec
   expect visitor.narration() == "The lamp catches! Dazzled, you stray a few steps…"
 
   visitor.wait_to_wake()
-  expect visitor.narration() == "Find yourself again. The lamps’ flames never move."
+  expect visitor.narration()
+    == "Find your flame, and carry it to the next lamp. The lamps’ flames never move."
   hall = visitor.twin.game.hall
   added = visitor.twin.flames()
     .filter(flame => flame.origin == :lamp(0) and hall.contains(flame.position))

@@ -71,7 +71,10 @@ fn advice(game: Game, can_guess: Bool) -> Str {
     return "Every lamp is lit. Find your flame, and carry it to the bright door."
   }
 
-  if game.lamps_lit() > 0 { return "Find yourself again. The lamps’ flames never move." }
+  if game.lamps_lit() > 0 {
+    return "Find your flame, and carry it to the next lamp. The lamps’ flames never move."
+  }
+
   if not can_guess {
     return "Carry your flame to a dark lamp. A twin that comes to meet it is a sign of glass."
   }

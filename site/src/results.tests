@@ -26,6 +26,10 @@ test "the exit shows the true floor plan, the path and the figures, and leads to
     if i > 0 and not steps[i].is_blind { expect visitor.color_at(steps[i].at).r > 150 }
   }
 
+  knock =
+    visitor.twin.game.marks.first_where(mark => mark.event is :knock(_)) else panic("no knock")
+  expect visitor.color_at(knock.at.plus(Point { x: -500, y: -500 })).r > 150
+
   time = "0:{visitor.ticks_awake / 40}"
   expect tab.texts(css(".figures dd")) == [time, visitor.tiles_walked.to_fixed(0), "1", "1 of 1"]
   tab.press("enter")

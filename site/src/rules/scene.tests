@@ -78,3 +78,12 @@ test "there's one guess for each waking, and only a wrong one costs time" {
   expect scene.guess(Vector.of(scene.game.hall.lamp(0)))?.origin == :lamp(0)
   expect scene.game.seconds == before + 20.0
 }
+
+test "pointing beyond the walls is no guess" {
+  var scene = Scene(Game(Hall(:gallery, 3), 3))
+  rest(edit scene, 2)
+  outside = scene.flames()
+      .first_where(flame => scene.game.hall.level.distance_outside(flame.position) > 3_500)
+    else panic("there's no flame outside")
+  expect scene.guess(Vector.of(outside.position)) is none and scene.can_guess()
+}

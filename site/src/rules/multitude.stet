@@ -28,6 +28,8 @@ pub data Phantom {
 
 pub type Multitude {
   pub readonly source: Point,
+  // Where the source was when its light was last traced.
+  pub readonly traced_from: Point,
   pub readonly glass: List<Mirror>,
   level: Level,
   // The most reflections that are lit at once.
@@ -38,10 +40,11 @@ pub type Multitude {
   claim every _, phantom in @phantoms { phantom.reflection.is_of(@source, @glass) }
 
 pub fn Multitude.new(source: Point, hall: Hall, crowd: Size) -> Multitude {
-  claim result.source == source and result.glass == hall.mirrors
+  claim result.source == source and result.traced_from == source and result.glass == hall.mirrors
 
   var multitude = Multitude {
     source,
+    traced_from: source,
     glass: hall.mirrors,
     level: hall.level,
     crowd,
@@ -53,7 +56,7 @@ pub fn Multitude.new(source: Point, hall: Hall, crowd: Size) -> Multitude {
 }
 
 pub fn Multitude.follow(edit self, source: Point) {
-  claim @source == source and @glass == old @glass
+  claim @source == source and @traced_from == old @traced_from and @glass == old @glass
 
   @source = source
   for _, edit phantom in @phantoms { phantom.reflection.follow(source) }
@@ -61,9 +64,10 @@ pub fn Multitude.follow(edit self, source: Point) {
 
 // Lights the reflections that the most rays make from where the source is now.
 pub fn Multitude.trace_light(edit self) {
-  claim @source == old @source and @glass == old @glass
+  claim @source == old @source and @traced_from == @source and @glass == old @glass
 
-  var seen = sightings(@source, @glass, @level)
+  @traced_from = @source
+  var seen = sightings(@traced_from, @glass, @level)
 
   // One that's showing counts double, so that two near equals don't keep changing places.
   seen.sort_by(sighting => -sighting.rays * (if @phantoms.has(sighting.key) { 2 } else { 1 }))
@@ -79,7 +83,7 @@ pub fn Multitude.trace_light(edit self) {
 }
 
 pub fn Multitude.fade(edit self, seconds: F64) {
-  claim @source == old @source and @glass == old @glass
+  claim @source == old @source and @traced_from == old @traced_from and @glass == old @glass
 
   for _, edit phantom in @phantoms {
     change = if phantom.is_lit { seconds / seconds_to_appear } else { -seconds / seconds_to_vanish }

@@ -2,14 +2,16 @@
 import ./game { Event, Game, reach }
 import ./guess { Guess, flame_at, penalty_seconds }
 import ./multitude { Multitude, Phantom }
-import ./point { Point, tile }
+import ./point { Point, squared_distance, tile }
 import ./vector { Vector }
 
 // The most reflections that each lamp has.
 const lamp_crowd = 28
 
-// The candle's light is traced again each time that it has moved this far.
+// The candle's light is traced again each time that it has moved this far, and this many seconds
+// after any smaller move. Otherwise a candle that stopped would keep what it had just lost.
 const retrace_distance = tile / 5
+const retrace_seconds = 0.25
 
 pub type Origin = candle | lamp(Int)
 
@@ -31,23 +33,26 @@ pub type Scene {
   of_candle: Multitude,
   // The key is the lamp's index.
   of_lamps: Map<Int, Multitude> = Map(),
-  last_traced_at: Point,
+  // How long the candle has been away from where its light was traced.
+  seconds_untraced: F64 = 0.0,
 }
   claim @of_candle.source == @game.candle.position and @of_candle.glass == @game.hall.mirrors
+  // The candle's light was traced from within a fifth of a tile of where it is now.
+  claim 25 * squared_distance(@of_candle.traced_from, @game.candle.position) <= tile * tile
   claim every i, multitude in @of_lamps {
     0 <= i < @game.is_lit.size
       and @game.is_lit[i]
       and multitude.source == @game.hall.lamp(i)
+      and multitude.traced_from == multitude.source
       and multitude.glass == @game.hall.mirrors
   }
 
-pub fn Scene.new(game: Game) -> Scene {
-  Scene { game, of_candle: candle_multitude(game), last_traced_at: game.candle.position }
-}
+pub fn Scene.new(game: Game) -> Scene { Scene { game, of_candle: candle_multitude(game) } }
 
 // The candle's reflections are all there from the start, or the real flame would stand out.
 fn candle_multitude(game: Game) -> Multitude {
   claim result.source == game.candle.position and result.glass == game.hall.mirrors
+  claim result.traced_from == result.source
 
   var multitude = Multitude(game.candle.position, game.hall, game.hall.level.crowd)
   multitude.fade(1.0)
@@ -59,14 +64,16 @@ pub fn Scene.advance(edit self, steering: Vector, seconds: F64) -> Event? {
   position = @game.candle.position
   if event is some(:woke(_)) {
     @of_candle = candle_multitude(@game)
-    @last_traced_at = position
+    @seconds_untraced = 0.0
   } else if position != @of_candle.source {
     @of_candle.follow(position)
   }
 
-  if not position.is_within(retrace_distance, @last_traced_at) {
+  if position != @of_candle.traced_from { @seconds_untraced += seconds }
+  has_gone_far = not position.is_within(retrace_distance, @of_candle.traced_from)
+  if has_gone_far or @seconds_untraced >= retrace_seconds {
     @of_candle.trace_light()
-    @last_traced_at = position
+    @seconds_untraced = 0.0
   }
 
   for i, is_lit in @game.is_lit {

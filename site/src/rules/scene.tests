@@ -1,5 +1,8 @@
+import ./beam
 import ./game { Game, reach }
 import ./hall { Hall }
+import ./level { Level }
+import ./mirror { Mirror }
 import ./player
 import ./vector { Vector }
 
@@ -86,4 +89,93 @@ test "pointing beyond the walls is no guess" {
       .first_where(flame => scene.game.hall.level.distance_outside(flame.position) > 3_500)
     else panic("there's no flame outside")
   expect scene.guess(Vector.of(outside.position)) is none and scene.can_guess()
+}
+
+// Plays a scene, and keeps count of the reflections on show that no ray of light makes.
+type Watch {
+  scene: Scene,
+  // How many frames each of those has gone without a ray.
+  without_ray: Map<(Origin, List<Mirror>), Int> = Map(),
+  longest_without: Int = 0,
+  // These count a reflection once for each frame.
+  shown: Int = 0,
+  shown_without: Int = 0,
+}
+
+fn Watch.new(level: Level, seed: Int) -> Watch {
+  var scene = Scene(Game(Hall(level, seed), seed))
+  rest(edit scene, 2)
+  Watch { scene }
+}
+
+fn Watch.steer(edit self, steering: Vector, frames: Int = 1) {
+  for _ in 0..frames {
+    _ = @scene.advance(steering, frame)
+    var without_ray = Map<(Origin, List<Mirror>), Int>()
+    for flame in @scene.flames() {
+      reflection = flame.phantom?.reflection else continue
+      @shown += 1
+      if beam.has_ray(reflection.source, reflection.mirrors) { continue }
+      key = (flame.origin, reflection.mirrors)
+      frames_without = 1 + (@without_ray.get(key) else 0)
+      without_ray[key] = frames_without
+      @longest_without = max(@longest_without, frames_without)
+      @shown_without += 1
+    }
+
+    @without_ray = without_ray
+  }
+}
+
+const frames_in_a_second = 40
+
+// Short pushes leave the candle near to where its light was last traced, and gentle ones creep.
+type Push { x: i8, y: i8, frames: u8 }
+type Pushes = List<Push> where it.size <= 12
+
+test "however the candle is steered, a reflection that no light makes is gone in a second" (
+  level: Level,
+  seed: u32,
+  pushes: Pushes,
+) {
+  var watch = Watch(level, seed)
+  for push in pushes {
+    watch.steer(Vector { x: F64(push.x), y: F64(push.y) } / 100.0, frames: push.frames)
+  }
+
+  expect watch.longest_without <= frames_in_a_second
+}
+
+test "a reflection that loses its light to a slow candle fades, and doesn't blink out" {
+  var watch = Watch(:vestibule, 0)
+  watch.steer(Vector { x: -0.56, y: 0.23 }, frames: 72)
+  expect 28 <= watch.longest_without <= frames_in_a_second
+}
+
+test "a candle that's come to rest has only reflections that light makes" {
+  var watch = Watch(each(Level.all), each(1..=3))
+  for turn in 0..6 {
+    watch.steer(Vector.at_angle(F64(turn)), frames: 6)
+    watch.steer(Vector {}, frames: 140)
+    expect watch.without_ray.is_empty() and watch.longest_without <= frames_in_a_second
+  }
+}
+
+test "on walks to a lamp, at a creep or a stroll, light makes nine in ten of the reflections" {
+  (level, effort) = (each(Level.all), each(0.15, 1.0))
+  var shown = 0, shown_without = 0
+  for seed in 1..=4 {
+    var watch = Watch(level, seed)
+    var way = player.way_to(player.next_goal(watch.scene.game), watch.scene.game)
+    for _ in 0..400 {
+      if watch.scene.game.phase != :gliding { break }
+      watch.steer(player.steer_along(edit way, watch.scene.game) * effort)
+    }
+
+    expect watch.longest_without <= frames_in_a_second
+    shown += watch.shown
+    shown_without += watch.shown_without
+  }
+
+  expect 0 < shown_without * 10 <= shown
 }

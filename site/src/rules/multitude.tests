@@ -48,6 +48,19 @@ test "there are dozens of reflections, which move forward, backward and sideways
   expect ways.size == 4
 }
 
+// In a bare part of a small hall, most reflections fall beyond the walls.
+test "nine lamps in ten have two dozen reflections, and none has just a few" {
+  level = each(Level.all)
+  var sizes = List<Int>()
+  for seed in 1..=100 {
+    hall = Hall(level, seed)
+    for lamp in hall.lamps() { sizes.push(shown(hall, lamp).size) }
+  }
+
+  expect sizes.count(size => size >= 24) * 10 >= sizes.size * 9
+  expect sizes.all(size => size > 6)
+}
+
 test "a flame that comes up to a pane meets its twin there" (level: Level, seed: u32) {
   hall = Hall(level, seed)
   pane = hall.panes().first_where(mirror => mirror.slant == :upright) else return

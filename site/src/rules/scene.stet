@@ -1,6 +1,7 @@
 // A game, and all the flames that show in it.
 import ./game { Event, Game, reach }
 import ./guess { Guess, flame_at, penalty_seconds }
+import ./mirror { Mirror }
 import ./multitude { Multitude, Phantom }
 import ./point { Point, squared_distance, tile }
 import ./vector { Vector }
@@ -19,7 +20,15 @@ pub type Origin = candle | lamp(Int)
 pub data Flame { origin: Origin, position: Point, phantom: Phantom? = none }
 
 pub fn Flame.presence(self) -> F64 { @phantom?.presence else 1.0 }
-pub fn Flame.is_mine(self) -> Bool { @origin == :candle and @phantom is none }
+
+pub fn Flame.is_mine(self) -> Bool {
+  claim result == @is_real(:candle)
+
+  @origin == :candle and @phantom is none
+}
+
+// It's this candle or lamp itself.
+pub spec fn Flame.is_real(self, origin: Origin) -> Bool { @origin == origin and @phantom is none }
 
 // Which way this flame goes when the candle goes in `direction`.
 pub fn Flame.turn(self, direction: Vector) -> Vector {
@@ -32,22 +41,40 @@ pub type Scene {
   pub readonly guesses: List<Guess> = [],
   of_candle: Multitude,
   // The key is the lamp's index.
-  of_lamps: Map<Int, Multitude> = Map(),
+  of_lamps: Map<Int, Multitude>,
   // How long the candle has been away from where its light was traced.
   seconds_untraced: F64 = 0.0,
 }
   claim @of_candle.source == @game.candle.position and @of_candle.glass == @game.hall.mirrors
   // The candle's light was traced from within a fifth of a tile of where it is now.
   claim 25 * squared_distance(@of_candle.traced_from, @game.candle.position) <= tile * tile
-  claim every i, multitude in @of_lamps {
-    0 <= i < @game.is_lit.size
-      and @game.is_lit[i]
-      and multitude.source == @game.hall.lamp(i)
-      and multitude.traced_from == multitude.source
-      and multitude.glass == @game.hall.mirrors
+  // Every lit lamp has a multitude, and no other does.
+  claim every i in 0..@game.is_lit.size {
+    if @game.is_lit[i] { @of_lamps.has(i) }
   }
+  claim every i, multitude in @of_lamps { is_of_lit_lamp(multitude, i, @game) }
 
-pub fn Scene.new(game: Game) -> Scene { Scene { game, of_candle: candle_multitude(game) } }
+spec fn is_of_lit_lamp(multitude: Multitude, lamp: Int, game: Game) -> Bool {
+  0 <= lamp < game.is_lit.size
+    and game.is_lit[lamp]
+    and multitude.source == game.hall.lamp(lamp)
+    and multitude.traced_from == multitude.source
+    and multitude.glass == game.hall.mirrors
+}
+
+pub fn Scene.new(game: Game) -> Scene {
+  var of_lamps = Map<Int, Multitude>()
+  add_lit_lamps(edit of_lamps, game)
+  Scene { game, of_candle: candle_multitude(game), of_lamps }
+}
+
+fn add_lit_lamps(edit of_lamps: Map<Int, Multitude>, game: Game) {
+  for i, is_lit in game.is_lit {
+    if is_lit and not of_lamps.has(i) {
+      of_lamps[i] = Multitude(game.hall.lamp(i), game.hall, lamp_crowd)
+    }
+  }
+}
 
 // The candle's reflections are all there from the start, or the real flame would stand out.
 fn candle_multitude(game: Game) -> Multitude {
@@ -76,12 +103,7 @@ pub fn Scene.advance(edit self, steering: Vector, seconds: F64) -> Event? {
     @seconds_untraced = 0.0
   }
 
-  for i, is_lit in @game.is_lit {
-    if is_lit and not @of_lamps.has(i) {
-      @of_lamps[i] = Multitude(@game.hall.lamp(i), @game.hall, lamp_crowd)
-    }
-  }
-
+  add_lit_lamps(edit @of_lamps, @game)
   @of_candle.fade(seconds)
 
   // A lamp's multitude comes up slowly, for the pleasure of it.
@@ -120,28 +142,72 @@ pub fn Scene.is_decoy_at_lamp(self) -> Bool {
 // The flame is the candle or a lit lamp, or else a true reflection of one in this hall's mirrors.
 spec fn Flame.belongs_in(self, game: Game) -> Bool {
   match @origin {
-    :candle => @comes_from(game.candle.position, game)
-    :lamp(i) =>
-      0 <= i < game.is_lit.size and game.is_lit[i] and @comes_from(game.hall.lamp(i), game)
+    :candle => @comes_from(game.candle.position, game.hall.mirrors)
+    :lamp(i) => 0 <= i < game.is_lit.size
+      and game.is_lit[i]
+      and @comes_from(game.hall.lamp(i), game.hall.mirrors)
   }
 }
 
-spec fn Flame.comes_from(self, source: Point, game: Game) -> Bool {
+spec fn Flame.comes_from(self, source: Point, glass: [Mirror]) -> Bool {
   phantom = @phantom else return @position == source
-  phantom.reflection.is_of(source, game.hall.mirrors) and @position == phantom.reflection.position
+  phantom.reflection.is_of(source, glass) and @position == phantom.reflection.position
+}
+
+// The flames that come from one real one, which is among them.
+spec fn family(flames: [Flame], origin: Origin) -> [Flame] {
+  flames.filter(flame => flame.origin == origin)
+}
+
+// They're the source itself, and then each of its reflections once.
+spec fn are_all_of(flames: [Flame], multitude: Multitude) -> Bool {
+  phantoms = multitude.phantoms.values()
+  flames.size == 1 + phantoms.size
+    and flames[0].phantom is none
+    and every i in 0..phantoms.size { identical(flames[i + 1].phantom, some(phantoms[i])) }
 }
 
 // Every flame that there is to draw.
 pub fn Scene.flames(self) -> List<Flame> {
   claim every flame in result { flame.belongs_in(@game) }
+
+  // Exactly one is the real candle.
   claim result.size >= 1 and result[0].is_mine()
+  claim result.count(flame => flame.is_real(:candle)) == 1
+
+  // The candle and every lit lamp are there, each with the whole of its multitude.
+  claim are_all_of(family(result, :candle), @of_candle)
+  claim every i, is_lit in @game.is_lit {
+    if is_lit { are_all_of(family(result, :lamp(i)), @of_lamps[i]) }
+  }
 
   var flames = flames_of(:candle, @of_candle)
-  for i, multitude in @of_lamps { flames.append(flames_of(:lamp(i), multitude)) }
+  for i, multitude in @of_lamps {
+    invariant every flame in flames { flame.belongs_in(@game) }
+    invariant identical(family(flames, :candle), flames_of(:candle, @of_candle))
+    invariant every lamp, its in @of_lamps {
+      if _rest.has(lamp) {
+        family(flames, :lamp(lamp)).size == 0
+      } else {
+        identical(family(flames, :lamp(lamp)), flames_of(:lamp(lamp), its))
+      }
+    }
+
+    flames.append(flames_of(:lamp(i), multitude))
+  }
+
   flames
 }
 
 fn flames_of(origin: Origin, multitude: Multitude) -> List<Flame> {
+  claim every flame in result {
+    flame.origin == origin and flame.comes_from(multitude.source, multitude.glass)
+  }
+
+  claim identical(family(result, origin), result)
+  claim every other: Origin { other == origin or family(result, other).size == 0 }
+  claim are_all_of(result, multitude)
+
   var flames: List<Flame> = [Flame { origin, position: multitude.source }]
   for _, phantom in multitude.phantoms {
     flames.push(Flame { origin, position: phantom.reflection.position, phantom })

@@ -3,6 +3,7 @@ import ./game { Game, reach }
 import ./hall { Hall }
 import ./level { Level }
 import ./mirror { Mirror }
+import ./multitude { Multitude }
 import ./player
 import ./vector { Vector }
 
@@ -43,6 +44,36 @@ test "each lamp that's lit adds a multitude of its own" {
     expect scene.flames().count(flame => flame.origin == :lamp(lamp)) == 1 + 28
     expect not scene.flames().any(flame => flame.origin == :lamp(lamp + 1))
   }
+}
+
+fn count_reflections(scene: Scene, origin: Origin) -> Int {
+  scene.flames().count(flame => {
+    flame.origin == origin and flame.phantom is not none and flame.presence() == 1.0
+  })
+}
+
+test "in every size of hall, each lit lamp's whole multitude comes into full view, and stays" {
+  (level, seed) = (each(Level.all), each(1..=4))
+  var scene = Scene(Game(Hall(level, seed), seed))
+  for lit in 0..=level.lamps {
+    rest(edit scene, 3)
+    expect scene.game.lamps_lit() == lit
+    for i, is_lit in scene.game.is_lit {
+      whole = Multitude(scene.game.hall.lamp(i), scene.game.hall, 28).phantoms.size
+      expect whole > 0 and count_reflections(scene, :lamp(i)) == if is_lit { whole } else { 0 }
+    }
+
+    var way = player.way_to(player.next_goal(scene.game), scene.game)
+    while scene.game.phase == :gliding {
+      _ = scene.advance(player.steer_along(edit way, scene.game), frame)
+    }
+  }
+}
+
+test "a scene that's made of a game under way shows the lamps that are already lit" {
+  var scene = Scene(Game(Hall(:gallery, 3), 3))
+  _ = light_a_lamp(edit scene)
+  expect Scene(scene.game).flames().count(flame => flame.origin == :lamp(0)) == 1 + 28
 }
 
 test "when the candle's bearer wakes, only the real flame is real, and none is dimmer" {

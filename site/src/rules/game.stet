@@ -191,15 +191,23 @@ fn Game.stray(edit self, cause: Blindness) -> Event? {
 
 const most_blind_legs = 6
 
-// A short route that ends in the middle of a tile, away from its start, the lamps and the exit.
+// A short route that ends in the middle of a tile, away from its start, the lamps and the exit. In
+// a cramped place there may be none, and then it's the route that ends farthest from those.
 fn blind_route(start: Point, hall: Hall, edit rng: Rng) -> Route {
   claim result.is_open_from(start, hall.mirrors)
 
   routes = routes_from(start, hall.mirrors, most_blind_legs)
   landmarks = hall.lamps() + [hall.exit(), start]
-  good = routes.filter(
-    route => route.ends_mid_tile() and landmarks.all(place => distance(route.end(), place) > 1.2)
-  )
-  route = if good.is_empty() { routes[routes.size - 1] } else { good[rng.below(good.size)] }
+  good = routes.filter(route => route.ends_mid_tile() and room_at_end(route, landmarks) > 1.2)
+  route = if good.is_empty() {
+    routes.max_by(route => room_at_end(route, landmarks)) else panic("there's always a route")
+  } else {
+    good[rng.below(good.size)]
+  }
+
   route.off_center(hall.mirrors, edit rng)
+}
+
+fn room_at_end(route: Route, landmarks: [Point]) -> F64 {
+  landmarks.map(place => distance(route.end(), place)).min() else panic("there's always an exit")
 }

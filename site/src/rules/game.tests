@@ -44,6 +44,22 @@ test "the candle strays in the dark, away from where it was last seen" (level: L
   expect game.seconds == 0.0 and game.trail.length() == 0.0
 }
 
+// In these halls, a stray finds no middle of a tile that's well away from everything.
+test "a candle that strays in a cramped place doesn't end up at a lamp or the exit" {
+  (seed, first_lamp) = (each(1_662, 3_075, 7_815, 7_930), each(0, 1))
+  var game = Game(Hall(:vestibule, seed), seed)
+  for lit, goal in [game.hall.lamp(first_lamp), game.hall.lamp(1 - first_lamp)] {
+    wake(edit game)
+    _ = game.advance(Vector {}, frame)
+    expect game.lamps_lit() == lit
+    for place in game.hall.lamps() + [game.hall.exit()] {
+      expect distance(game.candle.position, place) > 0.9
+    }
+
+    walk_to(edit game, goal)
+  }
+}
+
 test "the exit stays shut while a lamp is dark" {
   var game = Game(Hall(:vestibule, 1), 1)
   walk_to(edit game, game.hall.lamp(0))

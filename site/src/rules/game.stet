@@ -102,8 +102,14 @@ pub fn Game.dark_lamps(self) -> List<Point> {
   lamps
 }
 
-// Plays a moment of the game, which should be no longer than a frame or two.
-pub fn Game.advance(edit self, steering: Vector, seconds: F64) -> Event? {
+// Plays a moment of the game, which should be no longer than a frame or two. A candle that
+// strays goes to a place that `is_welcome`, if there's one in range.
+pub fn Game.advance(
+  edit self,
+  steering: Vector,
+  seconds: F64,
+  is_welcome: fn(Point, Hall) -> Bool = anywhere,
+) -> Event? {
   // A burning candle that's steered to a lamp does light it.
   claim if old @phase is :gliding {
     every i in 0..@is_lit.size {
@@ -114,13 +120,15 @@ pub fn Game.advance(edit self, steering: Vector, seconds: F64) -> Event? {
   @seconds_in_phase += seconds
   event = try match @phase {
     :gliding => @glide(steering, seconds)
-    :blinded(cause) if @seconds_in_phase >= cause.seconds => @stray(cause)
+    :blinded(cause) if @seconds_in_phase >= cause.seconds => @stray(cause, is_welcome)
     else => none
   }
 
   @marks.push(Mark { event, at: @candle.position, seconds: @seconds, step: @trail.steps.size })
   event
 }
+
+pub fn anywhere(_place: Point, _hall: Hall) -> Bool { true }
 
 fn Game.glide(edit self, steering: Vector, seconds: F64) -> Event? {
   proved require @phase is :gliding
@@ -174,11 +182,11 @@ fn Game.begin(edit self, phase: Phase) {
 }
 
 // In the dark the bearer takes a few steps, and wakes with a whole flame, not knowing where.
-fn Game.stray(edit self, cause: Blindness) -> Event? {
+fn Game.stray(edit self, cause: Blindness, is_welcome: fn(Point, Hall) -> Bool) -> Event? {
   proved require @phase is :blinded(_)
   claim @is_lit == old @is_lit
 
-  route = blind_route(@candle.position, @hall, edit @rng)
+  route = blind_route(@candle.position, @hall, edit @rng, is_welcome)
   for i in 1..route.points.size {
     @trail.add(Step { at: route.points[i], is_blind: true }, @hall.mirrors)
   }
@@ -193,19 +201,27 @@ const most_blind_legs = 6
 
 // A short route that ends in the middle of a tile, away from its start, the lamps and the exit. In
 // a cramped place there may be none, and then it's the route that ends farthest from those.
-fn blind_route(start: Point, hall: Hall, edit rng: Rng) -> Route {
+fn blind_route(
+  start: Point,
+  hall: Hall,
+  edit rng: Rng,
+  is_welcome: fn(Point, Hall) -> Bool,
+) -> Route {
   claim result.is_open_from(start, hall.mirrors)
 
   routes = routes_from(start, hall.mirrors, most_blind_legs)
   landmarks = hall.lamps() + [hall.exit(), start]
-  good = routes.filter(route => route.ends_mid_tile() and room_at_end(route, landmarks) > 1.2)
-  route = if good.is_empty() {
-    routes.max_by(route => room_at_end(route, landmarks)) else panic("there's always a route")
-  } else {
-    good[rng.below(good.size)]
+  var good = routes.filter(route => route.ends_mid_tile() and room_at_end(route, landmarks) > 1.2)
+  while not good.is_empty() {
+    invariant every route in good { route.is_open_from(start, hall.mirrors) }
+
+    route = good.swap_remove(rng.below(good.size)).off_center(hall.mirrors, edit rng)
+    if good.is_empty() or is_welcome(route.end(), hall) { return route }
   }
 
-  route.off_center(hall.mirrors, edit rng)
+  roomiest =
+    routes.max_by(route => room_at_end(route, landmarks)) else panic("there's always a route")
+  roomiest.off_center(hall.mirrors, edit rng)
 }
 
 fn room_at_end(route: Route, landmarks: [Point]) -> F64 {

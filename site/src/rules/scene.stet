@@ -1,6 +1,7 @@
 // A game, and all the flames that show in it.
 import ./game { Event, Game, reach }
 import ./guess { Guess, flame_at, penalty_seconds }
+import ./hall { Hall }
 import ./mirror { Mirror }
 import ./multitude { Multitude, Phantom }
 import ./point { Point, squared_distance, tile }
@@ -86,8 +87,12 @@ fn candle_multitude(game: Game) -> Multitude {
   multitude
 }
 
+// In a bare part of a hall most reflections fall beyond the walls, and the candle would be too easy
+// to find.
+fn has_dozens(place: Point, hall: Hall) -> Bool { Multitude(place, hall, 24).phantoms.size == 24 }
+
 pub fn Scene.advance(edit self, steering: Vector, seconds: F64) -> Event? {
-  event = @game.advance(steering, seconds)
+  event = @game.advance(steering, seconds, is_welcome: has_dozens)
   position = @game.candle.position
   if event is some(:woke(_)) {
     @of_candle = candle_multitude(@game)

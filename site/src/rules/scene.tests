@@ -83,6 +83,29 @@ test "when the candle's bearer wakes, only the real flame is real, and none is d
   expect scene.flames().size >= 24 and scene.flames().all(flame => flame.presence() == 1.0)
 }
 
+fn reflections_on_waking(level: Level, seed: Int) -> Int {
+  var scene = Scene(Game(Hall(level, seed), seed))
+  expect scene.advance(Vector {}, 2.0) == some(:woke(:entering))
+  count_reflections(scene, :candle)
+}
+
+// About one Vestibule in three hundred has no such place in range. Number 24 has two tiles to
+// stray to, and both are bare.
+test "the candle's bearer wakes among dozens of reflections, if there's anywhere to" {
+  level = each(Level.all)
+  for seed in 1..=100 {
+    fewest = if level == :vestibule and seed == 24 { 17 } else { 24 }
+    expect reflections_on_waking(level, seed) >= fewest
+  }
+}
+
+// Left to chance, these would have from 8 to 16.
+test "a stray passes over the bare parts of a hall" {
+  (level, seed) =
+    each((Level.vestibule, 238), (:vestibule, 1_727), (:gallery, 251), (:gallery, 367))
+  expect reflections_on_waking(level, seed) >= 24
+}
+
 test "a flame moves the way that `turn` says" {
   var scene = Scene(Game(Hall(:gallery, 3), 3))
   rest(edit scene, 2)

@@ -60,11 +60,11 @@ pub type Game {
     }
   }
 
-// The candle is burning, it's near the place, and there's no glass between them.
+// The candle is burning, it's within 0.3 tiles of the place, and there's no glass between them.
 pub fn can_reach(candle: Candle, place: Point, hall: Hall) -> Bool {
   claim result
-    == (not candle.is_out()
-      and squared_distance(candle.position, place) <= reach * reach
+    == (not (candle.strength <= 0.0)
+      and 100 * squared_distance(candle.position, place) <= 9 * tile * tile
       and is_clear(hall.mirrors, candle.position, place))
 
   not candle.is_out()
@@ -117,6 +117,13 @@ pub fn Game.advance(
     }
   }
 
+  // And once they're all lit, one that's steered to the exit does get out.
+  claim if old @phase is :gliding
+      and not (old @is_lit).has(false)
+      and can_reach(@candle, @hall.exit(), @hall) {
+    @phase is :escaped
+  }
+
   @seconds_in_phase += seconds
   event = try match @phase {
     :gliding => @glide(steering, seconds)
@@ -134,6 +141,10 @@ fn Game.glide(edit self, steering: Vector, seconds: F64) -> Event? {
   proved require @phase is :gliding
   claim every i in 0..@is_lit.size {
     if can_reach(@candle, @hall.lamp(i), @hall) { @is_lit[i] }
+  }
+
+  claim if not (old @is_lit).has(false) and can_reach(@candle, @hall.exit(), @hall) {
+    @phase is :escaped
   }
 
   @seconds += seconds

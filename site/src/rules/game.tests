@@ -37,6 +37,26 @@ test "a careful player can light every lamp and leave, in any hall" (level: Leve
   expect game.marks.count(mark => mark.event == :lamp_lit) == level.lamps
 }
 
+test "the trail is where the candle went, and is only marked blind where it strayed" {
+  (level, seed) = (each(Level.all), each(1..=3))
+  var game = Game(Hall(level, seed), seed), visited = Set<Point>(), strays = 0
+  while not game.is_over() {
+    wake(edit game)
+    strays += 1
+    var way = player.way_to(player.next_goal(game), game)
+    while game.phase == :gliding {
+      _ = game.advance(player.steer_along(edit way, game), frame)
+      visited.add(game.candle.position)
+    }
+  }
+
+  steps = game.trail.steps
+  expect steps[1..].all(step => step.is_blind or visited.has(step.at))
+  for place in visited { expect steps.any(step => step.at.is_within(1_000, place)) }
+  runs = List.filled_by(steps.size - 1, i => steps[i + 1].is_blind and not steps[i].is_blind)
+  expect runs.count(it => it) == strays
+}
+
 test "the candle strays in the dark, away from where it was last seen" (level: Level, seed: u32) {
   var game = Game(Hall(level, seed), seed)
   wake(edit game)

@@ -25,6 +25,23 @@ pub fn Hall.lamp(self, index: Int) -> Point { @lamp_routes[index].end() }
 pub fn Hall.lamps(self) -> List<Point> { @lamp_routes.map(route => route.end()) }
 pub fn Hall.exit(self) -> Point { @exit_route.end() }
 
+// Every lamp that's shown, and the exit, is at the end of a walk from the entrance on which each
+// mirror lets the candle pass. It's spelled out here so that it rests on none of the helpers above.
+pub proof fn all_can_be_reached(hall: Hall) {
+  claim hall.lamps().size == hall.level.lamps
+  claim every i, lamp in hall.lamps() {
+    lamp == hall.lamp(i) and is_way_to(lamp, hall.lamp_routes[i].points, hall)
+  }
+
+  claim is_way_to(hall.exit(), hall.exit_route.points, hall)
+}
+
+spec fn is_way_to(place: Point, walk: [Point], hall: Hall) -> Bool {
+  walk.first() == hall.entrance and walk.last() == place and every i in 1..walk.size {
+    every mirror in hall.mirrors { mirror.lets_pass(walk[i - 1], walk[i]) }
+  }
+}
+
 // The mirrors that stand inside the four walls.
 pub fn Hall.panes(self) -> [Mirror] { @mirrors[4..] }
 

@@ -16,6 +16,27 @@ test "every hall can be built, with all its panes, and its lamps well apart" {
   }
 }
 
+// The ending draws `panes` and a plain rectangle, so between them they have to be all the glass.
+test "the mirrors are four walls that close the hall, and the panes inside them" (
+  level: Level,
+  seed: u32,
+) {
+  hall = Hall(level, seed)
+  (right, bottom) = (level.columns * 10_000, level.rows * 10_000)
+  walls = hall.mirrors.filter(mirror => not hall.panes().has(mirror))
+  expect Set.of(walls.map(wall => (wall.from.x, wall.from.y, wall.to.x, wall.to.y))) == Set.of([
+    (0, 0, right, 0),
+    (0, bottom, right, bottom),
+    (0, 0, 0, bottom),
+    (right, 0, right, bottom),
+  ])
+  expect hall.panes().size == level.panes
+  for pane in hall.panes() {
+    expect pane.from != pane.to
+    expect level.distance_outside(pane.from) <= 0 and level.distance_outside(pane.to) <= 0
+  }
+}
+
 test "no part of the floor is sealed off" (level: Level, seed: u32) {
   hall = Hall(level, seed)
   reached = Set.of(routes_from(hall.entrance, hall.mirrors, 999).map(route => route.end()))

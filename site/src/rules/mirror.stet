@@ -41,6 +41,12 @@ fn Slant.clearance(self) -> Int {
 pub data Mirror { slant: Slant, from: Point, to: Point }
   where slant.offset(from) == slant.offset(to)
 
+// This is positive on one side of the pane's line, and negative on the other. It goes by the ends
+// alone, so that a slip in `offset` can't hide behind it.
+spec fn Mirror.side_of(self, point: Point) -> Int {
+  (@to.x - @from.x) * (point.y - @from.y) - (@to.y - @from.y) * (point.x - @from.x)
+}
+
 // Where something at `point` appears to be in this mirror.
 pub fn Mirror.reflect(self, point: Point) -> Point {
   // Each end of the pane is as far from the image as from the original. Only two points are like
@@ -48,6 +54,7 @@ pub fn Mirror.reflect(self, point: Point) -> Point {
   claim squared_distance(result, @from) == squared_distance(point, @from)
   claim squared_distance(result, @to) == squared_distance(point, @to)
   claim @slant.offset(result) + @slant.offset(point) == 2 * @slant.offset(@from)
+  claim @side_of(result) == -@side_of(point)
 
   line = @slant.offset(@from)
   match @slant {
@@ -56,6 +63,11 @@ pub fn Mirror.reflect(self, point: Point) -> Point {
     :falling => Point { x: point.y + line, y: point.x - line }
     :rising => Point { x: line - point.y, y: line - point.x }
   }
+}
+
+// An image moves just as far as its original, so no flame's pace gives it away.
+pub proof fn images_keep_pace(mirror: Mirror, from: Point, to: Point) {
+  claim squared_distance(mirror.reflect(from), mirror.reflect(to)) == squared_distance(from, to)
 }
 
 // Whether a strip of this slant, as wide as the candle's radius, fits between the pane and the
@@ -77,6 +89,8 @@ pub fn Mirror.lets_pass(self, start: Point, end: Point) -> Bool {
 }
 
 pub fn is_clear(mirrors: [Mirror], start: Point, end: Point) -> Bool {
+  claim result == every mirror in mirrors { mirror.lets_pass(start, end) }
+
   mirrors.all(mirror => mirror.lets_pass(start, end))
 }
 

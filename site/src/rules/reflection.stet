@@ -16,9 +16,9 @@ pub type Reflection {
   pub readonly position: Point,
 }
   // It's a true reflection of its source through a definite sequence of mirrors, up to a fixed
-  // depth.
+  // depth, which README.md gives as five.
   claim @position == seen_through(@mirrors, @source)
-  claim 1 <= @mirrors.size <= max_depth
+  claim 1 <= @mirrors.size <= 5
 
 // The reflection that's made by a ray's bounces, unless there are none or too many.
 pub fn Reflection.along(bounces: [Bounce], source: Point, glass: [Mirror]) -> Reflection? {

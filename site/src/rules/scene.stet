@@ -1,5 +1,5 @@
 // A game, and all the flames that show in it.
-import ./game { Event, Game, reach }
+import ./game { Event, Game, can_reach, reach }
 import ./guess { Guess, flame_at, penalty_seconds }
 import ./hall { Hall }
 import ./mirror { Mirror }
@@ -54,6 +54,16 @@ pub type Scene {
     if @game.is_lit[i] { @of_lamps.has(i) }
   }
   claim every i, multitude in @of_lamps { is_of_lit_lamp(multitude, i, @game) }
+  // With all the reflections about, it's still only the real candle that lights a lamp.
+  claim every method {
+    @game.hall == old @game.hall and every i, was_lit in old @game.is_lit {
+      if was_lit {
+        @game.is_lit[i]
+      } else {
+        not @game.is_lit[i] or can_reach(@game.candle, @game.hall.lamp(i), @game.hall)
+      }
+    }
+  }
 
 spec fn is_of_lit_lamp(multitude: Multitude, lamp: Int, game: Game) -> Bool {
   0 <= lamp < game.is_lit.size

@@ -1,6 +1,6 @@
 // Everywhere that the candle has been.
 import ./mirror { Mirror, is_clear }
-import ./point { Point, tile }
+import ./point { Point, squared_distance, tile }
 import ./vector { distance }
 
 // Steps that are shorter than this are run together, so that a long game's trail stays small.
@@ -13,7 +13,12 @@ pub type Trail { pub readonly steps: List<Step> }
   claim @steps.size >= 1
 
 pub fn Trail.new(start: Point) -> Trail { Trail { steps: [Step { at: start }] } }
-pub fn Trail.end(self) -> Point { @steps[@steps.size - 1].at }
+
+pub fn Trail.end(self) -> Point {
+  claim @steps.last()?.at == result
+
+  @steps[@steps.size - 1].at
+}
 
 // The trail begins at `start`, and the candle touches no glass anywhere along it.
 pub spec fn Trail.is_open_from(self, start: Point, mirrors: [Mirror]) -> Bool {
@@ -27,6 +32,14 @@ pub fn Trail.add(edit self, step: Step, mirrors: [Mirror]) {
   claim if (old self).is_open_from(old @steps[0].at, mirrors) {
     @is_open_from(old @steps[0].at, mirrors)
   }
+
+  // The past is never redrawn, except to stretch a last leg that's then under a tenth of a tile.
+  spec past = old @steps[..@steps.size - 1]
+  claim @steps == old @steps
+    or @steps == old @steps + [step]
+    or (@steps == past + [step]
+      and past.size > 0
+      and 100 * squared_distance(past[past.size - 1].at, step.at) <= tile * tile)
 
   if step.at == @end() { return }
   last = @steps.size - 1

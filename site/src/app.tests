@@ -4,8 +4,8 @@ import ./visitor { Visitor }
 
 with test_tabs
 
-test "each flame in the hall is drawn where the rules put it, and looks like the real one" {
-  visitor = Visitor()
+test "each flame in the hall is drawn where the rules put it, on a wide screen or a phone" {
+  visitor = Visitor(is_on_phone: each(false, true))
   game = visitor.twin.game
   flames = visitor.twin.flames().filter(flame => game.hall.contains(flame.position))
   expect flames.size >= 24

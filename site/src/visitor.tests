@@ -14,6 +14,7 @@ import ./rules/vector { Vector, distance }
 pub data Visitor {
   tab: BrowserTab,
   twin: Scene,
+  is_on_phone: Bool,
   held: Set<Text> = Set(),
   // These are counted here, to check the page's own figures.
   tiles_walked: F64 = 0.0,
@@ -32,7 +33,7 @@ pub fn Visitor.new(level: Level = :vestibule, seed: Int = 1, is_on_phone: Bool =
 
   tab.visit("/?hall={level.name}&seed={seed}")
   tab.click("Enter the hall you were sent")
-  var visitor = Visitor { tab, twin: Scene(Game(Hall(level, seed), seed)) }
+  var visitor = Visitor { tab, twin: Scene(Game(Hall(level, seed), seed)), is_on_phone }
   visitor.hold([], frames: 30)
   visitor
 }
@@ -43,11 +44,20 @@ pub fn Visitor.start_twin(edit self, level: Level, seed: Int) {
   @wait_to_wake()
 }
 
-// Holds down just these arrow keys, for some tenths of a second.
+// A phone's hall has had a quarter turn, so that its entrance is at the bottom.
+table key_on_phone(key: Str) -> Str {
+  "right" => "up"
+  "left"  => "down"
+  "down"  => "right"
+  else    => "left"
+}
+
+// Holds down just these arrow keys, for some tenths of a second. They're named as on a wide screen.
 pub fn Visitor.hold(edit self, keys: [Text], frames: Int = 1) {
   for key in ["left", "right", "up", "down"] {
-    if keys.has(key) and not @held.has(key) { @tab.key_down(key) }
-    if @held.has(key) and not keys.has(key) { @tab.key_up(key) }
+    pressed = if @is_on_phone { key_on_phone(key) } else { key }
+    if keys.has(key) and not @held.has(key) { @tab.key_down(pressed) }
+    if @held.has(key) and not keys.has(key) { @tab.key_up(pressed) }
   }
 
   @held = Set.of(keys)

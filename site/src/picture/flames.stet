@@ -1,4 +1,4 @@
-// Draws the flames. Nothing here asks whether one is real, so the picture can't give that away.
+// Draws the flames. Until the game is over, nothing in how one looks says whether it's real.
 import browser
 import ../rules/candle { top_speed }
 import ../rules/game { Game }
@@ -13,7 +13,44 @@ import ./sprites { Sprites }
 // How a flame looks in this frame.
 pub data Look { place: Vector, alpha: F64, size: F64, velocity: Vector }
 
-pub fn look_of(flame: Flame, game: Game) -> Look {
+// The look of each flame, as well as the player can see it just now.
+pub fn looks_of(flames: [Flame], game: Game) -> List<Look> {
+  claim result.size == flames.size
+  claim every i, flame in flames { identical(result[i].place, Vector.of(flame.position)) }
+  claim every i, one in flames {
+    every j, other in flames {
+      if are_peers(one, other, game) { identical(result[i].size, result[j].size) }
+    }
+  }
+
+  claim every i, one in flames {
+    every j, other in flames {
+      if are_peers(one, other, game)
+          and not game.is_over()
+          and is_in_full_view(one, game)
+          and is_in_full_view(other, game) {
+        identical(result[i].alpha, result[j].alpha)
+      }
+    }
+  }
+
+  flames.map(flame => {
+    look = look_of(flame, game)
+    Look { ..look, alpha: look.alpha * sight(flame, game) }
+  })
+}
+
+// These have to look alike. A weakened candle shrinks with its reflections, and the lamps don't.
+spec fn are_peers(one: Flame, other: Flame, game: Game) -> Bool {
+  (one.origin == :candle) == (other.origin == :candle) or game.candle.strength == 1.0
+}
+
+// It's inside the walls, and isn't fading in or out.
+spec fn is_in_full_view(flame: Flame, game: Game) -> Bool {
+  game.hall.contains(flame.position) and (flame.phantom?.presence else 1.0) == 1.0
+}
+
+fn look_of(flame: Flame, game: Game) -> Look {
   beyond_wall = F64(game.hall.level.distance_outside(flame.position))
   strength = if flame.origin == :candle { game.candle.strength } else { 1.0 }
   Look {
@@ -21,6 +58,21 @@ pub fn look_of(flame: Flame, game: Game) -> Look {
     alpha: flame.presence() * ramp(beyond_wall, F64(fringe), 0.0) * ramp(strength, 0.0, 0.2),
     size: 0.3 + 0.58 * strength,
     velocity: flame.turn(game.candle.velocity),
+  }
+}
+
+// How well a flame can be seen, from 0 to 1. The candle only strays while it's 0 for them all, and
+// the real ones only stand out once the game is over.
+fn sight(flame: Flame, game: Game) -> F64 {
+  claim if game.phase is :blinded(cause) and cause.seconds - game.seconds_in_phase <= 0.25 {
+    result == 0.0
+  }
+
+  match game.phase {
+    :blinded(cause) => ramp(cause.seconds - game.seconds_in_phase, 0.3, 0.9)
+    :gliding => ramp(game.seconds_in_phase, 0.0, 0.7)
+    :escaped | :lost if flame.phantom is none => 1.0
+    :escaped | :lost => ramp(game.seconds_in_phase, 2.0, 0.2)
   }
 }
 

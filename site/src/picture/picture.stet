@@ -1,16 +1,25 @@
 // Puts the picture together, from the floor up.
 import browser
 import ../rules/game { Game }
-import ../rules/scene { Flame, Scene }
+import ../rules/scene { Scene }
 import ../rules/vector { Vector }
 import ./answer
 import ./brush { Brush, gold, ramp, tint }
-import ./flames { Look }
+import ./flames
 import ./plan
 import ./room
 import ./sprites { Sprites }
 
 pub fn draw(brush: Brush, scene: Scene, sprites: Sprites) {
+  // The flames and their pools of light are drawn from the scene, with nothing touched up.
+  claim before flames.draw_flames(_, drawn, _) {
+    identical(drawn, flames.looks_of(scene.flames(), scene.game))
+  }
+
+  claim before flames.draw_pools(_, drawn, _) {
+    identical(drawn, flames.looks_of(scene.flames(), scene.game))
+  }
+
   (pen, game) = (brush.pen, scene.game)
   brush.clear()
   pen.global_composite_operation = :source_over
@@ -21,10 +30,7 @@ pub fn draw(brush: Brush, scene: Scene, sprites: Sprites) {
   room.draw_floor(brush)
 
   burning = scene.flames()
-  looks = burning.map(flame => {
-    look = flames.look_of(flame, game)
-    Look { ..look, alpha: look.alpha * sight(flame, game) }
-  })
+  looks = flames.looks_of(burning, game)
 
   // Light adds up the same in any order, so the real flame is neither above nor below the rest.
   pen.global_composite_operation = :lighter
@@ -50,15 +56,4 @@ fn draw_dazzle(brush: Brush, game: Game) {
   brush.on_floor()
   brush.glow(place, 2.0 + 3.0 * age, gold, 0.6 * strength)
   brush.stroke_circle(place, 0.3 + 4.0 * age, tint(gold, 0.35 * strength), 0.02)
-}
-
-// How well a flame can be seen, from 0 to 1. The candle only strays while it's 0 for them all, and
-// the real ones only stand out once the game is over.
-fn sight(flame: Flame, game: Game) -> F64 {
-  match game.phase {
-    :blinded(cause) => ramp(cause.seconds - game.seconds_in_phase, 0.3, 0.9)
-    :gliding => ramp(game.seconds_in_phase, 0.0, 0.7)
-    :escaped | :lost if flame.phantom is none => 1.0
-    :escaped | :lost => ramp(game.seconds_in_phase, 2.0, 0.2)
-  }
 }

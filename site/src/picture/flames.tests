@@ -1,0 +1,123 @@
+import test_tabs { css }
+import ../rules/game { Game }
+import ../rules/hall { Hall }
+import ../rules/level { Level }
+import ../rules/player
+import ../rules/point { Point }
+import ../rules/scene { Flame, Scene }
+import ../rules/vector { Vector, distance }
+import ../visitor { Visitor }
+
+test "each flame streams behind its own motion, as hard as the real one does" (
+  level: Level,
+  seed: u32,
+  angle: u8,
+) {
+  var scene = Scene(Game(Hall(level, seed), seed))
+  _ = scene.advance(Vector {}, 2.0)
+  before = scene.flames()
+  _ = scene.advance(Vector.at_angle(F64(angle)), 0.05)
+  for i, look in looks_of(scene.flames(), scene.game) {
+    moved = look.place - Vector.of(before[i].position)
+    expect (look.velocity - moved / 0.05).length() < 0.002
+    expect look.velocity.length().is_near(scene.game.candle.velocity.length(), 0.0002)
+  }
+}
+
+test "nothing shows on either side of a stray, and then the real flame comes up with the rest" {
+  var scene = Scene(Game(Hall(each(Level.all), 2), 2))
+  while not scene.game.is_over() {
+    var before = List<Look>()
+    while scene.game.phase != :gliding {
+      before = looks_of(scene.flames(), scene.game)
+      _ = scene.advance(Vector {}, 0.1)
+    }
+
+    expect (before + looks_of(scene.flames(), scene.game)).all(look => look.alpha == 0.0)
+    for _ in 0..8 {
+      _ = scene.advance(Vector {}, 0.1)
+      looks = looks_of(scene.flames(), scene.game)
+      expect looks.count(look => look.alpha == looks[0].alpha and look.alpha > 0.0) > 6
+    }
+
+    expect looks_of(scene.flames(), scene.game)[0].alpha == 1.0
+    var way = player.way_to(player.next_goal(scene.game), scene.game)
+    while scene.game.phase == :gliding {
+      _ = scene.advance(player.steer_along(edit way, scene.game), 0.025)
+    }
+  }
+}
+
+// The reflections that move just as the candle does are whole tiles away from it. So at a whole
+// number of pixels to the tile, they have to match it pixel for pixel.
+fn visitor_at_sixty_pixels(seed: Int, is_on_phone: Bool) -> Visitor {
+  var visitor = Visitor(seed: seed, is_on_phone: is_on_phone)
+  if is_on_phone { visitor.tab.resize(366, 800) } else { visitor.tab.resize(546, 620) }
+  visitor.hold([])
+  one_tile = visitor.pixel_of(Point { x: 10_000 }) - visitor.pixel_of(Point {})
+  expect one_tile.length().is_near(60.0, 0.000001)
+  visitor
+}
+
+// No other flame, lamp or wall is near enough to be drawn over it.
+fn stands_alone(flame: Flame, scene: Scene) -> Bool {
+  places = scene.flames().map(other => other.position) + scene.game.hall.lamps()
+  places.count(place => distance(place, flame.position) < 0.7) == 1
+    and scene.game.hall.level.distance_outside(flame.position) < -4_500
+}
+
+fn lone_followers(scene: Scene) -> List<Flame> {
+  askew = Vector { x: 1.0, y: 2.0 }
+  scene.flames().filter(flame => {
+    not flame.is_mine()
+      and flame.presence() == 1.0
+      and flame.turn(askew) == askew
+      and stands_alone(flame, scene)
+  })
+}
+
+// The blue in every pixel of the flame's body, and in a cross that reaches well past its saucer.
+// The pools of light on the floor differ from place to place, but have little blue.
+fn portrait(visitor: Visitor, place: Point) -> List<Int> {
+  wick = visitor.pixel_of(place)
+  var blues = List<Int>()
+  for x in -24..=24 {
+    for y in -24..=24 {
+      if x == 0 or y == 0 or (x.abs() <= 7 and -18 <= y <= 3) {
+        blues.push(visitor.tab.color_at(css("canvas"), wick.x + F64(x), wick.y + F64(y)).b)
+      }
+    }
+  }
+
+  blues
+}
+
+fn worst_mismatch(visitor: Visitor) -> Int {
+  real = visitor.twin.flames()[0]
+  followers = lone_followers(visitor.twin)
+  expect stands_alone(real, visitor.twin) and not followers.is_empty()
+  mine = portrait(visitor, real.position)
+  expect mine.count(blue => blue > 200) >= 8
+  var worst = 0
+  for follower in followers {
+    for i, blue in portrait(visitor, follower.position) {
+      worst = max(worst, (blue - mine[i]).abs())
+    }
+  }
+
+  worst
+}
+
+// The pools of light and the glass's sheen can differ by this much. An edge that's out by a pixel
+// differs by several times as much.
+const floor_noise = 32
+
+test "the real flame is painted just like a reflection, at rest, moving or weak" with test_tabs {
+  set_time_limit(3m)
+  var visitor = visitor_at_sixty_pixels(seed: 4, is_on_phone: each(false, true))
+  expect worst_mismatch(visitor) <= floor_noise
+  visitor.hold(["right"], frames: 4)
+  expect visitor.gauge("Pace") > 30 and worst_mismatch(visitor) <= floor_noise
+  visitor.hold(["right"], frames: 15)
+  expect visitor.gauge("Flame") < 95 and worst_mismatch(visitor) <= floor_noise
+}

@@ -6,10 +6,14 @@ import ./controls
 import ./foyer { Foyer }
 import ./help { Help }
 import ./hud { Dashboard, Tally }
+import ./picture/plan
 import ./play
 import ./results { Results }
 import ./sound
 import ./stage { Stage }
+
+// Nothing on the page draws the floor plan of a game that's still being played.
+claim before plan.draw(_, game) { game.phase is :escaped | :lost }
 
 type Shortcut = pause | mute | help
 

@@ -22,6 +22,10 @@ test "lighting a lamp is counted, dazzles the player, and adds the lamp's reflec
   added = visitor.twin.flames()
     .filter(flame => flame.origin == :lamp(0) and hall.contains(flame.position))
   expect added.size > 12 and added.all(flame => visitor.sees_flame_at(flame.position))
+
+  // All that light doesn't show up the glass.
+  contrasts = visitor.contrasts_of_glass()
+  expect contrasts.size >= 8 and contrasts.all(contrast => contrast < 40)
 }
 
 test "no flame can be seen at the moment when the candle strays" {

@@ -5,7 +5,7 @@ import ./picture/camera { Camera }
 import ./rules/game { Game }
 import ./rules/hall { Hall }
 import ./rules/level { Level }
-import ./rules/mirror { is_clear }
+import ./rules/mirror { Mirror, is_clear }
 import ./rules/player
 import ./rules/point { Point }
 import ./rules/scene { Scene }
@@ -169,4 +169,34 @@ pub fn Visitor.sees_flame_at(self, place: Point) -> Bool {
   pixel = @pixel_of(place)
   color = @tab.color_at(css("canvas"), pixel.x, pixel.y - 2.0)
   color.r > 245 and color.g > 215
+}
+
+// The pixels on a short line across a pane, at `share` of the way along it.
+pub fn Visitor.colors_across(self, pane: Mirror, share: F64, pixels: Int) -> List<TestColor> {
+  (from, to) = (@pixel_of(pane.from), @pixel_of(pane.to))
+  across = Vector { x: from.y - to.y, y: to.x - from.x } / (to - from).length()
+  List.filled_by(2 * pixels + 1, i => {
+    pixel = from + (to - from) * share + across * F64(i - pixels)
+    @tab.color_at(css("canvas"), pixel.x, pixel.y)
+  })
+}
+
+// How much bluer the panes are than the floor beside them, wherever no flame, lamp or door is in
+// the way. On the plan, it's over 150.
+pub fn Visitor.contrasts_of_glass(self) -> List<Int> {
+  hall = @twin.game.hall
+  flames = @twin.flames().map(flame => flame.position)
+  fixtures = hall.lamps() + [hall.entrance, hall.exit()]
+  var contrasts = List<Int>()
+  for pane in hall.panes() {
+    for share in [0.25, 0.5, 0.75] {
+      place = pane.from.plus((Vector.of(pane.to.minus(pane.from)) * share).to_point())
+      if flames.any(flame => place.is_within(5_000, flame)) { continue }
+      if fixtures.any(fixture => place.is_within(8_000, fixture)) { continue }
+      blues = @colors_across(pane, share, pixels: 4).map(color => color.b).sorted()
+      contrasts.push(blues[blues.size - 1] - blues[0])
+    }
+  }
+
+  contrasts
 }

@@ -2,6 +2,7 @@
 import browser
 import ../rules/game { Game }
 import ../rules/hall { Hall }
+import ../rules/level { Level }
 import ../rules/mirror { Mirror }
 import ../rules/vector { Vector }
 import ./brush { Brush, gold, ramp, silver, tint }
@@ -48,9 +49,16 @@ pub fn draw_glimmer(brush: Brush, hall: Hall) {
   brush.on_floor()
   for mirror in hall.panes() {
     middle = middle_of(mirror)
-    sheen = ramp((middle.x * 0.7 + middle.y * 0.4 - brush.clock * 0.6).sin(), 0.2, 1.0)
-    brush.stroke_line(ends_of(mirror), tint(silver, hall.level.glimmer * (0.3 + sheen)), 0.02)
+    wave = (middle.x * 0.7 + middle.y * 0.4 - brush.clock * 0.6).sin()
+    brush.stroke_line(ends_of(mirror), tint(silver, glimmer_of(hall.level, wave)), 0.02)
   }
+}
+
+fn glimmer_of(level: Level, wave: F64) -> F64 {
+  // The glass is nearly invisible, but not quite, in every hall and at any height of the wave.
+  claim if -1.0 <= wave <= 1.0 { 0.005 <= result <= 0.125 }
+
+  level.glimmer * (0.3 + ramp(wave, 0.2, 1.0))
 }
 
 pub fn draw_doors(brush: Brush, game: Game) {

@@ -31,7 +31,7 @@ test "clicking the real flame rings it for a while, and a second guess is refuse
 
 test "clicking a reflection costs twenty seconds, and shows the mirrors that made it" {
   set_time_limit(2m)
-  var visitor = Visitor()
+  var visitor = Visitor(is_on_phone: each(false, true))
   flame = reflection_in(visitor, 3)
   visitor.click_flame(flame.position)
   visitor.hold([], frames: 15)

@@ -62,3 +62,12 @@ test "on a tall screen, up leads away from the entrance" {
   camera = Camera.fitting(:vestibule, 390.0, 700.0)
   expect camera.direction_in_hall(Vector { y: -1.0 }) == Vector { x: 1.0 }
 }
+
+// The page tests find things on the canvas by this camera, so its answers are worked out by hand.
+test "the plan is turned on a tall screen, and never flipped" {
+  (wide, tall) =
+    (Camera.fitting(:vestibule, 910.0, 700.0), Camera.fitting(:vestibule, 700.0, 910.0))
+  place = Vector { x: 1.0, y: 2.0 }
+  expect (wide.pixel_of(place) - Vector { x: 155.0, y: 300.0 }).length() < 0.000001
+  expect (tall.pixel_of(place) - Vector { x: 300.0, y: 755.0 }).length() < 0.000001
+}

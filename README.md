@@ -31,38 +31,72 @@ each size, and the ending has a link to the same hall, for a friend.
 ## The rules that it keeps
 
 **Every false flame is a true reflection through a definite sequence of mirrors, up to a fixed
-depth.**
+depth.** The panes are half silvered, so light both bounces off them and passes through. The
+reflections that catch the most light are the ones shown. One that loses its light fades out, and
+stays a true reflection meanwhile.
 - Proved: each flame that's handed to the drawing is the candle, a lit lamp, or exactly where one of
   those appears through a sequence of one to five of this hall's mirrors. Reflecting in a mirror
-  puts a point on the other side of it, at the same distance from both its ends.
-- Only tested: that a ray of light really takes that sequence, that there are dozens of
-  reflections, and that a twin meets you at the glass.
-- The panes are half silvered, so light both bounces off them and passes through. The reflections
-  that catch the most light are the ones shown. One that loses its light takes 0.7 seconds to fade,
-  and stays a true reflection meanwhile.
+  puts a point on the other side of it, at the same distance from both its ends, and the image moves
+  just as far as the original. The candle is never more than a fifth of a tile from where its light
+  was last traced.
+- Only tested: the tracing itself, and that a twin meets you at the glass. A separate tracer checks
+  every frame of generated play, and finds that a reflection which no light makes is gone within a
+  second, whether the candle runs, creeps or rests. On a walk, under one in ten are like that.
+
+**Only one flame is your candle, and each lamp adds its own multitude.**
+- Proved: exactly one of the flames is the real candle. Every lit lamp is there once, no dark one is,
+  and none of the reflections that were found for the candle or a lit lamp is left out.
+- Only tested: how many are found, and that they fade in. You come out of the dark among at least 24
+  reflections, unless no place within a few steps has so many. That's so at the entrance of about
+  one Vestibule in 300. The crowd can thin as you cross a bare part of a hall, and a lamp in such a
+  part has fewer too, with 7 the least that's been seen.
+
+**The flames are identical.**
+- Proved: the candle and all its reflections are given the same size. Until the game is over, they're
+  given the same brightness too, apart from those that are fading or beyond the walls. The lamps'
+  flames match them while the candle is at full strength.
+- Only tested: that they're painted as they're given, that each leans with its own motion, and that
+  none shows while the candle strays. The real flame is compared, pixel by pixel, with reflections
+  that follow it, in one hall on a wide screen and a phone. That leaves out the pools of light on
+  the floor, which run together.
 
 **Only the real candle lights a lamp.**
 - Proved: a game starts with every lamp dark. One is only lit while the real candle is burning
   within 0.3 tiles of it, with no glass between, and a candle that's steered there does light it.
-  No lamp goes out, and nobody escapes except at the exit with every lamp lit.
+  No lamp goes out. Nobody escapes except at the exit with every lamp lit, and a burning candle
+  that's steered there then does.
+- Only tested: that straying in the dark doesn't leave the candle at a lamp or the exit.
 
 **Every lamp is placed where a path wide enough for the player connects it to the entrance.**
 - Proved: every hall that gets built has a route from the entrance to each lamp and to the exit,
   which stays at least the candle's radius from every mirror. The candle's own trail keeps the same
   distance, even in the dark, and any step of it is clear in the other direction too.
+- Checked on every call: each leg of a route and each move of the candle is tried against the
+  mirrors, and dropped if it would touch one. Building a hall panics if that leaves no route to the
+  exit.
 - Only tested: that building a hall always succeeds, that the lamps are well apart, and that the
   steering can follow those routes. A simulated player finishes generated halls of every size.
 
-The proofs say nothing about a call that panics, as one would on coordinates near 2^63. Speed, the
-flame's strength, guesses, records and the page itself are only tested. The page tests play through
-the real controls, and read the flames, the lamps, the plan and the path back from the canvas.
-Nothing checks how the sound sounds.
+**The mirrors are nearly invisible, until the ending shows the true plan and your path.**
+- Proved: the sheen on the glass is given an opacity of at most an eighth, as long as a sine is
+  between -1 and 1. The plan is only drawn for a game that's over. Adding a step to the trail leaves
+  the rest as it was, except to stretch a last leg that's under a tenth of a tile.
+- Only tested: that the trail is where the candle went, and all that's painted. The glass is read
+  back during play in every size of hall, on a wide screen and a phone. The ending is read back in
+  the Vestibule on both, and in the Labyrinth on a phone: every mirror, every leg of the path, and
+  bare floor elsewhere.
+- A knock and the answer to a guess show some glass on purpose.
+
+The proofs stop where the painting starts, and say nothing about a call that panics, as one would on
+coordinates near 2^63. Speed, the flame's strength, guesses, records and the rest of the page are
+only tested. The page tests play through the real controls. Nothing checks how the sound sounds.
 
 ## The code
 
 - site/src/rules has the game, with no vars or views. Positions are whole numbers, so reflections
   are exact. Start with mirror.stet, hall.stet, game.stet and scene.stet.
-- site/src/picture draws a scene on the canvas.
+  beam.tests is the tests' own tracer, and has to stay apart from light.stet, which it checks.
+- site/src/picture draws a scene on the canvas. flames.stet has the claims on how flames look.
 - site/src has the state, the controls and the views.
 
 The page uses Stet's look, icons, dialog, shortcuts, toasts and tooltips. The steering keys don't go

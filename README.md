@@ -44,17 +44,17 @@ stays a true reflection meanwhile.
   second, whether the candle runs, creeps or rests. On a walk, under one in ten are like that.
 
 **Only one flame is your candle, and each lamp adds its own multitude.**
-- Proved: exactly one of the flames is the real candle. Every lit lamp is there once, no dark one is,
-  and none of the reflections that were found for the candle or a lit lamp is left out.
+- Proved: exactly one of the flames is the real candle. Every lit lamp is there once, no dark one
+  is, and none of the reflections that were found for the candle or a lit lamp is left out.
 - Only tested: how many are found, and that they fade in. You come out of the dark among at least 24
   reflections, unless no place within a few steps has so many. That's so at the entrance of about
   one Vestibule in 300. The crowd can thin as you cross a bare part of a hall, and a lamp in such a
   part has fewer too, with 7 the least that's been seen.
 
 **The flames are identical.**
-- Proved: the candle and all its reflections are given the same size. Until the game is over, they're
-  given the same brightness too, apart from those that are fading or beyond the walls. The lamps'
-  flames match them while the candle is at full strength.
+- Proved: the candle and all its reflections are given the same size. Until the game is over,
+  they're given the same brightness too, apart from those that are fading or beyond the walls. The
+  lamps' flames match them while the candle is at full strength.
 - Only tested: that they're painted as they're given, that each leans with its own motion, and that
   none shows while the candle strays. The real flame is compared, pixel by pixel, with reflections
   that follow it, in one hall on a wide screen and a phone. That leaves out the pools of light on

@@ -25,7 +25,8 @@ It's written in Stet, whose pages are experimental. It has only been tried in Ch
   glass nearby gleams. If not, you're shown where its light came from, and lose 20 seconds. This
   takes a pointer, and is never needed to finish.
 
-There are four sizes of hall, and each game has a new plan. The browser keeps your best time for
+There are four sizes of hall, and each game has a new plan. A rare Labyrinth has a few panes short
+of its fifty, since any more would seal off part of the floor. The browser keeps your best time for
 each size, and the ending has a link to the same hall, for a friend.
 
 ## The rules that it keeps

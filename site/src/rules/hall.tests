@@ -16,6 +16,19 @@ test "every hall can be built, with all its panes, and its lamps well apart" {
   }
 }
 
+// Each tile's length of glass joins one inner corner to the rest. Once they're all joined, any more
+// would close a loop.
+fn is_full(hall: Hall) -> Bool {
+  spans = hall.panes().map(pane => pane.to.minus(pane.from))
+  spans.sum(span => max(span.x.abs(), span.y.abs()) / 10_000)
+    == (hall.level.columns - 1) * (hall.level.rows - 1)
+}
+
+test "a hall goes without a pane that could only seal off part of its floor" {
+  hall = Hall(:labyrinth, 2_091_254_123)
+  expect hall.panes().size == 49 and is_full(hall)
+}
+
 // The ending draws `panes` and a plain rectangle, so between them they have to be all the glass.
 test "the mirrors are four walls that close the hall, and the panes inside them" (
   level: Level,
@@ -30,7 +43,7 @@ test "the mirrors are four walls that close the hall, and the panes inside them"
     (0, 0, 0, bottom),
     (right, 0, right, bottom),
   ])
-  expect hall.panes().size == level.panes
+  expect hall.panes().size == level.panes or (hall.panes().size < level.panes and is_full(hall))
   for pane in hall.panes() {
     expect pane.from != pane.to
     expect level.distance_outside(pane.from) <= 0 and level.distance_outside(pane.to) <= 0

@@ -106,6 +106,22 @@ test "a stray passes over the bare parts of a hall" {
   expect reflections_on_waking(level, seed) >= 24
 }
 
+// The flames beyond the walls are faint, and nobody could take one for their own.
+fn rivals_of_candle(scene: Scene) -> Int {
+  scene.flames().count(flame => {
+    flame.origin == :candle
+      and not flame.is_mine()
+      and flame.presence() == 1.0
+      and scene.game.hall.contains(flame.position)
+  })
+}
+
+test "the reflections beyond the walls don't make up the dozens that the bearer wakes among" {
+  var scene = Scene(Game(Hall(:vestibule, 7_909), 7_909))
+  expect scene.advance(Vector {}, 2.0) == some(:woke(:entering))
+  expect rivals_of_candle(scene) >= 24
+}
+
 test "a flame moves the way that `turn` says" {
   var scene = Scene(Game(Hall(:gallery, 3), 3))
   rest(edit scene, 2)

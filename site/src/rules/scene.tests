@@ -122,6 +122,31 @@ test "the reflections beyond the walls don't make up the dozens that the bearer 
   expect rivals_of_candle(scene) >= 24
 }
 
+// Plays on until the bearer next comes out of the dark. A reckless one throws the candle from side
+// to side, and a careful one makes for a lamp.
+fn wake_again(edit scene: Scene, is_reckless: Bool) {
+  var game = copy scene.game, rush = Vector { y: 1.0 }
+  var way = player.way_to(player.next_goal(game), game)
+  while game.phase == :gliding {
+    event = game.advance(if is_reckless { rush } else { player.steer_along(edit way, game) }, frame)
+    if event is some(:knock(_)) or game.candle.velocity.length() < 0.01 { rush = rush * -1.0 }
+  }
+
+  scene = Scene(game)
+  expect scene.advance(Vector {}, 3.0) is some(:woke(_))
+}
+
+test "on entering, after a lamp and after a match, the bearer wakes among dozens on the floor" {
+  (level, seed) = (each(Level.all), each(1..=15))
+  var scene = Scene(Game(Hall(level, seed), seed))
+  for is_reckless in [false, true, false, false] {
+    wake_again(edit scene, is_reckless)
+    expect rivals_of_candle(scene) >= 24
+  }
+
+  expect scene.game.lamps_lit() == 2 and scene.game.matches == 1
+}
+
 test "a flame moves the way that `turn` says" {
   var scene = Scene(Game(Hall(:gallery, 3), 3))
   rest(edit scene, 2)

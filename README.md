@@ -48,9 +48,9 @@ stays a true reflection meanwhile.
 - Proved: exactly one of the flames is the real candle. Every lit lamp is there once, no dark one
   is, and none of the reflections that were found for the candle or a lit lamp is left out.
 - Only tested: how many are found, and that they fade in. You come out of the dark among at least 24
-  reflections, unless no place within a few steps has so many. That's so at the entrance of about
-  one Vestibule in 300. The crowd can thin as you cross a bare part of a hall, and a lamp in such a
-  part has fewer too, with 7 the least that's been seen.
+  reflections inside the walls, and stray farther if that's what it takes. Two Vestibules in 60,000
+  had no such place to go to. The crowd can thin as you cross a bare part of a hall, and a lamp in
+  such a part has fewer too. The least that's been seen inside the walls is 5.
 
 **The flames are identical.**
 - Proved: the candle and all its reflections are given the same size. Until the game is over,

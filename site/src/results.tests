@@ -87,6 +87,7 @@ test "the exit shows the true floor plan, the path and the figures, and leads to
   tab = visitor.tab
   expect middles_of_panes(visitor).count(place => visitor.color_at(place).b < 90) >= 12
   visitor.click_flame(visitor.twin.game.candle.position)
+  visitor.hold([], frames: 3)
   visitor.hold(["up"], frames: 5)
   visitor.finish()
   expect tab.texts(css("h2")) == ["You found the way out"]

@@ -103,7 +103,7 @@ pub fn Game.dark_lamps(self) -> List<Point> {
 }
 
 // Plays a moment of the game, which should be no longer than a frame or two. A candle that
-// strays goes to a place that `is_welcome`, if there's one in range.
+// strays goes to a place that `is_welcome`, if the hall has one.
 pub fn Game.advance(
   edit self,
   steering: Vector,
@@ -208,10 +208,11 @@ fn Game.stray(edit self, cause: Blindness, is_welcome: fn(Point, Hall) -> Bool) 
   Event.woke(cause)
 }
 
-const most_blind_legs = 6
+// A stray takes up to this many legs, and as many again for as long as it finds nowhere to end.
+const few_legs = 6
 
-// A short route that ends in the middle of a tile, away from its start, the lamps and the exit. In
-// a cramped place there may be none, and then it's the route that ends farthest from those.
+// A short route to a place that `is_welcome`, in a tile that's away from its start, the lamps and
+// the exit. If the whole hall has none, it's the route that ends farthest from those.
 fn blind_route(
   start: Point,
   hall: Hall,
@@ -220,14 +221,17 @@ fn blind_route(
 ) -> Route {
   claim result.is_open_from(start, hall.mirrors)
 
-  routes = routes_from(start, hall.mirrors, most_blind_legs)
+  routes = routes_from(start, hall.mirrors, hall.level.most_legs())
   landmarks = hall.lamps() + [hall.exit(), start]
-  var good = routes.filter(route => route.ends_mid_tile() and room_at_end(route, landmarks) > 1.2)
-  while not good.is_empty() {
-    invariant every route in good { route.is_open_from(start, hall.mirrors) }
+  roomy = routes.filter(route => route.ends_mid_tile() and room_at_end(route, landmarks) > 1.2)
+  for legs in 0..hall.level.most_legs() by few_legs {
+    var untried = roomy.filter(route => legs < route.legs() <= legs + few_legs)
+    while not untried.is_empty() {
+      invariant every route in untried { route.is_open_from(start, hall.mirrors) }
 
-    route = good.swap_remove(rng.below(good.size)).off_center(hall.mirrors, edit rng)
-    if good.is_empty() or is_welcome(route.end(), hall) { return route }
+      route = untried.swap_remove(rng.below(untried.size)).off_center(hall.mirrors, edit rng)
+      if is_welcome(route.end(), hall) { return route }
+    }
   }
 
   roomiest =

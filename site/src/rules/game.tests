@@ -64,7 +64,7 @@ test "the candle strays in the dark, away from where it was last seen" (level: L
   expect game.seconds == 0.0 and game.trail.length() == 0.0
 }
 
-// In these halls, a stray finds no middle of a tile that's well away from everything.
+// In these halls, no middle of a tile within a few steps is well away from everything.
 test "a candle that strays in a cramped place doesn't end up at a lamp or the exit" {
   (seed, first_lamp) = (each(1_662, 3_075, 7_815, 7_930), each(0, 1))
   var game = Game(Hall(:vestibule, seed), seed)
@@ -78,6 +78,21 @@ test "a candle that strays in a cramped place doesn't end up at a lamp or the ex
 
     walk_to(edit game, goal)
   }
+}
+
+test "from anywhere, and welcome or not, a stray ends away from its start, the lamps and the exit" (
+  level: Level,
+  seed: u32,
+  x: u32,
+  y: u32,
+) {
+  hall = Hall(level, seed)
+  start = Point { x: Int(x) % (level.columns * tile), y: Int(y) % (level.rows * tile) }
+  from = if is_clear(hall.mirrors, start, start) { start } else { hall.lamp(0) }
+  is_welcome = each(true, false)
+  var rng = random.new(seed)
+  end = blind_route(from, hall, edit rng, (_, _) => is_welcome).end()
+  for place in hall.lamps() + [hall.exit(), from] { expect distance(end, place) > 0.9 }
 }
 
 test "the exit stays shut while a lamp is dark" {

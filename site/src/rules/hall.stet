@@ -55,7 +55,7 @@ pub fn Hall.new(level: Level, seed: Int) -> Hall {
   entrance = middle_of_tile(0, rng.below(level.rows))
   last_tile = middle_of_tile(level.columns - 1, rng.below(level.rows))
   mirrors = glazier.put_up_mirrors(level, [entrance, last_tile], edit rng)
-  routes = routes_from(entrance, mirrors, level.columns * level.rows * 4)
+  routes = routes_from(entrance, mirrors, level.most_legs())
 
   doorway = last_tile.plus(Point { x: tile * 3 / 10, y: 0 })
   exit_route = routes.first_where(route => route.end() == last_tile)?.on_to(doorway, mirrors)

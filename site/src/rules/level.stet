@@ -12,6 +12,9 @@ pub table Level | title: Str | columns: Int | rows: Int | panes: Int | lamps: In
 
 pub fn Level.next(self) -> Level? { Level.all.get(Int(self) + 1) }
 
+// No route needs more legs than this, since each tile has four places to turn.
+pub fn Level.most_legs(self) -> Int { @columns * @rows * 4 }
+
 // How far a point is beyond the nearest wall. It's negative for one that's inside.
 pub fn Level.distance_outside(self, point: Point) -> Int {
   max(max(-point.x, point.x - @columns * tile), max(-point.y, point.y - @rows * tile))

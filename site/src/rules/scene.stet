@@ -99,7 +99,10 @@ fn candle_multitude(game: Game) -> Multitude {
 
 // In a bare part of a hall most reflections fall beyond the walls, and the candle would be too easy
 // to find.
-fn has_dozens(place: Point, hall: Hall) -> Bool { Multitude(place, hall, 24).phantoms.size == 24 }
+fn has_dozens(place: Point, hall: Hall) -> Bool {
+  phantoms = Multitude(place, hall, hall.level.crowd).phantoms
+  phantoms.count((_, phantom) => hall.contains(phantom.reflection.position)) >= 24
+}
 
 pub fn Scene.advance(edit self, steering: Vector, seconds: F64) -> Event? {
   event = @game.advance(steering, seconds, is_welcome: has_dozens)

@@ -83,29 +83,6 @@ test "when the candle's bearer wakes, only the real flame is real, and none is d
   expect scene.flames().size >= 24 and scene.flames().all(flame => flame.presence() == 1.0)
 }
 
-fn reflections_on_waking(level: Level, seed: Int) -> Int {
-  var scene = Scene(Game(Hall(level, seed), seed))
-  expect scene.advance(Vector {}, 2.0) == some(:woke(:entering))
-  count_reflections(scene, :candle)
-}
-
-// About one Vestibule in three hundred has no such place in range. Number 24 has two tiles to
-// stray to, and both are bare.
-test "the candle's bearer wakes among dozens of reflections, if there's anywhere to" {
-  level = each(Level.all)
-  for seed in 1..=100 {
-    fewest = if level == :vestibule and seed == 24 { 17 } else { 24 }
-    expect reflections_on_waking(level, seed) >= fewest
-  }
-}
-
-// Left to chance, these would have from 8 to 16.
-test "a stray passes over the bare parts of a hall" {
-  (level, seed) =
-    each((Level.vestibule, 238), (:vestibule, 1_727), (:gallery, 251), (:gallery, 367))
-  expect reflections_on_waking(level, seed) >= 24
-}
-
 // The flames beyond the walls are faint, and nobody could take one for their own.
 fn rivals_of_candle(scene: Scene) -> Int {
   scene.flames().count(flame => {
@@ -116,10 +93,27 @@ fn rivals_of_candle(scene: Scene) -> Int {
   })
 }
 
-test "the reflections beyond the walls don't make up the dozens that the bearer wakes among" {
-  var scene = Scene(Game(Hall(:vestibule, 7_909), 7_909))
+fn reflections_on_waking(level: Level, seed: Int) -> Int {
+  var scene = Scene(Game(Hall(level, seed), seed))
   expect scene.advance(Vector {}, 2.0) == some(:woke(:entering))
-  expect rivals_of_candle(scene) >= 24
+  rivals_of_candle(scene)
+}
+
+test "the candle's bearer wakes among dozens of reflections" {
+  level = each(Level.all)
+  for seed in 1..=100 { expect reflections_on_waking(level, seed) >= 24 }
+}
+
+// Left to chance, these would have 16 or fewer.
+test "a stray passes over the bare parts of a hall" {
+  (level, seed) = each(
+    (Level.vestibule, 238),
+    (:vestibule, 1_727),
+    (:vestibule, 7_909),
+    (:gallery, 251),
+    (:gallery, 367),
+  )
+  expect reflections_on_waking(level, seed) >= 24
 }
 
 // Plays on until the bearer next comes out of the dark. A reckless one throws the candle from side

@@ -1,0 +1,36 @@
+import ../picture/flames
+import ./game { Game }
+import ./hall { Hall }
+import ./level { Level }
+import ./point { Point }
+import ./scene { Scene }
+import ./vector { Vector, distance }
+
+const frame = 1.0 / 40.0
+
+fn steer(edit scene: Scene, steering: Vector, frames: Int) {
+  for _ in 0..frames { _ = scene.advance(steering, frame) }
+}
+
+fn just_woken(level: Level, seed: Int) -> Scene {
+  var scene = Scene(Game(Hall(level, seed), seed))
+  expect scene.advance(Vector {}, 2.0) == some(:woke(:entering))
+  scene
+}
+
+test "a tap while the hall is still dark costs nothing" {
+  var scene = just_woken(:gallery, 3)
+  expect flames.looks_of(scene.flames(), scene.game).all(look => look.alpha == 0.0)
+  decoy = scene.flames()[1..].first_where(flame => scene.game.hall.contains(flame.position))
+  expect scene.guess(Vector.of(decoy?.position else panic("there's no reflection"))) is none
+  expect scene.game.seconds == 0.0 and scene.can_guess()
+}
+
+test "a tap on the twin that's just beyond a wall isn't taken for the real flame" {
+  var scene = just_woken(:vestibule, 3)
+  steer(edit scene, Vector { x: -0.6 }, frames: 200)
+  candle = scene.game.candle.position
+  twin = Point { ..candle, x: -candle.x }
+  expect candle.x < 1_700 and scene.flames().any(flame => flame.position == twin)
+  expect scene.guess(Vector.of(twin)) is none and scene.can_guess()
+}

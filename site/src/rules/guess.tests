@@ -34,3 +34,31 @@ test "a tap on the twin that's just beyond a wall isn't taken for the real flame
   expect candle.x < 1_700 and scene.flames().any(flame => flame.position == twin)
   expect scene.guess(Vector.of(twin)) is none and scene.can_guess()
 }
+
+test "a tap picks the flame that's seen there, and never one that can't be seen" (
+  level: Level,
+  seed: u32,
+  angle: u8,
+  frames: u8,
+) {
+  var scene = just_woken(level, seed)
+  steer(edit scene, Vector.at_angle(F64(angle)), frames: frames)
+  if scene.game.phase != :gliding { return }
+  burning = scene.flames()
+  looks = flames.looks_of(burning, scene.game)
+  for i, flame in burning {
+    var tried = copy scene
+    picked = tried.guess(looks[i].place)
+    if picked is some(other) {
+      expect looks[burning.find(other) else panic("it's no flame of this scene")].alpha > 0.3
+    } else {
+      expect tried.can_guess() and tried.game.seconds == scene.game.seconds
+    }
+
+    if looks[i].alpha > 0.3 {
+      // The real flame gets the benefit of the doubt, where the two overlap.
+      expect picked.map(other => distance(other.position, flame.position) <= 0.12)
+        else (not scene.game.hall.contains(flame.position))
+    }
+  }
+}

@@ -3,8 +3,9 @@ import browser
 import ../rules/game { Game }
 import ../rules/guess { Guess, answer_seconds }
 import ../rules/multitude { Phantom }
+import ../rules/ramp { ramp }
 import ../rules/vector { Vector }
-import ./brush { Brush, ember, gold, ramp, silver, tint }
+import ./brush { Brush, ember, gold, silver, tint }
 import ./room
 
 pub fn draw(brush: Brush, guess: Guess, game: Game) {

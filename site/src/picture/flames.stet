@@ -4,10 +4,11 @@ import ../rules/candle { top_speed }
 import ../rules/game { Game }
 import ../rules/mirror { candle_radius }
 import ../rules/point { tile }
-import ../rules/multitude { fringe }
+import ../rules/ramp { ramp }
 import ../rules/scene { Flame }
+import ../rules/sight { strength_of, visibility }
 import ../rules/vector { Vector }
-import ./brush { Brush, ramp, silver, tint }
+import ./brush { Brush, silver, tint }
 import ./sprites { Sprites }
 
 // How a flame looks in this frame.
@@ -34,10 +35,7 @@ pub fn looks_of(flames: [Flame], game: Game) -> List<Look> {
     }
   }
 
-  flames.map(flame => {
-    look = look_of(flame, game)
-    Look { ..look, alpha: look.alpha * sight(flame, game) }
-  })
+  flames.map(flame => look_of(flame, game))
 }
 
 // These have to look alike. A weakened candle shrinks with its reflections, and the lamps don't.
@@ -51,28 +49,11 @@ spec fn is_in_full_view(flame: Flame, game: Game) -> Bool {
 }
 
 fn look_of(flame: Flame, game: Game) -> Look {
-  beyond_wall = F64(game.hall.level.distance_outside(flame.position))
-  strength = if flame.origin == :candle { game.candle.strength } else { 1.0 }
   Look {
     place: Vector.of(flame.position),
-    alpha: flame.presence() * ramp(beyond_wall, F64(fringe), 0.0) * ramp(strength, 0.0, 0.2),
-    size: 0.3 + 0.58 * strength,
+    alpha: visibility(flame, game),
+    size: 0.3 + 0.58 * strength_of(flame, game),
     velocity: flame.turn(game.candle.velocity),
-  }
-}
-
-// How well a flame can be seen, from 0 to 1. The candle only strays while it's 0 for them all, and
-// the real ones only stand out once the game is over.
-fn sight(flame: Flame, game: Game) -> F64 {
-  claim if game.phase is :blinded(cause) and cause.seconds - game.seconds_in_phase <= 0.25 {
-    result == 0.0
-  }
-
-  match game.phase {
-    :blinded(cause) => ramp(cause.seconds - game.seconds_in_phase, 0.3, 0.9)
-    :gliding => ramp(game.seconds_in_phase, 0.0, 0.7)
-    :escaped | :lost if flame.phantom is none => 1.0
-    :escaped | :lost => ramp(game.seconds_in_phase, 2.0, 0.2)
   }
 }
 

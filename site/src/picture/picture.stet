@@ -1,10 +1,11 @@
 // Puts the picture together, from the floor up.
 import browser
 import ../rules/game { Game }
+import ../rules/ramp { ramp }
 import ../rules/scene { Scene }
 import ../rules/vector { Vector }
 import ./answer
-import ./brush { Brush, gold, ramp, tint }
+import ./brush { Brush, gold, tint }
 import ./flames
 import ./plan
 import ./room

@@ -1,9 +1,10 @@
 // The ending: the true floor plan, and then the path that the candle took through it.
 import browser
 import ../rules/game { Game, Mark }
+import ../rules/ramp { ramp }
 import ../rules/trail { Step }
 import ../rules/vector { Vector }
-import ./brush { Brush, ember, gold, ramp, silver, tint }
+import ./brush { Brush, ember, gold, silver, tint }
 import ./room
 
 pub fn draw(brush: Brush, game: Game) {

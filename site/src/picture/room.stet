@@ -4,8 +4,9 @@ import ../rules/game { Game }
 import ../rules/hall { Hall }
 import ../rules/level { Level }
 import ../rules/mirror { Mirror }
+import ../rules/ramp { ramp }
 import ../rules/vector { Vector }
-import ./brush { Brush, gold, ramp, silver, tint }
+import ./brush { Brush, gold, silver, tint }
 
 pub fn draw_floor(brush: Brush) {
   brush.on_floor()

@@ -1,6 +1,7 @@
 // Each time that the player has lost sight of their flame, they may point to one and say "mine".
 import ./game { Game }
 import ./scene { Flame }
+import ./sight { visibility }
 import ./vector { Vector }
 
 // A wrong guess puts this much on the clock, since its answer usually shows the way to the
@@ -29,9 +30,9 @@ pub fn Guess.age_in(self, game: Game) -> F64? {
   }
 }
 
-// The flame that someone who points at `place` means. One that's barely there doesn't count.
-pub fn flame_at(place: Vector, flames: [Flame]) -> Flame? {
-  near = flames.filter(flame => flame.presence() > 0.3 and miss(place, flame) < widest_miss)
+// The flame that someone who points at `place` means. One that they can barely see doesn't count.
+pub fn flame_at(place: Vector, flames: [Flame], game: Game) -> Flame? {
+  near = flames.filter(flame => visibility(flame, game) > 0.3 and miss(place, flame) < widest_miss)
   try near.min_by(flame => miss(place, flame) - (if flame.is_mine() { overlap } else { 0.0 }))
 }
 

@@ -136,9 +136,10 @@ pub fn Scene.can_guess(self) -> Bool {
 // Returns the flame that was picked, or none if there's no flame there or no guess to be had.
 pub fn Scene.guess(edit self, place: Vector) -> Flame? {
   if not @can_guess() { return none }
+  flame = try flame_at(place, @flames(), @game)
 
-  // The flames beyond the walls are too faint for anyone to have meant them.
-  flame = try flame_at(place, @flames().filter(flame => @game.hall.contains(flame.position)))
+  // Nobody takes a flame that's beyond the walls for their own, so that was a slip of the finger.
+  if not @game.hall.contains(flame.position) { return none }
   if not flame.is_mine() { @game.add_penalty(penalty_seconds) }
   @guesses.push(Guess { flame, waking: @game.wakings(), seconds: @game.seconds })
   flame

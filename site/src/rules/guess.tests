@@ -62,3 +62,32 @@ test "a tap picks the flame that's seen there, and never one that can't be seen"
     }
   }
 }
+
+// The places where the answer to the last guess shows the light bouncing.
+fn bounces_shown(scene: Scene) -> List<Vector> {
+  (scene.guesses.last()?.flame.phantom?.ray else []).map(bounce => bounce.at)
+}
+
+// Looking back along a ray, you see its source straight ahead, as far off as the light has come.
+// That only works out if every bounce obeyed the law of reflection.
+fn error_in_ray(source: Point, bounces: [Vector], image: Point) -> F64 {
+  var at = Vector.of(source), traveled = 0.0
+  for bounce in bounces {
+    traveled += (bounce - at).length()
+    at = bounce
+  }
+
+  ((Vector.of(image) - at).length() - traveled).abs()
+}
+
+test "the light that's shown for a wrong guess comes from where the moving candle is" {
+  var scene = just_woken(:vestibule, 1)
+  steer(edit scene, Vector {}, frames: 30)
+  steer(edit scene, Vector { y: 1.0 }, frames: 19)
+  decoy = scene.flames().first_where(flame => {
+    flame.phantom?.reflection.mirrors.size == 3 and scene.game.hall.contains(flame.position)
+  }) else panic("there's no such reflection")
+
+  expect scene.guess(Vector.of(decoy.position)) == decoy and bounces_shown(scene).size == 3
+  expect error_in_ray(scene.game.candle.position, bounces_shown(scene), decoy.position) < 0.000001
+}

@@ -1,7 +1,9 @@
 import ../picture/flames
+import ./beam
 import ./game { Game }
 import ./hall { Hall }
 import ./level { Level }
+import ./mirror { Mirror }
 import ./point { Point }
 import ./scene { Scene }
 import ./vector { Vector, distance }
@@ -90,4 +92,30 @@ test "the light that's shown for a wrong guess comes from where the moving candl
 
   expect scene.guess(Vector.of(decoy.position)) == decoy and bounces_shown(scene).size == 3
   expect error_in_ray(scene.game.candle.position, bounces_shown(scene), decoy.position) < 0.000001
+}
+
+fn is_on_pane(place: Vector, mirror: Mirror) -> Bool {
+  detour = (place - Vector.of(mirror.from)).length() + (place - Vector.of(mirror.to)).length()
+  detour.is_near(distance(mirror.from, mirror.to), 0.000001)
+}
+
+test "a wrong guess shows a true ray through the flame's mirrors, unless it has lost its light" (
+  level: Level,
+  seed: u32,
+  angle: u8,
+  frames: u8,
+) {
+  var scene = just_woken(level, seed)
+  steer(edit scene, Vector {}, frames: 30)
+  steer(edit scene, Vector.at_angle(F64(angle)) * 0.9, frames: frames)
+  for flame in scene.flames() {
+    var tried = copy scene
+    picked = tried.guess(Vector.of(flame.position)) else continue
+    reflection = picked.phantom?.reflection else continue
+    bounces = bounces_shown(tried)
+    if bounces.is_empty() and not beam.has_ray(reflection.source, reflection.mirrors) { continue }
+    expect bounces.size == reflection.mirrors.size
+    for i, bounce in bounces { expect is_on_pane(bounce, reflection.mirrors[i]) }
+    expect error_in_ray(reflection.source, bounces, picked.position) < 0.000001
+  }
 }

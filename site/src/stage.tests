@@ -38,7 +38,9 @@ test "clicking a reflection costs twenty seconds, and shows the mirrors that mad
   expect visitor.narration()
     == "No, that’s your reflection in 3 mirrors. The mistake costs 20 seconds."
   expect visitor.tally()[2] == "0:22"
-  for bounce in flame.phantom?.ray else [] { expect visitor.color_at(bounce.at.to_point()).b > 150 }
+  bounces = visitor.twin.guesses[0].bounces()
+  expect bounces.size == 3
+  for bounce in bounces { expect visitor.color_at(bounce.to_point()).b > 150 }
 }
 
 test "a drag that starts and ends on a flame isn't a guess" {

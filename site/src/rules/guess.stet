@@ -1,5 +1,6 @@
 // Each time that the player has lost sight of their flame, they may point to one and say "mine".
 import ./game { Game }
+import ./light
 import ./scene { Flame }
 import ./sight { visibility }
 import ./vector { Vector }
@@ -19,6 +20,13 @@ const overlap = 0.12
 
 // `waking` counts the times that the player had come out of the dark by then.
 pub data Guess { flame: Flame, waking: Int, seconds: F64 }
+
+// Where the light that made the flame met its mirrors. It's empty for a real flame, and for a
+// reflection that had lost its light and was fading.
+pub fn Guess.bounces(self) -> List<Vector> {
+  reflection = @flame.phantom?.reflection else return []
+  light.ray_along(reflection.source, reflection.mirrors) else []
+}
 
 // How many seconds ago it was made, while its answer is on show.
 pub fn Guess.age_in(self, game: Game) -> F64? {

@@ -66,9 +66,7 @@ test "a tap picks the flame that's seen there, and never one that can't be seen"
 }
 
 // The places where the answer to the last guess shows the light bouncing.
-fn bounces_shown(scene: Scene) -> List<Vector> {
-  (scene.guesses.last()?.flame.phantom?.ray else []).map(bounce => bounce.at)
-}
+fn bounces_shown(scene: Scene) -> List<Vector> { scene.guesses.last()?.bounces() else [] }
 
 // Looking back along a ray, you see its source straight ahead, as far off as the light has come.
 // That only works out if every bounce obeyed the law of reflection.

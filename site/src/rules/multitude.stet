@@ -2,7 +2,7 @@
 // through the mirrors and loses old ones, so its reflections fade in and out.
 import ./hall { Hall }
 import ./level { Level }
-import ./light { Bounce }
+import ./light
 import ./mirror { Mirror }
 import ./point { Point, tile }
 import ./reflection { Reflection }
@@ -19,8 +19,6 @@ const probe = Point { x: 1, y: 2 }
 
 pub data Phantom {
   reflection: Reflection,
-  // One ray that made it, when the light was last traced.
-  ray: List<Bounce>,
   is_lit: Bool = true,
   // How far it has faded in, from 0 to 1.
   presence: F64 = 0.0,
@@ -78,7 +76,7 @@ pub fn Multitude.trace_light(edit self) {
     reflection =
       Reflection.along(sighting.ray, @source, @glass) else panic("a ray has too many bounces")
     presence = @phantoms.get(sighting.key)?.presence else 0.0
-    @phantoms[sighting.key] = Phantom { reflection, ray: sighting.ray, presence }
+    @phantoms[sighting.key] = Phantom { reflection, presence }
   }
 }
 
@@ -93,8 +91,8 @@ pub fn Multitude.fade(edit self, seconds: F64) {
   @phantoms.retain((_, phantom) => phantom.is_lit or phantom.presence > 0.0)
 }
 
-// How many rays make one reflection, and one of those that take the fewest bounces to do it.
-type Sighting { key: Point, rays: Int, ray: List<Bounce> }
+// How many rays make one reflection, and the mirrors of one that takes the fewest bounces to do it.
+type Sighting { key: Point, rays: Int, ray: List<Int> }
 
 fn sightings(source: Point, glass: [Mirror], level: Level) -> List<Sighting> {
   var seen = Map<Point, Sighting>()
@@ -113,8 +111,8 @@ fn sightings(source: Point, glass: [Mirror], level: Level) -> List<Sighting> {
   seen.values().filter(sighting => sighting.rays > 1)
 }
 
-fn image_by(ray: [Bounce], point: Point, glass: [Mirror]) -> Point {
+fn image_by(ray: [Int], point: Point, glass: [Mirror]) -> Point {
   var image = point
-  for bounce in ray { image = glass[bounce.mirror].reflect(image) }
+  for index in ray { image = glass[index].reflect(image) }
   image
 }

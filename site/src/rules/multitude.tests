@@ -1,5 +1,6 @@
 import ./hall { Hall }
 import ./level { Level }
+import ./light
 import ./mirror { Mirror }
 import ./point { Point }
 import ./vector { Vector, distance }
@@ -23,14 +24,22 @@ test "a reflection is where a ray that really meets its mirrors seems to come fr
   source = hall.lamp(0)
   for phantom in shown(hall, source) {
     var at = Vector.of(source), traveled = 0.0
-    for i, bounce in phantom.ray {
-      expect is_on_pane(bounce.at, phantom.reflection.mirrors[i])
-      traveled += (bounce.at - at).length()
-      at = bounce.at
+    ray = light.ray_along(source, phantom.reflection.mirrors) else panic("no light makes it")
+    for i, bounce in ray {
+      expect is_on_pane(bounce, phantom.reflection.mirrors[i])
+      traveled += (bounce - at).length()
+      at = bounce
     }
 
-    expect phantom.ray.size == phantom.reflection.mirrors.size
+    expect ray.size == phantom.reflection.mirrors.size
     expect (Vector.of(phantom.reflection.position) - at).length().is_near(traveled, 0.000001)
+  }
+}
+
+test "a ray is found for each reflection where the beam ends at two panes that cross" {
+  hall = Hall(:labyrinth, 3_379_708_095)
+  for phantom in shown(hall, hall.lamp(0)) {
+    expect light.ray_along(hall.lamp(0), phantom.reflection.mirrors) is not none
   }
 }
 

@@ -1,5 +1,5 @@
 // One false flame.
-import ./light { Bounce, max_depth }
+import ./light { max_depth }
 import ./mirror { Mirror }
 import ./point { Point }
 import ./vector { Vector }
@@ -20,13 +20,14 @@ pub type Reflection {
   claim @position == seen_through(@mirrors, @source)
   claim 1 <= @mirrors.size <= 5
 
-// The reflection that's made by a ray's bounces, unless there are none or too many.
-pub fn Reflection.along(bounces: [Bounce], source: Point, glass: [Mirror]) -> Reflection? {
+// The reflection that's made by bouncing off the mirrors of these indexes, unless there are none or
+// too many.
+pub fn Reflection.along(bounces: [Int], source: Point, glass: [Mirror]) -> Reflection? {
   claim (result is none) == not (1 <= bounces.size <= max_depth)
   claim if result is some(made) { made.is_of(source, glass) }
 
   if not (1 <= bounces.size <= max_depth) { return none }
-  mirrors = bounces.map(bounce => glass[bounce.mirror])
+  mirrors = bounces.map(index => glass[index])
   Reflection { source, position: reflect_through(mirrors, source), mirrors }
 }
 

@@ -7,9 +7,7 @@ import ./scene { Flame }
 // From 0, for a flame that doesn't show at all, to 1.
 pub fn visibility(flame: Flame, game: Game) -> F64 {
   beyond_wall = F64(game.hall.level.distance_outside(flame.position))
-  flame.presence()
-    * ramp(beyond_wall, F64(fringe), 0.0)
-    * ramp(strength_of(flame, game), 0.0, 0.2)
+  flame.presence() * ramp(beyond_wall, F64(fringe), 0.0) * ramp(strength_of(flame, game), 0.0, 0.2)
     * eyesight(flame, game)
 }
 

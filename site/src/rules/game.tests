@@ -117,6 +117,14 @@ test "two matches relight the candle, and the third time it stays out" {
   expect game.advance(Vector { x: 1.0 }, 5.0) is none and game.phase == :lost
 }
 
+test "the knock that puts the flame out is counted, and marked where it happened" {
+  var game = Game(Hall(:vestibule, 1), 1)
+  snuff(edit game)
+  [.., knock, snuffed] = game.marks else panic("nothing happened")
+  expect snuffed.event == :snuffed and knock.event is :knock(_)
+  expect knock.at == snuffed.at and knock.seconds == snuffed.seconds
+}
+
 test "however it's been steered, the candle can still get to a lamp" (
   seed: u16,
   pushes: List<(i8, i8)>,

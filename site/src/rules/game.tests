@@ -125,6 +125,28 @@ test "the knock that puts the flame out is counted, and marked where it happened
   expect knock.at == snuffed.at and knock.seconds == snuffed.seconds
 }
 
+test "every knock is marked, whatever else happens at that moment" (
+  level: Level,
+  seed: u32,
+  angles: List<u8>,
+) {
+  var game = Game(Hall(level, seed), seed), knocked_at = List<Point>()
+  for angle in angles {
+    steering = Vector.at_angle(F64(angle))
+    for _ in 0..80 {
+      var candle = copy game.candle
+      if game.phase == :gliding and candle.glide(steering, frame, game.hall.mirrors) is not none {
+        knocked_at.push(candle.position)
+      }
+
+      _ = game.advance(steering, frame)
+    }
+  }
+
+  expect game.marks.filter(mark => mark.event is :knock(_)).map(mark => mark.at) == knocked_at
+  expect game.knocks() == knocked_at.size
+}
+
 test "however it's been steered, the candle can still get to a lamp" (
   seed: u16,
   pushes: List<(i8, i8)>,

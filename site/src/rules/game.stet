@@ -131,8 +131,12 @@ pub fn Game.advance(
     else => none
   }
 
-  @marks.push(Mark { event, at: @candle.position, seconds: @seconds, step: @trail.steps.size })
+  if event is not :knock(_) { @mark(event) }
   event
+}
+
+fn Game.mark(edit self, event: Event) {
+  @marks.push(Mark { event, at: @candle.position, seconds: @seconds, step: @trail.steps.size })
 }
 
 pub fn anywhere(_place: Point, _hall: Hall) -> Bool { true }
@@ -150,6 +154,9 @@ fn Game.glide(edit self, steering: Vector, seconds: F64) -> Event? {
   @seconds += seconds
   knock = @candle.glide(steering, seconds, @hall.mirrors)
   @trail.add(Step { at: @candle.position }, @hall.mirrors)
+
+  // A knock is marked here, since it may not be the event that's returned.
+  if knock is some(lost) { @mark(:knock(lost)) }
   if @candle.is_out() {
     @begin(if @matches > 0 { :blinded(:snuffed) } else { :lost })
     return Event.snuffed

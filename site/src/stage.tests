@@ -64,3 +64,20 @@ test "a press that's only released after pausing isn't a guess" {
   tab.press("p")
   expect visitor.narration().starts_with("Which flame is yours?") and visitor.tally()[2] == "0:01"
 }
+
+// G brings up a ring in the middle of the hall, which moves a quarter of a tile in each frame.
+fn guess_by_keys(edit visitor: Visitor, place: Point) {
+  level = visitor.twin.game.hall.level
+  gap = place.minus(Point { x: level.columns * 5_000, y: level.rows * 5_000 })
+  visitor.tab.press("g")
+  visitor.move_ring(if gap.x < 0 { "left" } else { "right" }, (gap.x.abs() + 1_250) / 2_500)
+  visitor.move_ring(if gap.y < 0 { "up" } else { "down" }, (gap.y.abs() + 1_250) / 2_500)
+  visitor.tab.press("g")
+}
+
+test "a guess can be made with the keys alone" {
+  set_time_limit(2m)
+  var visitor = Visitor()
+  guess_by_keys(edit visitor, visitor.twin.game.candle.position)
+  expect visitor.narration().starts_with("Yes, that one is yours!")
+}

@@ -64,6 +64,14 @@ pub fn Visitor.hold(edit self, keys: [Text], frames: Int = 1) {
   @pass_time(steering_of(keys), frames)
 }
 
+// Holds down an arrow key that isn't meant to steer the candle.
+pub fn Visitor.move_ring(edit self, key: Text, frames: Int) {
+  pressed = if @is_on_phone { key_on_phone(key) } else { key }
+  @tab.key_down(pressed)
+  @pass_time(Vector {}, frames)
+  @tab.key_up(pressed)
+}
+
 fn steering_of(keys: [Text]) -> Vector {
   Vector { x: axis(keys, "left", "right"), y: axis(keys, "up", "down") }
 }

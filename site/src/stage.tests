@@ -81,3 +81,21 @@ test "a guess can be made with the keys alone" {
   guess_by_keys(edit visitor, visitor.twin.game.candle.position)
   expect visitor.narration().starts_with("Yes, that one is yours!")
 }
+
+test "the keys get the same answer as a click, and leave the candle where it was" {
+  set_time_limit(3m)
+  (is_on_phone, mirrors) = (each(false, true), each(1, 3))
+  var by_keys = Visitor(is_on_phone: is_on_phone)
+  place = reflection_in(by_keys, mirrors).position
+  guess_by_keys(edit by_keys, place)
+  (answer, time) = (by_keys.narration(), by_keys.tally()[2])
+  expect answer.starts_with("No, that’s your reflection")
+  expect time == "0:{20 + by_keys.ticks_awake / 40}"
+  by_keys.hold([])
+  expect by_keys.sees_flame_at(by_keys.twin.game.candle.position)
+  by_keys.tab.close()
+
+  var by_mouse = Visitor(is_on_phone: is_on_phone)
+  by_mouse.click_flame(place)
+  expect by_mouse.narration() == answer
+}

@@ -21,9 +21,10 @@ It's written in Stet, whose pages are experimental. It has only been tried in Ch
   rest mends it. You have two matches, so the third time that it goes out ends the game.
 - **You lose sight of your flame** on entering, at each lamp and when it goes out, and stray a few
   steps in the dark. The clock stops meanwhile.
-- **Guess** by tapping a flame, once each time that you come out of the dark. If it's yours, the
-  glass nearby gleams. If not, you're shown where its light came from, and lose 20 seconds. This
-  takes a pointer, and is never needed to finish.
+- **Guess** by tapping a flame, once each time that you come out of the dark. Or press G, steer the
+  ring onto it, and press G again. If it's yours, the glass nearby gleams. If not, you're shown where
+  its light came from, and lose 20 seconds. A flame that you can barely see, or that's beyond the
+  walls, is no guess. You never need to guess to finish.
 
 There are four sizes of hall, and each game has a new plan. A rare Labyrinth has a few panes short
 of its fifty, since any more would seal off part of the floor. The browser keeps your best time for

@@ -33,7 +33,7 @@ pub view Help(children: view()) {
     </p>
     <h3>"Make a guess"</h3>
     <p>
-      "Each time that you come out of the dark, you may tap one flame. If it’s yours, the glass nearby gleams. "
+      "Each time that you come out of the dark, you may tap one flame, or pick it with G. If it’s yours, the glass nearby gleams. "
       "If not, you see where its light came from, and lose {penalty_seconds} seconds."
     </p>
     children()

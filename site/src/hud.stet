@@ -29,7 +29,7 @@ pub view Dashboard() {
   live strength = percent(play.scene.game.candle.strength)
   live pace = percent(play.scene.game.candle.velocity.length() / top_speed)
   live is_too_fast = play.scene.game.candle.is_too_fast()
-  live narration = narrator.narration(play.scene)
+  live narration = narrator.narration(play.scene, play.aim is not none)
 
   <footer class="dashboard">
     <Gauge label="Flame" percent={@strength} is_alarming={@strength < 40}/>

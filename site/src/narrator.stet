@@ -54,12 +54,13 @@ pub fn watch(scene: Scene) {
   }
 }
 
-pub fn narration(scene: Scene) -> Text {
+pub fn narration(scene: Scene, is_aiming: Bool) -> Text {
   game = scene.game
   match game.phase {
     :blinded(:entering) => "You shield the candle, and take a few steps into the dark…"
     :blinded(:dazzled) => "The lamp catches! Dazzled, you stray a few steps…"
     :blinded(:snuffed) => "The flame is out. You stumble about, feeling for a match…"
+    :gliding if is_aiming => "Steer the ring onto your flame, and press G. Escape puts it away."
     :gliding if game.candle.is_too_fast() => "Too fast! Ease off, or the flame will die."
     :gliding => @remark else advice(game, scene.can_guess())
     :escaped | :lost => ""
@@ -83,5 +84,5 @@ fn advice(game: Game, can_guess: Bool) -> Str {
     return "Which flame is yours? Use the arrow keys or drag, and see which ones obey."
   }
 
-  "Carry your flame to a dark lamp. If you think you know which it is, tap it."
+  "Carry your flame to a dark lamp. If you think you know which it is, tap it or press G."
 }

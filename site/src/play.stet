@@ -20,12 +20,18 @@ pub var scene = scene_for(Invitation { level: :vestibule, seed: 0 })
 pub var is_in_foyer = true
 pub live can_resume = @entered is not none and not @scene.game.is_over()
 
+// Where the ring is, while a guess is being made with the keys. Steering moves it, and not the
+// candle, at this many tiles a second.
+pub var aim: Vector? = none
+const aim_speed = 2.5
+
 pub fn scene_for(hall: Invitation) -> Scene { Scene(Game(Hall(hall.level, hall.seed), hall.seed)) }
 
 pub fn enter(hall: Invitation) {
   @entered = hall
   @scene = scene_for(hall)
   @is_in_foyer = false
+  @aim = none
   narrator.fall_silent()
   sound.wake()
 }
@@ -40,22 +46,46 @@ pub fn toggle_pause() {
 }
 
 pub fn advance(steering: Vector, seconds: F64) {
+  push = if @aim is none { steering } else { Vector {} }
   steps = (seconds / longest_step).ceil().to_int_clamped(1, 10)
   for _ in 0..steps {
-    if @scene.advance(steering, seconds / F64(steps)) is some(event) { react_to(event) }
+    if @scene.advance(push, seconds / F64(steps)) is some(event) { react_to(event) }
   }
 
+  move_aim(steering.limited_to(1.0) * (aim_speed * seconds))
   narrator.watch(@scene)
 }
 
-pub fn guess(place: Vector) {
-  if @is_in_foyer or @scene.game.phase != :gliding { return }
-  if not @scene.can_guess() {
-    narrator.refuse_guess()
-  } else if @scene.guess(place) is some(flame) {
-    narrator.answer(flame)
-    sound.answer(flame.is_mine())
+fn move_aim(step: Vector) {
+  (place, size) = ((@aim else return) + step, @scene.game.hall.level.size())
+  inside = Vector { x: place.x.clamp(0.0, size.x), y: place.y.clamp(0.0, size.y) }
+  @aim = if @scene.can_guess() { inside } else { none }
+}
+
+// Brings up the ring in the middle of the hall, or guesses at the flame that's in it.
+pub fn aim_or_guess() {
+  if @aim is some(place) {
+    guess(place)
+  } else if allow_guess() {
+    @aim = @scene.game.hall.level.size() / 2.0
   }
+}
+
+pub fn stop_aiming() { @aim = none }
+
+pub fn guess(place: Vector) {
+  if not allow_guess() { return }
+  flame = @scene.guess(place) else return
+  @aim = none
+  narrator.answer(flame)
+  sound.answer(flame.is_mine())
+}
+
+// Whether the player may guess now. If they've already had their guess, they're told so.
+fn allow_guess() -> Bool {
+  if @is_in_foyer or @scene.game.phase != :gliding { return false }
+  if not @scene.can_guess() { narrator.refuse_guess() }
+  @scene.can_guess()
 }
 
 fn react_to(event: Event) {

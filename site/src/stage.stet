@@ -3,6 +3,7 @@ import browser
 import ./controls
 import ./foyer
 import ./help
+import ./picture/answer
 import ./picture/brush { Brush }
 import ./picture/camera { Camera }
 import ./picture/picture
@@ -36,14 +37,11 @@ pub view Stage() {
   </div>
 }
 
-// People point at the body of a flame, which is this many tiles above its wick.
-const flame_body = 0.1
-
 fn guess_at(event: PointerEvent) {
   camera = Camera.fitting(play.scene.game.hall.level, event.width, event.height)
   play.guess(camera.place_at(Vector {
     x: event.x,
-    y: event.y + flame_body * camera.pixels_per_tile,
+    y: event.y + answer.flame_body * camera.pixels_per_tile,
   }))
 }
 
@@ -68,7 +66,9 @@ fn run(canvas: HTMLCanvasElement) {
         play.advance(camera.direction_in_hall(controls.steering()), seconds)
       }
 
-      picture.draw(Brush { pen, camera, pixel_ratio, clock }, play.scene, sprites)
+      brush = Brush { pen, camera, pixel_ratio, clock }
+      picture.draw(brush, play.scene, sprites)
+      if play.aim is some(place) { answer.draw_aim(brush, place) }
     }
   }
 }

@@ -99,3 +99,28 @@ test "the keys get the same answer as a click, and leave the candle where it was
   by_mouse.click_flame(place)
   expect by_mouse.narration() == answer
 }
+
+test "the ring stays in the hall, and Escape or a new hall gives the keys back to the candle" {
+  set_time_limit(3m)
+  var visitor = Visitor()
+  (tab, on_ring) = (visitor.tab, Point { x: 43_600, y: 49_000 })
+  expect visitor.color_at(on_ring).b < 150
+  tab.press("g")
+  visitor.move_ring("down", frames: 15)
+  expect visitor.color_at(on_ring).b > 200 and visitor.gauge("Pace") == 0
+
+  // There's no flame in it, so this costs nothing.
+  tab.press("g")
+  expect visitor.narration().starts_with("Steer the ring") and visitor.tally()[2] == "0:02"
+
+  tab.press("escape")
+  visitor.hold(["down"], frames: 3)
+  expect visitor.color_at(on_ring).b < 150 and visitor.gauge("Pace") > 20
+
+  visitor.hold([])
+  tab.press("g")
+  tab.click("Pause")
+  tab.click("Enter The Gallery")
+  visitor.hold([], frames: 20)
+  expect visitor.narration().starts_with("Which flame is yours?")
+}

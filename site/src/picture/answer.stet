@@ -1,4 +1,4 @@
-// Draws the answer to a guess.
+// Draws a guess as it's aimed, and the answer to it.
 import browser
 import ../rules/game { Game }
 import ../rules/guess { Guess, answer_seconds }
@@ -7,6 +7,14 @@ import ../rules/reflection { Reflection }
 import ../rules/vector { Vector }
 import ./brush { Brush, ember, gold, silver, tint }
 import ./room
+
+// People point at the body of a flame, which is this many tiles above its wick.
+pub const flame_body = 0.1
+
+pub fn draw_aim(brush: Brush, place: Vector) {
+  brush.standing_at(place)
+  brush.stroke_circle(Vector { y: -flame_body }, 0.36, tint(silver, 1.0), 0.05)
+}
 
 pub fn draw(brush: Brush, guess: Guess, game: Game) {
   age = guess.age_in(game) else return

@@ -15,7 +15,7 @@ pub data Camera {
 }
 
 pub fn Camera.fitting(level: Level, width: F64, height: F64) -> Camera {
-  size = Vector { x: F64(level.columns), y: F64(level.rows) }
+  size = level.size()
   long_side = max(width, height) / (size.x + 2.0 * margin)
   short_side = min(width, height) / (size.y + 2.0 * margin)
   Camera {

@@ -1,4 +1,5 @@
 import ./point { Point, tile }
+import ./vector { Vector }
 
 // The halls, in the order that they're played. `panes` counts the mirrors inside the walls, `crowd`
 // is the most reflections that the candle has, and `glimmer` is how well the glass shows, up to 1.
@@ -11,6 +12,9 @@ pub table Level | title: Str | columns: Int | rows: Int | panes: Int | lamps: In
 }
 
 pub fn Level.next(self) -> Level? { Level.all.get(Int(self) + 1) }
+
+// The floor's width and depth, in tiles.
+pub fn Level.size(self) -> Vector { Vector { x: F64(@columns), y: F64(@rows) } }
 
 // No route needs more legs than this, since each tile has four places to turn.
 pub fn Level.most_legs(self) -> Int { @columns * @rows * 4 }

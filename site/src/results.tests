@@ -191,3 +191,30 @@ test "the floor plan is more than a thumbnail on a small phone that's laid on it
   visitor.tab.resize(568, 280)
   expect hall_pixels(visitor) >= 140.0
 }
+
+const screens = [
+  (320, 500), (390, 700), (568, 280), (667, 331), (683, 320), (844, 340), (768, 1024), (1280, 720),
+]
+
+fn expect_to_fit_every_screen(visitor: Visitor, parts: [Str]) {
+  for (width, height) in screens {
+    visitor.tab.resize(width, height)
+    expect hall_pixels(visitor) >= 0.45 * F64(min(width, height))
+    expect not visitor.tab.overflows_horizontally(css("html"))
+    for part in parts {
+      box = visitor.tab.bounding_box(css(part))
+      expect 0.0 <= box.x and box.x + box.width <= F64(width)
+      expect 0.0 <= box.y and box.y + box.height <= F64(height)
+    }
+  }
+}
+
+test "on any screen the hall is large and the rest is in sight, in play and at the end" {
+  set_time_limit(5m)
+  var visitor = Visitor()
+  expect_to_fit_every_screen(visitor, [".tools", ".tally", ".dashboard p", "[aria-label=Pace]"])
+  visitor.tab.resize(740, 480)
+  visitor.click_flame(visitor.twin.game.candle.position)
+  visitor.finish()
+  expect_to_fit_every_screen(visitor, [".tools", "h2", ".legend", ".figures", ".results .row"])
+}

@@ -49,3 +49,12 @@ main > footer { grid-row: 3; }
   main > header { grid-template-columns: 1fr auto; padding-inline: 1rem; }
   main > header dl { grid-area: 2 / 1 / 3 / 3; }
 }
+
+/* On a short screen the words go beside the hall, which needs all the height that it can get. */
+@media (max-height: 450px) and (orientation: landscape) {
+  main { grid-template: auto minmax(0, 1fr) / minmax(0, 1fr) auto; }
+  main > header { grid-column: 1 / -1; grid-template-columns: auto 1fr auto; padding: 0.2rem 0.8rem 0; }
+  main > header h1 { font-size: 1.05rem; }
+  main > header dl { grid-area: 1 / 2; }
+  main > footer { grid-area: 2 / 2; }
+}

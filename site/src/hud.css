@@ -1,5 +1,5 @@
 .tally { display: flex; gap: 2rem; margin: 0; }
-.tally div { display: flex; align-items: baseline; gap: 0.6rem; }
+.tally div { display: flex; align-items: baseline; gap: 0.6rem; white-space: nowrap; }
 .tally dd { margin: 0; color: var(--gold); font-size: 1.15rem; font-variant-numeric: lining-nums tabular-nums; }
 
 /* Its height is fixed, or the hall would change size whenever the words took another line. */
@@ -22,7 +22,14 @@
 .limit { position: absolute; top: -4px; width: 2px; height: 12px; background: var(--faint); }
 
 @media (max-width: 720px) {
-  .tally { justify-content: space-between; gap: 1rem; }
+  .tally { justify-content: space-between; gap: 0.5rem; }
+  .tally div { gap: 0.35rem; }
   .dashboard { grid-template: 3.4rem auto / 1fr 1fr; height: 6.4rem; padding-inline: 1rem; }
+  .dashboard p { grid-area: 1 / 1 / 2 / 3; font-size: 1rem; }
+}
+
+@media (max-height: 450px) and (orientation: landscape) {
+  .tally { justify-content: center; gap: 0.8rem; }
+  .dashboard { grid-template: 1fr auto / 1fr 1fr; gap: 0 1rem; width: 15rem; height: auto; padding: 0 0.8rem 1rem; }
   .dashboard p { grid-area: 1 / 1 / 2 / 3; font-size: 1rem; }
 }

@@ -31,3 +31,10 @@ h2 { margin: 0; color: var(--gold); font-size: 1.6rem; }
   h2 { font-size: 1.3rem; }
   .figures dd { font-size: 1.1rem; }
 }
+
+@media (max-height: 450px) and (orientation: landscape) {
+  .results { align-content: safe center; gap: 0.3rem; width: 15rem; padding: 0 0.4rem 0.3rem; overflow-y: auto; }
+  h2 { font-size: 1.15rem; }
+  .figures { gap: 0.6rem; }
+  .figures dd { font-size: 1rem; }
+}

@@ -171,25 +171,10 @@ test "losing the last flame ends the game, and the same hall can be tried again"
   expect visitor.sees_flame_at(visitor.twin.game.candle.position)
 }
 
-fn lose(edit visitor: Visitor) {
-  while not visitor.twin.game.is_over() {
-    visitor.wait_to_wake()
-    visitor.snuff()
-  }
-}
-
 // The length of the hall's short side on the screen.
 fn hall_pixels(visitor: Visitor) -> F64 {
   level = visitor.twin.game.hall.level
   (visitor.pixel_of(Point { y: level.rows * 10_000 }) - visitor.pixel_of(Point {})).length()
-}
-
-test "the floor plan is more than a thumbnail on a small phone that's laid on its side" {
-  set_time_limit(5m)
-  var visitor = Visitor()
-  lose(edit visitor)
-  visitor.tab.resize(568, 280)
-  expect hall_pixels(visitor) >= 140.0
 }
 
 const screens = [

@@ -49,8 +49,9 @@ fn follow(ray: Ray, panes: [Pane], edit bounces: List<Int>, visit: fn([Int])) {
 
 // Where one ray from `source` meets each of these mirrors in turn, or none if no ray does.
 pub fn ray_along(source: Point, mirrors: [Mirror]) -> List<Vector>? {
-  // Each pane is seen reflected in those before it. A beam's edge can only be at a pane's end, or at
-  // its middle, where another may cross it. So one ray between each two of those is enough to try.
+  // Each pane is seen reflected in those before it. A beam's edge can only be at a pane's end, or
+  // at its middle, where another may cross it. So one ray between each two of those is enough to
+  // try.
   var edges = List<F64>()
   for i, mirror in mirrors {
     middle = Point { x: (mirror.from.x + mirror.to.x) / 2, y: (mirror.from.y + mirror.to.y) / 2 }

@@ -11,6 +11,19 @@ leave by the bright door. Then the true floor plan appears, with the path that y
 
 It's written in Stet, whose pages are experimental. It has only been tried in Chromium.
 
+## Questions for the owner
+
+- **Should the Vestibule have more glass?** The spec says "dozens". You wake among that many, but
+  for a fifth of a walk through it there are fewer than 24 inside the walls, and at worst 5. Tracing
+  more light hardly helps. With 20 panes in place of 16 that's a fourteenth of the walk, but every
+  Vestibule would change, and be harder.
+- **May a reflection outlast its light?** One that no ray makes any longer stays for up to a second,
+  in its exact place, while it fades. Otherwise flames would blink on and off.
+- **Should a game under way be kept?** A reload, or choosing a hall while paused, drops it without
+  asking. Only best times are saved.
+- **Should a replay count as a best time?** "Same hall again" does, though the plan has been shown
+  and you wake in the same first place.
+
 ## Playing
 
 - **Steer** with the arrow keys or W A S D, or drag anywhere. P pauses, M mutes and ? shows the help.
@@ -22,9 +35,9 @@ It's written in Stet, whose pages are experimental. It has only been tried in Ch
 - **You lose sight of your flame** on entering, at each lamp and when it goes out, and stray a few
   steps in the dark. The clock stops meanwhile.
 - **Guess** by tapping a flame, once each time that you come out of the dark. Or press G, steer the
-  ring onto it, and press G again. If it's yours, the glass nearby gleams. If not, you're shown where
-  its light came from, and lose 20 seconds. A flame that you can barely see, or that's beyond the
-  walls, is no guess. You never need to guess to finish.
+  ring onto it, and press G again. If it's yours, the glass nearby gleams. If not, you're shown
+  where its light came from, and lose 20 seconds. A flame that you can barely see, or that's beyond
+  the walls, is no guess. You never need to guess to finish.
 
 There are four sizes of hall, and each game has a new plan. A rare Labyrinth has a few panes short
 of its fifty, since any more would seal off part of the floor. The browser keeps your best time for
@@ -44,6 +57,8 @@ stays a true reflection meanwhile.
 - Only tested: the tracing itself, and that a twin meets you at the glass. A separate tracer checks
   every frame of generated play, and finds that a reflection which no light makes is gone within a
   second, whether the candle runs, creeps or rests. On a walk, under one in ten are like that.
+  The ray that answers a wrong guess is checked against the law of reflection, and is left out for
+  those. A twin can be missing when you meet a pane end on.
 
 **Only one flame is your candle, and each lamp adds its own multitude.**
 - Proved: exactly one of the flames is the real candle. Every lit lamp is there once, no dark one
@@ -91,13 +106,15 @@ stays a true reflection meanwhile.
 
 The proofs stop where the painting starts, and say nothing about a call that panics, as one would on
 coordinates near 2^63. Speed, the flame's strength, guesses, records and the rest of the page are
-only tested. The page tests play through the real controls. Nothing checks how the sound sounds.
+only tested. So no claim says that steering moves the candle, or limits how far it goes in a frame.
+The page tests play through the real controls. Nothing checks how the sound sounds.
 
 ## The code
 
 - site/src/rules has the game, with no vars or views. Positions are whole numbers, so reflections
   are exact. Start with mirror.stet, hall.stet, game.stet and scene.stet.
   beam.tests is the tests' own tracer, and has to stay apart from light.stet, which it checks.
+  sight.stet says how well a flame can be seen, for both the picture and the guesses.
 - site/src/picture draws a scene on the canvas. flames.stet has the claims on how flames look.
 - site/src has the state, the controls and the views.
 

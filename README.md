@@ -119,5 +119,5 @@ The page tests play through the real controls. Nothing checks how the sound soun
 - site/src has the state, the controls and the views.
 
 The page uses Stet's look, icons, dialog, shortcuts, toasts and tooltips. The steering keys don't go
-through shortcuts, which reports presses and not how long a key is held. The four best times are
-captions on the halls' buttons, so there's no data table.
+through shortcuts, which reports presses and not how long a key is held. Nor does Escape, which only
+puts the ring away. The four best times are captions on the halls' buttons, so there's no data table.

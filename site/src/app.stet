@@ -15,11 +15,10 @@ import ./stage { Stage }
 // Nothing on the page draws the floor plan of a game that's still being played.
 claim before plan.draw(_, game) { game.phase is :escaped | :lost }
 
-type Shortcut = guess | cancel | pause | mute | help
+type Shortcut = guess | pause | mute | help
 
 const commands: List<Command<Shortcut>> = [
   Command { id: :guess, label: "Aim a guess, and then make it", keys: "g" },
-  Command { id: :cancel, label: "Stop aiming", keys: "escape" },
   Command { id: :pause, label: "Pause, or go on", keys: "p" },
   Command { id: :mute, label: "Turn the sound off or on", keys: "m" },
   Command { id: :help, label: "How to play", keys: "?" },
@@ -31,10 +30,10 @@ fn press(event: KeyEvent) {
   match @listener.press(event, commands) {
     some(_) if event.repeat => return
     some(:guess) => play.aim_or_guess()
-    some(:cancel) => play.stop_aiming()
     some(:pause) => play.toggle_pause()
     some(:mute) => sound.toggle()
     some(:help) => help.open()
+    none if event.key == "Escape" => play.stop_aiming()
     none => if not play.is_in_foyer { controls.press(event) }
   }
 }

@@ -11,19 +11,6 @@ leave by the bright door. Then the true floor plan appears, with the path that y
 
 It's written in Stet, whose pages are experimental. It has only been tried in Chromium.
 
-## Questions for the owner
-
-- **Should the Vestibule have more glass?** The spec says "dozens". You wake among that many, but
-  for a fifth of a walk through it there are fewer than 24 inside the walls, and at worst 5. Tracing
-  more light hardly helps. With 20 panes in place of 16 that's a fourteenth of the walk, but every
-  Vestibule would change, and be harder.
-- **May a reflection outlast its light?** One that no ray makes any longer stays for up to a second,
-  in its exact place, while it fades. Otherwise flames would blink on and off.
-- **Should a game under way be kept?** A reload, or choosing a hall while paused, drops it without
-  asking. Only best times are saved.
-- **Should a replay count as a best time?** "Same hall again" does, though the plan has been shown
-  and you wake in the same first place.
-
 ## Playing
 
 - **Steer** with the arrow keys or W A S D, or drag anywhere. P pauses, M mutes and ? shows the help.
@@ -39,9 +26,27 @@ It's written in Stet, whose pages are experimental. It has only been tried in Ch
   where its light came from, and lose 20 seconds. A flame that you can barely see, or that's beyond
   the walls, is no guess. You never need to guess to finish.
 
-There are four sizes of hall, and each game has a new plan. A rare Labyrinth has a few panes short
-of its fifty, since any more would seal off part of the floor. The browser keeps your best time for
+There are four sizes of hall, and each game has a new plan. The browser keeps your best time for
 each size, and the ending has a link to the same hall, for a friend.
+
+**A hall whose plan you've seen is practice.** A hall is its size and seed. Once this browser has
+shown its plan, after an escape or a loss, each later game there is practice, however you enter it.
+So is one that's still under way when another tab shows the plan. Practice plays like any other
+game, but it says "Practice", and its time doesn't count. Giving up a game shows no plan.
+
+**Choosing a hall while a game is paused** first asks whether to give that game up. "Keep it" or
+Escape leaves it paused, just as it was.
+
+## Limits
+
+- The browser remembers the last 200 halls whose plans it showed, and showing one again makes it the
+  latest. If it keeps nothing, they're remembered for as long as the page is open.
+- A reload drops a game under way without asking.
+- The Vestibule has only 16 panes, since it's for beginners, so its crowd may thin. For a fifth of a
+  walk through it there are fewer than 24 reflections inside the walls, and at worst 5.
+- A reflection may outlast its light by up to a second while it fades. Otherwise flames would blink.
+- A rare Labyrinth is a few panes short of its fifty, since any more would seal off part of the
+  floor.
 
 ## The rules that it keeps
 
@@ -68,7 +73,8 @@ stays a true reflection meanwhile.
   had no such place to go to. The crowd can thin as you cross a bare part of a hall, and a lamp in
   such a part has fewer too. The least that's been seen inside the walls is 5.
 
-**The flames are identical.**
+**The flames are identical.** While you can steer, your flame, its flash and its pool of light look
+like those of any of your reflections in full view, except in the answer to a guess.
 - Proved: the candle and all its reflections are given the same size. Until the game is over,
   they're given the same brightness too, apart from those that are fading or beyond the walls. The
   lamps' flames match them while the candle is at full strength.
@@ -103,6 +109,10 @@ stays a true reflection meanwhile.
   the Vestibule on both, and in the Labyrinth on a phone: every mirror, every leg of the path, and
   bare floor elsewhere.
 - A knock and the answer to a guess show some glass on purpose.
+
+**A best time only ever comes from a game that wasn't practice.**
+
+**Nothing that you press on the page drops a game under way without your saying so.**
 
 The proofs stop where the painting starts, and say nothing about a call that panics, as one would on
 coordinates near 2^63. Speed, the flame's strength, guesses, records and the rest of the page are

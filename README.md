@@ -113,6 +113,10 @@ like those of any of your reflections in full view, except in the answer to a gu
 **A best time only ever comes from a game that wasn't practice.**
 
 **Nothing that you press on the page drops a game under way without your saying so.**
+- Proved: a new game only starts if there's been none yet, the last is over, or you've just been
+  asked a question and agreed.
+- Only tested: what the question says, that the game stands still behind it, and that a double click
+  on a hall's button isn't taken for an answer.
 
 The proofs stop where the painting starts, and say nothing about a call that panics, as one would on
 coordinates near 2^63. Speed, the flame's strength, guesses, records and the rest of the page are

@@ -15,6 +15,7 @@
 }
 
 body, main { background: var(--night); color: var(--parchment); }
+dialog.confirm { border: 1px solid #f6c87440; background: #100d1c; color: var(--parchment); }
 h1, h2 { font-weight: 400; letter-spacing: 0; }
 
 dt, .caption {

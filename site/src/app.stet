@@ -1,4 +1,5 @@
 import icons { Icon }
+import widgets/dialog
 import widgets/shortcuts { Command }
 import widgets/toasts
 import widgets/tooltips
@@ -14,6 +15,11 @@ import ./stage { Stage }
 
 // Nothing on the page draws the floor plan of a game that's still being played.
 claim before plan.draw(_, game) { game.phase is :escaped | :lost }
+
+// A game that's under way only makes room for another once the player has said so.
+claim before play.start(_) {
+  play.entered is none or play.scene.game.phase is :escaped | :lost or dialog.confirm returned true
+}
 
 type Shortcut = guess | pause | mute | help
 
@@ -46,6 +52,7 @@ view Page() {
     <Stage/>
     if play.is_in_foyer { <Foyer/> } else if @is_over { <Results/> } else { <Dashboard/> }
     if help.is_open { <Help><shortcuts.Sheet commands={commands}/></Help> }
+    <dialog.ConfirmDialog/>
     <toasts.ToastList/>
     <tooltips.Tooltips/>
   </main>

@@ -10,6 +10,7 @@ test "a newcomer starts in the first hall, and can choose any other" {
   expect tab.texts(css("h1")) == ["The Vestibule"]
   tab.click("Pause")
   tab.click("Enter The Labyrinth")
+  tab.click("Give it up")
   expect tab.texts(css("h1")) == ["The Labyrinth"]
   expect tab.texts(css(".tally dd")) == ["0 of 5", "2", "0:00"]
 }

@@ -1,4 +1,6 @@
 // The game that's being played.
+import widgets/dialog
+import ./controls
 import ./invitation { Invitation }
 import ./narrator
 import ./records
@@ -27,7 +29,25 @@ const aim_speed = 2.5
 
 pub fn scene_for(hall: Invitation) -> Scene { Scene(Game(Hall(hall.level, hall.seed), hall.seed)) }
 
-pub fn enter(hall: Invitation) {
+// This is the only way into a hall, so a game that's under way is never dropped unasked.
+pub action enter(hall: Invitation) {
+  skip if running
+
+  if not @can_resume or await agrees_to_give_up() { start(hall) }
+}
+
+fn agrees_to_give_up() -> Bool {
+  // The dialog keeps the keys to itself, so one that's held now might never be reported as let go.
+  controls.let_go()
+  await dialog.confirm(
+    "Give up your game in {@scene.game.hall.level.title.replace("The ", "the ")}?",
+    accept: "Give it up",
+    decline: "Keep it",
+    is_destructive: true,
+  )
+}
+
+fn start(hall: Invitation) {
   @entered = hall
   @scene = scene_for(hall)
   @is_in_foyer = false
@@ -40,9 +60,9 @@ pub fn enter_new(level: Level) { enter(Invitation.random(level)) }
 pub fn enter_again() { enter(@entered else return) }
 pub fn go_to_foyer() { @is_in_foyer = true }
 
-// Pauses a game that's under way, or goes on with it.
+// Pauses a game that's under way, or goes on with it, unless `enter` is waiting for an answer.
 pub fn toggle_pause() {
-  if @can_resume { @is_in_foyer = not @is_in_foyer }
+  if @can_resume and not enter.running { @is_in_foyer = not @is_in_foyer }
 }
 
 pub fn advance(steering: Vector, seconds: F64) {

@@ -135,11 +135,7 @@ test "a phone shows the true plan and path, on a sharp screen too, and when it's
 test "losing in the largest hall shows its true plan and path too, on a phone" {
   set_time_limit(5m)
   var visitor = Visitor(level: :labyrinth, is_on_phone: true)
-  while not visitor.twin.game.is_over() {
-    visitor.wait_to_wake()
-    visitor.snuff()
-  }
-
+  visitor.lose()
   visitor.hold([], frames: 50)
   visitor.tab.resize(390, 700, pixel_ratio: 2.0)
   visitor.hold([])
@@ -150,11 +146,7 @@ test "losing in the largest hall shows its true plan and path too, on a phone" {
 test "losing the last flame ends the game, and the same hall can be tried again" {
   set_time_limit(5m)
   var visitor = Visitor()
-  while not visitor.twin.game.is_over() {
-    visitor.wait_to_wake()
-    visitor.snuff()
-  }
-
+  visitor.lose()
   expect visitor.tab.texts(css("h2")) == ["Your last flame is out"]
   expect visitor.tally()[1] == "0" and visitor.tab.is_visible("Try a new hall")
 

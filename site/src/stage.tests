@@ -121,6 +121,7 @@ test "the ring stays in the hall, and Escape or a new hall gives the keys back t
   tab.press("g")
   tab.click("Pause")
   tab.click("Enter The Gallery")
+  tab.click("Give it up")
   visitor.hold([], frames: 20)
   expect visitor.narration().starts_with("Which flame is yours?")
 }

@@ -125,6 +125,13 @@ pub fn Visitor.finish(edit self) {
   }
 }
 
+pub fn Visitor.lose(edit self) {
+  while not @twin.game.is_over() {
+    @wait_to_wake()
+    @snuff()
+  }
+}
+
 // Rushes down the longest clear run, again and again, until the flame goes out.
 pub fn Visitor.snuff(edit self) {
   while @twin.game.phase == :gliding {

@@ -1,0 +1,109 @@
+import test_tabs { css, open_tab, role, wait }
+import ./rules/level { Level }
+import ./visitor { Visitor }
+
+with test_tabs
+
+const question = "Give up your game in the Gallery?"
+
+fn visitor_with_one_lamp_lit() -> Visitor {
+  var visitor = Visitor(level: :gallery, seed: 42)
+  visitor.walk_to(visitor.twin.game.hall.lamp(0))
+  visitor.wait_to_wake()
+  expect visitor.tally()[0] == "1 of 3"
+  visitor
+}
+
+test "a game stands still behind the question, and is kept just as it was, or given up" {
+  set_time_limit(5m)
+  var visitor = visitor_with_one_lamp_lit()
+  (tab, tally) = (visitor.tab, visitor.tally())
+  tab.click("Pause")
+  tab.click("Enter The Ballroom")
+  expect tab.is_visible(role(:dialog, question)) and tab.is_focused("Keep it")
+  tab.press("p")
+  tab.press("g")
+  tab.key_down("down")
+  wait(5s)
+  tab.key_up("down")
+  expect tab.is_visible(role(:dialog, question)) and visitor.tally().is_empty()
+  tab.press("escape")
+  expect tab.count(role(:dialog)) == 0
+
+  tab.click("Enter The Gallery")
+  tab.click("Keep it")
+  tab.click("Back to your candle")
+  expect visitor.tally() == tally and visitor.narration().starts_with("Find your flame")
+  visitor.hold([])
+  hall = visitor.twin.game.hall
+  flames = visitor.twin.flames().filter(flame => hall.contains(flame.position))
+  expect flames.size > 36 and flames.all(flame => visitor.sees_flame_at(flame.position))
+
+  tab.click("Pause")
+  tab.click("Enter The Ballroom")
+  tab.click("Give it up")
+  expect tab.texts(css("h1")) == ["The Ballroom"] and visitor.tally() == ["0 of 4", "2", "0:00"]
+  tab.key_down("down")
+  tab.key_down("right")
+  wait(2s)
+  expect visitor.gauge("Pace") > 0
+}
+
+test "the first screen asks nothing, and then every hall's button asks, naming the game's hall" {
+  set_time_limit(2m)
+  (level, name) = each((Level.vestibule, "Vestibule"), (Level.labyrinth, "Labyrinth"))
+  tab = open_tab("/")
+  tab.click("Enter {level.title}")
+  expect tab.count(role(:dialog)) == 0 and tab.texts(css("h1")) == [level.title]
+  tab.press("p")
+  for chosen in Level.all {
+    tab.click("Enter {chosen.title}")
+    expect tab.is_visible(role(:dialog, "Give up your game in the {name}?"))
+    tab.press("enter")
+  }
+
+  tab.click("Back to your candle")
+  expect tab.texts(css("h1")) == [level.title]
+}
+
+test "after an ending, choosing a hall asks nothing" {
+  set_time_limit(5m)
+  var visitor = Visitor()
+  visitor.lose()
+  visitor.tab.click("Choose a hall")
+  visitor.tab.click("Enter The Ballroom")
+  expect visitor.tab.count(role(:dialog)) == 0 and visitor.tally() == ["0 of 4", "2", "0:00"]
+}
+
+test "the question keeps the ring, and a key that's let go behind it stops steering" {
+  set_time_limit(2m)
+  visitor = Visitor()
+  tab = visitor.tab
+  tab.press("g")
+  tab.key_down("down")
+  tab.click("Pause")
+  tab.click("Enter The Ballroom")
+  tab.key_up("down")
+  tab.press("escape")
+  tab.click("Back to your candle")
+  expect visitor.narration().starts_with("Steer the ring")
+  tab.press("escape")
+  wait(500ms)
+  expect visitor.gauge("Pace") == 0
+}
+
+test "a double click isn't an answer, even where the question comes up under the pointer" {
+  set_time_limit(2m)
+  tab = Visitor(level: :gallery, seed: 42).tab
+  tab.click("Pause")
+  tab.resize(568, 280)
+  tab.scroll_by(css(".foyer"), 0.0, 500.0)
+  wait(1s)
+  doorway = tab.bounding_box("Enter The Gallery")
+  tab.point_at("Enter The Gallery", 120.0, 58.0)
+  tab.double_click("Enter The Gallery")
+  expect tab.is_visible(role(:dialog, question))
+  answer = tab.bounding_box("Give it up")
+  expect 0.0 < doorway.x + 120.0 - answer.x < answer.width
+  expect 0.0 < doorway.y + 58.0 - answer.y < answer.height
+}

@@ -111,6 +111,11 @@ like those of any of your reflections in full view, except in the answer to a gu
 - A knock and the answer to a guess show some glass on purpose.
 
 **A best time only ever comes from a game that wasn't practice.**
+- Proved: a time is only handed to the records after an escape that isn't marked as practice, in a
+  hall that the browser then finds it hasn't shown before. Adding a hall to the list of those shown
+  makes it the latest, and keeps the 199 before it.
+- Only tested: that every ending adds its hall, that the list is saved and read back, other tabs, a
+  browser that keeps nothing, and that "Practice" is in sight on eight sizes of screen.
 
 **Nothing that you press on the page drops a game under way without your saying so.**
 - Proved: a new game only starts if there's been none yet, the last is over, or you've just been

@@ -41,7 +41,8 @@ main > header {
 }
 
 main > header.floating { position: fixed; right: 0; z-index: 1; }
-main > header h1 { margin: 0; font-size: 1.35rem; }
+main > header h1 { margin: 0; font-size: 1.35rem; line-height: 1; }
+main > header hgroup p { margin: 0; color: var(--gold); font-size: 0.85rem; font-style: italic; line-height: 1; }
 main > footer { grid-row: 3; }
 .tools { display: flex; grid-area: 1 / -2; justify-self: end; }
 .floating .tools { border-radius: var(--radius); background: #07060dcc; }

@@ -9,12 +9,18 @@ import ./help { Help }
 import ./hud { Dashboard, Tally }
 import ./picture/plan
 import ./play
+import ./records
 import ./results { Results }
 import ./sound
 import ./stage { Stage }
 
 // Nothing on the page draws the floor plan of a game that's still being played.
 claim before plan.draw(_, game) { game.phase is :escaped | :lost }
+
+// A best time only comes from an escape that wasn't practice, and was the first to show its plan.
+claim before records.note_escape(_, _) {
+  play.scene.game.phase is :escaped and not play.is_practice and records.note_plan returned false
+}
 
 // A game that's under way only makes room for another once the player has said so.
 claim before play.start(_) {
@@ -63,7 +69,10 @@ view TopBar() {
 
   <header class.floating={play.is_in_foyer}>
     if not play.is_in_foyer {
-      <h1>{@level.title}</h1>
+      <hgroup>
+        <h1>{@level.title}</h1>
+        if play.is_practice { <p>"Practice"</p> }
+      </hgroup>
       <Tally/>
     }
     <div class="tools">

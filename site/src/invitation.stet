@@ -1,9 +1,11 @@
 // A link that leads to one particular hall.
 import browser
+import json { Json }
 import router
 import ./rules/level { Level }
 
 pub data Invitation { level: Level, seed: Int }
+Invitation is Json
 
 pub fn Invitation.random(level: Level) -> Invitation {
   Invitation { level, seed: Random.below(1_000_000) }

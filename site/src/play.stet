@@ -22,6 +22,13 @@ pub var scene = scene_for(Invitation { level: :vestibule, seed: 0 })
 pub var is_in_foyer = true
 pub live can_resume = @entered is not none and not @scene.game.is_over()
 
+// A game is practice if its hall's plan is shown before it ends. That's noted as it starts and as
+// it ends, and in between another tab may show the plan.
+var was_plan_seen = false
+
+pub live is_practice =
+  @was_plan_seen or (@can_resume and @entered is some(hall) and records.has_seen_plan(hall))
+
 // Where the ring is, while a guess is being made with the keys. Steering moves it, and not the
 // candle, at this many tiles a second.
 pub var aim: Vector? = none
@@ -50,6 +57,7 @@ fn agrees_to_give_up() -> Bool {
 fn start(hall: Invitation) {
   @entered = hall
   @scene = scene_for(hall)
+  @was_plan_seen = records.has_seen_plan(hall)
   @is_in_foyer = false
   @aim = none
   narrator.fall_silent()
@@ -111,7 +119,12 @@ fn allow_guess() -> Bool {
 fn react_to(event: Event) {
   narrator.hear(event)
   sound.hear(event, @scene.game)
-  if event == :escaped {
+  if @scene.game.is_over() { note_ending() }
+}
+
+fn note_ending() {
+  if records.note_plan(@entered else panic("no hall was entered")) { @was_plan_seen = true }
+  if @scene.game.phase == :escaped and not @is_practice {
     records.note_escape(@scene.game.hall.level, @scene.game.seconds)
   }
 }

@@ -1,6 +1,7 @@
-// The best time for each kind of hall, which is kept in the browser.
+// What the browser keeps: the best time for each kind of hall, and the halls whose plans it showed.
 import json { Json }
 import storage
+import ./invitation { Invitation }
 import ./rules/level { Level }
 
 // The key is a level's name.
@@ -29,3 +30,39 @@ pub fn note_escape(level: Level, seconds: F64) {
 
 // The first hall that hasn't been finished, or else the last.
 pub live next_level = Level.all.first_where(level => best_seconds(level) is none) else :labyrinth
+
+const most_seen = 200
+
+// The halls whose plans have been shown, with the latest last.
+data Seen { halls: List<Invitation> = [] }
+Seen is Json
+
+// Returns true if it was there already.
+fn Seen.note(edit self, hall: Invitation) -> Bool {
+  claim result == (old @halls).has(hall)
+
+  // It becomes the latest, and the 199 latest of the others are kept in their order.
+  spec others = (old @halls).filter(other => other != hall)
+  claim @halls == others[max(0, others.size - 199)..] + [hall]
+
+  was_there = @halls.has(hall)
+  @halls.retain(other => other != hall)
+  @halls.push(hall)
+  if @halls.size > most_seen { @halls.remove_range(0, @halls.size - most_seen) }
+  was_there
+}
+
+// A save that fails isn't worth a notice, since `seen_on_this_page` stands in for it.
+live seen = storage.slot("which-flame.seen", Seen {}, shows_notice: false)
+var seen_on_this_page = Set<Invitation>()
+
+pub fn has_seen_plan(hall: Invitation) -> Bool {
+  @seen_on_this_page.has(hall) or @seen.value.halls.has(hall)
+}
+
+// Returns true if the plan had been shown before, even by a tab that this one hasn't heard from.
+pub fn note_plan(hall: Invitation) -> Bool {
+  was_seen = @seen.change(it => it.note(hall)) or @seen_on_this_page.has(hall)
+  @seen_on_this_page.add(hall)
+  was_seen
+}

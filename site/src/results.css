@@ -11,6 +11,7 @@
 }
 
 h2 { margin: 0; color: var(--gold); font-size: 1.6rem; }
+.practice { margin: 0; font-size: 0.92rem; font-style: italic; line-height: 1.25; }
 
 .figures { display: flex; gap: 1.6rem; margin: 0; }
 .figures dd { margin: 0; font-size: 1.3rem; font-variant-numeric: lining-nums; }

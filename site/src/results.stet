@@ -24,6 +24,9 @@ pub view Results() {
       <h2>
         if @has_escaped { "You found the way out" } else { "Your last flame is out" }
       </h2>
+      if play.is_practice {
+        <p class="practice">"That was practice, so the time doesn’t count."</p>
+      }
       <Legend/>
     </div>
     <Figures/>

@@ -195,3 +195,15 @@ test "on any screen the hall is large and the rest is in sight, in play and at t
   visitor.finish()
   expect_to_fit_every_screen(visitor, [".tools", "h2", ".legend", ".figures", ".results .row"])
 }
+
+test "on any screen practice is named in play and at the end, with the rest still in sight" {
+  set_time_limit(5m)
+  var visitor = Visitor()
+  visitor.tab.store(:local, "which-flame.seen", `{"halls":[{"level":"vestibule","seed":1}]}`)
+  expect visitor.sees_practice()
+  expect_to_fit_every_screen(visitor, ["header p", ".tools", ".tally", ".dashboard p"])
+  visitor.tab.resize(740, 480)
+  visitor.click_flame(visitor.twin.game.candle.position)
+  visitor.finish()
+  expect_to_fit_every_screen(visitor, [".practice", "h2", ".legend", ".figures", ".results .row"])
+}

@@ -44,6 +44,18 @@ pub fn Visitor.start_twin(edit self, level: Level, seed: Int) {
   @wait_to_wake()
 }
 
+// Loads the page afresh, in the same browser.
+pub fn Visitor.follow_link(edit self, level: Level, seed: Int) {
+  @tab.visit("/?hall={level.name}&seed={seed}")
+  @tab.click("Enter the hall you were sent")
+  @start_twin(level, seed)
+}
+
+pub fn Visitor.play_again(edit self, seed: Int) {
+  @tab.click("Same hall again")
+  @start_twin(@twin.game.hall.level, seed)
+}
+
 // A phone's hall has had a quarter turn, so that its entrance is at the bottom.
 table key_on_phone(key: Str) -> Str {
   "right" => "up"
@@ -152,6 +164,8 @@ fn clear_run(game: Game, key: Text) -> Int {
 }
 
 pub fn Visitor.narration(self) -> Text { @tab.texts(css(".dashboard p")).join("") }
+
+pub fn Visitor.sees_practice(self) -> Bool { @tab.is_visible(css("header p", text: "Practice")) }
 
 // The lamps, the matches and the time.
 pub fn Visitor.tally(self) -> List<Text> { @tab.texts(css(".tally dd")) }

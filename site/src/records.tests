@@ -1,6 +1,5 @@
 import test_tabs { css, open_blank_tab, role }
 import ./invitation { Invitation }
-import ./rules/level { Level }
 import ./visitor { Visitor }
 
 const seen_key = "which-flame.seen"

@@ -2,6 +2,7 @@ import test_tabs { css }
 import ../rules/game { Game }
 import ../rules/hall { Hall }
 import ../rules/level { Level }
+import ../rules/mirror { candle_radius }
 import ../rules/player
 import ../rules/point { Point }
 import ../rules/scene { Flame, Scene }
@@ -122,4 +123,69 @@ test "the real flame is painted just like a reflection, at rest, moving or weak"
   expect visitor.gauge("Pace") > 30 and worst_mismatch(visitor) <= floor_noise
   visitor.hold(["right"], frames: 15)
   expect visitor.gauge("Flame") < 95 and worst_mismatch(visitor) <= floor_noise
+}
+
+// These are the flames that have to look alike: the real one first, and then its reflections.
+fn in_full_view(scene: Scene) -> List<Flame> {
+  scene.flames()
+    .filter(flame => flame.presence() == 1.0 and scene.game.hall.contains(flame.position))
+}
+
+// Where a point beside the candle appears beside this flame.
+fn image_of(point: Point, flame: Flame) -> Point {
+  var image = point
+  for mirror in (flame.phantom else return point).reflection.mirrors {
+    image = mirror.reflect(image)
+  }
+
+  image
+}
+
+// The candle is against the top wall, and this is on the wall, `along` to its right.
+fn on_top_wall(scene: Scene, along: Int) -> Point {
+  scene.game.candle.position.plus(Point { x: along, y: -candle_radius })
+}
+
+// Twins that meet at the glass flash in the same place, so this is often more than 1.
+fn flashes_at(place: Point, scene: Scene) -> F64 {
+  scene.flames().sum(flame => {
+    (from, to) =
+      (image_of(on_top_wall(scene, -2_600), flame), image_of(on_top_wall(scene, 2_600), flame))
+    is_on_it = distance(from, place) + distance(place, to) < distance(from, to) + 0.001
+    if is_on_it { visibility(flame, scene.game) } else { 0.0 }
+  })
+}
+
+// A flash is under three pixels wide, so this takes the bluest of the pixels around the place.
+fn blue_at(visitor: Visitor, place: Point) -> F64 {
+  blues = [-60, 0, 60].map(step => visitor.color_at(place.plus(Point { x: step, y: step })).b)
+  F64(blues.max() else panic("there are three"))
+}
+
+test "a knock flashes beside every reflection, turned as it is, and as brightly" with test_tabs {
+  set_time_limit(3m)
+  var visitor = Visitor(seed: 79)
+  visitor.tab.resize(1280, 800)
+  while visitor.twin.game.knocks() == 0 { visitor.hold(["up"]) }
+
+  // By now the flash has faded enough that two on top of each other can be told from one.
+  visitor.hold([], frames: 4)
+  scene = copy visitor.twin
+  flames = in_full_view(scene)
+  expect scene.game.candle.position.y < candle_radius + 50 and flames.size >= 24
+  expect flames.count(flame => flame.turn(Vector { y: 1.0 }).y.abs() < 0.5) >= 6
+
+  // Two of these are near the ends of the flash, and two are beyond them.
+  probes = [-2_200, 2_200, -3_400, 3_400].map(along => on_top_wall(scene, along))
+  places = flames.flat_map(flame => probes.map(probe => image_of(probe, flame)))
+  during = places.map(place => blue_at(visitor, place))
+  visitor.hold([], frames: 4)
+  after = places.map(place => blue_at(visitor, place))
+  one_flash = (during[0] - after[0]) / flashes_at(places[0], scene)
+  expect one_flash > 40.0
+
+  // The sheen on a pane drifts by up to 7 meanwhile.
+  for i, place in places {
+    expect (during[i] - after[i]).is_near(one_flash * flashes_at(place, scene), 10.0)
+  }
 }

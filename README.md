@@ -80,8 +80,9 @@ like those of any of your reflections in full view, except in the answer to a gu
   lamps' flames match them while the candle is at full strength.
 - Only tested: that they're painted as they're given, that each leans with its own motion, and that
   none shows while the candle strays. The real flame is compared, pixel by pixel, with reflections
-  that follow it, in one hall on a wide screen and a phone. That leaves out the pools of light on
-  the floor, which run together.
+  that follow it, in one hall on a wide screen and a phone. On a wide screen, the flash of one knock
+  is read back beside every reflection in full view. So is the pool of light under each, at rest in
+  a Vestibule and a Labyrinth, and it has to be within 6% of what they share.
 
 **Only the real candle lights a lamp.**
 - Proved: a game starts with every lamp dark. One is only lit while the real candle is burning
@@ -124,8 +125,8 @@ like those of any of your reflections in full view, except in the answer to a gu
   on a hall's button isn't taken for an answer.
 
 The proofs stop where the painting starts, and say nothing about a call that panics, as one would on
-coordinates near 2^63. Speed, the flame's strength, guesses, records and the rest of the page are
-only tested. So no claim says that steering moves the candle, or limits how far it goes in a frame.
+coordinates near 2^63. Speed, the flame's strength, guesses, which time is best and the rest of the
+page are only tested. So no claim says that steering moves the candle, or limits how far it goes in a frame.
 The page tests play through the real controls. Nothing checks how the sound sounds.
 
 ## The code

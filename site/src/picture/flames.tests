@@ -1,3 +1,4 @@
+import math { tau }
 import test_tabs { css }
 import ../rules/game { Game }
 import ../rules/hall { Hall }
@@ -187,5 +188,79 @@ test "a knock flashes beside every reflection, turned as it is, and as brightly"
   // The sheen on a pane drifts by up to 7 meanwhile.
   for i, place in places {
     expect (during[i] - after[i]).is_near(one_flash * flashes_at(place, scene), 10.0)
+  }
+}
+
+// How much light a pool adds at each distance from a whole flame, in tiles. This is the tests' own
+// copy of the sprite's shape.
+const pool_shape = [(0.0, 0.3), (0.198, 0.2), (0.462, 0.09), (0.858, 0.025), (1.32, 0.0)]
+
+fn pool_at(place: Point, flame: Flame, game: Game) -> F64 {
+  gap = distance(place, flame.position)
+  i = pool_shape.find_where(((radius, _)) => radius > gap) else return 0.0
+  ((near, bright), (far, dim)) = (pool_shape[i - 1], pool_shape[i])
+  visibility(flame, game) * (bright + (dim - bright) * (gap - near) / (far - near))
+}
+
+// How far the place is from the middle of its tile's dark diamond, whose edge is at 5,000.
+fn depth_in_tile(place: Point) -> Int {
+  (place.x % 10_000 - 5_000).abs() + (place.y % 10_000 - 5_000).abs()
+}
+
+// It's clear of the walls, the diamonds' edges, and each flame's body and saucer.
+fn is_open_floor(place: Point, flames: [Flame], hall: Hall) -> Bool {
+  hall.level.distance_outside(place) < -600
+    and (depth_in_tile(place) - 5_000).abs() > 400
+    and not flames.any(flame => {
+      place.is_within(1_900, flame.position)
+        or place.is_within(3_000, flame.position.plus(Point { y: -1_500 }))
+    })
+}
+
+// The light of the pools alone. Silver, from the glass and the dark lamps, cancels out of this, and
+// the floor's own color and its diamonds are allowed for. A lantern's outline is too bright to
+// tell.
+fn warmth_at(visitor: Visitor, place: Point) -> F64? {
+  color = visitor.color_at(place)
+  if color.b == 255 { return none }
+  warmth = F64(color.r) - F64(color.b) * 176.0 / 245.0 + 4.2
+  if depth_in_tile(place) < 5_000 { warmth / 0.7 } else { warmth }
+}
+
+// The light on the floor around one flame: what's seen, and what its own pool and all the pools
+// together would give.
+data Reading { seen: F64 = 0.0, own: F64 = 0.0, all: F64 = 0.0 }
+
+fn reading_around(flame: Flame, visitor: Visitor) -> Reading {
+  (game, flames) = (visitor.twin.game, visitor.twin.flames())
+  var reading = Reading {}
+  for radius in [0.21, 0.28, 0.35] {
+    for i in 0..16 {
+      place = flame.position.plus((Vector.at_angle(F64(i) * tau / 16.0) * radius).to_point())
+      if not is_open_floor(place, flames, game.hall) { continue }
+      warmth = warmth_at(visitor, place) else continue
+      reading.seen += warmth
+      reading.own += pool_at(place, flame, game)
+      reading.all += flames.sum(other => pool_at(place, other, game))
+    }
+  }
+
+  reading
+}
+
+// The Labyrinth has so many flames that each pool is dimmed, and the Vestibule doesn't.
+test "the real flame adds the same pool of light as each reflection" with test_tabs {
+  set_time_limit(3m)
+  var visitor = Visitor(level: each(Level.vestibule, Level.labyrinth), seed: 79)
+  visitor.tab.resize(1280, 800)
+  visitor.hold([])
+  readings = in_full_view(visitor.twin).map(flame => reading_around(flame, visitor))
+  scale = readings.sum(reading => reading.seen) / readings.sum(reading => reading.all)
+  expect readings.size >= 24 and scale > 50.0
+
+  // Pools run together, so a flame's own is what's left once its neighbors' are taken away.
+  for reading in readings {
+    left = reading.seen / scale - (reading.all - reading.own)
+    expect (left / reading.own).is_near(1.0, 0.06)
   }
 }

@@ -40,7 +40,8 @@ Escape leaves it paused, just as it was.
 ## Limits
 
 - The browser remembers the last 200 halls whose plans it showed, and showing one again makes it the
-  latest. If it keeps nothing, they're remembered for as long as the page is open.
+  latest. If it keeps nothing, they're remembered for as long as the page is open. Plans that were
+  shown before the page had practice weren't noted.
 - A reload drops a game under way without asking.
 - The Vestibule has only 16 panes, since it's for beginners, so its crowd may thin. For a fifth of a
   walk through it there are fewer than 24 reflections inside the walls, and at worst 5.
@@ -112,22 +113,22 @@ like those of any of your reflections in full view, except in the answer to a gu
 - A knock and the answer to a guess show some glass on purpose.
 
 **A best time only ever comes from a game that wasn't practice.**
-- Proved: a time is only handed to the records after an escape that isn't marked as practice, in a
-  hall that the browser then finds it hasn't shown before. Adding a hall to the list of those shown
-  makes it the latest, and keeps the 199 before it.
-- Only tested: that every ending adds its hall, that the list is saved and read back, other tabs, a
-  browser that keeps nothing, and that "Practice" is in sight on eight sizes of screen.
+- Proved: a time is only handed to the records after an escape that isn't marked as practice, and
+  once the list of halls has answered that the plan is new. Adding a hall to that list says whether
+  it was there, makes it the latest, and keeps the 199 latest of the others.
+- Only tested: that every ending adds its own hall, that the list is saved and read back, other
+  tabs, a browser that keeps nothing, and that "Practice" is in sight on eight sizes of screen.
 
 **Nothing that you press on the page drops a game under way without your saying so.**
-- Proved: a new game only starts if there's been none yet, the last is over, or you've just been
-  asked a question and agreed.
+- Proved: the function that starts a game only runs if there's been none yet, the last is over, or
+  you've just been asked a question and agreed.
 - Only tested: what the question says, that the game stands still behind it, and that a double click
   on a hall's button isn't taken for an answer.
 
 The proofs stop where the painting starts, and say nothing about a call that panics, as one would on
 coordinates near 2^63. Speed, the flame's strength, guesses, which time is best and the rest of the
-page are only tested. So no claim says that steering moves the candle, or limits how far it goes in a frame.
-The page tests play through the real controls. Nothing checks how the sound sounds.
+page are only tested. So no claim says that steering moves the candle, or limits how far it goes in
+a frame. The page tests play through the real controls. Nothing checks how the sound sounds.
 
 ## The code
 

@@ -25,6 +25,7 @@ It's written in Stet, whose pages are experimental. It has only been tried in Ch
   ring onto it, and press G again. If it's yours, the glass nearby gleams. If not, you're shown
   where its light came from, and lose 20 seconds. A flame that you can barely see, or that's beyond
   the walls, is no guess. You never need to guess to finish.
+- **Chalk** keeps your deductions. See below.
 
 There are four sizes of hall, and each game has a new plan. The browser keeps your best time for
 each size, and the ending has a link to the same hall, for a friend.
@@ -36,6 +37,32 @@ game, but it says "Practice", and its time doesn't count. Giving up a game shows
 
 **Choosing a hall while a game is paused** first asks whether to give that game up. "Keep it" or
 Escape leaves it paused, just as it was.
+
+## Chalk
+
+**C or the "Chalk" button** takes it out, while you can steer, or puts it away. Escape, the guessing
+ring, losing sight of your flame and the ending put it away too. While it's out, the candle coasts
+to rest, the clock runs, and a tap is never a guess. It never runs out. Pausing, the help and "Keep
+it" leave it as it was, except that a half-drawn line is dropped, as it is when the chalk is put
+away. While the game is paused, C and Escape don't touch it.
+
+**Drag to chalk a line.** A stretch is a side or a diagonal of a tile, but not part of a wall. Each
+end of a drag goes to the nearest corner in the hall. If a straight run of stretches joins the two,
+they're chalked when you let go, or rubbed out if they all were already. You see which as you drag.
+Lines last the whole game, and stop neither candle nor light.
+
+**Tap to tag a flame** "maybe" (a triangle), again for "not mine" (a cross), and again to clear it.
+A tap picks the nearest flame inside the walls that a guess could reach and see. A tie is settled by
+where the flames stand, and then by how they move, never by which is yours. A tag follows its flame
+and fades with it. It's gone for good once the flame has faded right out, which includes drifting
+out of sight beyond a wall. All tags go when you lose sight of your flame, and at the ending.
+
+**By the keys,** steering moves the chalk's tip, which starts in the middle of the hall each time
+that it's taken out. Space is a tap there, and moving with Space held is a drag. That Space presses
+no button, even if the chalk is put away before you let go.
+
+**The ending** shows your lines on the true plan. A stretch is right, and drawn double, if a pane
+runs along all of it. A wrong one is broken into dashes. "Chalked 3 of 5" counts the right ones.
 
 ## Limits
 

@@ -27,10 +27,11 @@ claim before play.start(_) {
   play.entered is none or play.scene.game.phase is :escaped | :lost or dialog.confirm returned true
 }
 
-type Shortcut = guess | pause | mute | help
+type Shortcut = guess | chalk | pause | mute | help
 
 const commands: List<Command<Shortcut>> = [
   Command { id: :guess, label: "Aim a guess, and then make it", keys: "g" },
+  Command { id: :chalk, label: "Take the chalk out, or put it away", keys: "c" },
   Command { id: :pause, label: "Pause, or go on", keys: "p" },
   Command { id: :mute, label: "Turn the sound off or on", keys: "m" },
   Command { id: :help, label: "How to play", keys: "?" },
@@ -42,10 +43,11 @@ fn press(event: KeyEvent) {
   match @listener.press(event, commands) {
     some(_) if event.repeat => return
     some(:guess) => play.aim_or_guess()
+    some(:chalk) => play.toggle_chalk()
     some(:pause) => play.toggle_pause()
     some(:mute) => sound.toggle()
     some(:help) => help.open()
-    none if event.key == "Escape" => play.stop_aiming()
+    none if event.key == "Escape" => play.put_away()
     none => if not play.is_in_foyer { controls.press(event) }
   }
 }

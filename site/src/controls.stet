@@ -66,9 +66,11 @@ pub fn press(event: KeyEvent) {
 
 pub fn release(event: KeyEvent) { @held_keys.swap_remove(event.code) }
 
+pub fn drop_drag() { @drag = none }
+
 pub fn let_go() {
   @held_keys = Set<Text>()
-  @drag = none
+  drop_drag()
 }
 
 // A key that's let go in another window is never reported.

@@ -5,10 +5,10 @@
 /* Its height is fixed, or the hall would change size whenever the words took another line. */
 .dashboard {
   display: grid;
-  grid-template-columns: 9rem minmax(0, 1fr) 9rem;
+  grid-template-columns: min(9rem, 11vw) minmax(0, 1fr) auto min(9rem, 11vw);
   align-items: center;
-  gap: 0 2rem;
-  width: min(100%, 68rem);
+  gap: 0 min(2rem, 2vw);
+  width: min(100%, 76rem);
   height: 4rem;
   margin: 0 auto;
   padding: 0 1.5rem 0.6rem;
@@ -17,6 +17,8 @@
 .dashboard p { margin: 0; font-size: 1.1rem; font-style: italic; line-height: 1.25; text-align: center; text-wrap: balance; }
 .alarming { --gold: var(--ember); color: var(--ember); }
 
+.chalk[aria-pressed="true"] { border-color: var(--parchment); background: var(--parchment); color: var(--night); }
+
 .track { position: relative; height: 4px; margin-top: 0.2rem; border-radius: 2px; background: #ffffff1f; }
 .fill { height: 100%; border-radius: inherit; background: var(--gold); box-shadow: 0 0 8px var(--gold); }
 .limit { position: absolute; top: -4px; width: 2px; height: 12px; background: var(--faint); }
@@ -24,12 +26,13 @@
 @media (max-width: 720px) {
   .tally { justify-content: space-between; gap: 0.5rem; }
   .tally div { gap: 0.35rem; }
-  .dashboard { grid-template: 3.4rem auto / 1fr 1fr; height: 6.4rem; padding-inline: 1rem; }
-  .dashboard p { grid-area: 1 / 1 / 2 / 3; font-size: 1rem; }
+  .dashboard { grid-template: 3.4rem auto / 1fr auto 1fr; gap: 0 1rem; height: 6.4rem; padding-inline: 1rem; }
+  .dashboard p { grid-area: 1 / 1 / 2 / -1; font-size: 1rem; }
 }
 
 @media (max-height: 450px) and (orientation: landscape) {
   .tally { justify-content: center; gap: 0.8rem; }
-  .dashboard { grid-template: 1fr auto / 1fr 1fr; gap: 0 1rem; width: 15rem; height: auto; padding: 0 0.8rem 1rem; }
+  .dashboard { grid-template: 1fr auto auto / 1fr 1fr; gap: 0 1rem; width: 15rem; height: auto; padding: 0 0.8rem 1rem; }
   .dashboard p { grid-area: 1 / 1 / 2 / 3; font-size: 1rem; }
+  .chalk { grid-area: 2 / 1 / 3 / 3; margin-bottom: 0.4rem; }
 }

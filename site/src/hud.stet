@@ -1,4 +1,5 @@
 // The figures above the hall, and the words and gauges below it.
+import icons { Icon }
 import ./narrator
 import ./play
 import ./rules/candle { calm_speed, top_speed }
@@ -29,11 +30,12 @@ pub view Dashboard() {
   live strength = percent(play.scene.game.candle.strength)
   live pace = percent(play.scene.game.candle.velocity.length() / top_speed)
   live is_too_fast = play.scene.game.candle.is_too_fast()
-  live narration = narrator.narration(play.scene, play.aim is not none)
+  live narration = narrator.narration(play.scene, play.hand)
 
   <footer class="dashboard">
     <Gauge label="Flame" percent={@strength} is_alarming={@strength < 40}/>
     <p role="status" class.alarming={@is_too_fast}>{@narration}</p>
+    <ChalkButton/>
     <Gauge
       label="Pace"
       percent={@pace}
@@ -41,6 +43,19 @@ pub view Dashboard() {
       limit={percent(calm_speed / top_speed)}
     />
   </footer>
+}
+
+// It's never `disabled`, since that would take the focus from it at every lamp.
+view ChalkButton() {
+  <button
+    class="chalk"
+    aria-pressed={play.is_chalk_out}
+    aria-disabled={not play.can_steer}
+    on.click={play.toggle_chalk()}
+  >
+    <Icon name={icons.pencil_line}/>
+    "Chalk"
+  </button>
 }
 
 fn percent(share: F64) -> Int { (share * 100.0).round().to_int_clamped(0, 100) }

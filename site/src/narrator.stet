@@ -1,4 +1,5 @@
 // The line of text under the hall, which says what's happening and what to do.
+import ./play { Hand }
 import ./rules/game { Event, Game }
 import ./rules/guess { penalty_seconds }
 import ./rules/scene { Flame, Scene }
@@ -41,9 +42,9 @@ fn describe(flame: Flame) -> Text {
   "{whose} reflection in {phantom.reflection.mirrors.size.with_noun("mirror", "mirrors")}"
 }
 
-pub fn refuse_guess() {
-  say("You get one guess each time that you come out of the dark.")
-}
+const refusal = "You get one guess each time that you come out of the dark."
+
+pub fn refuse_guess() { say(refusal) }
 
 pub fn watch(scene: Scene) {
   if scene.game.phase != :gliding or @remark is not none { return }
@@ -54,13 +55,18 @@ pub fn watch(scene: Scene) {
   }
 }
 
-pub fn narration(scene: Scene, is_aiming: Bool) -> Text {
+const chalk_advice =
+  "Drag to chalk a line. Tap a flame: △ maybe, ✕ not mine. Or use the arrows and Space."
+
+pub fn narration(scene: Scene, hand: Hand) -> Text {
   game = scene.game
   match game.phase {
     :blinded(:entering) => "You shield the candle, and take a few steps into the dark…"
     :blinded(:dazzled) => "The lamp catches! Dazzled, you stray a few steps…"
     :blinded(:snuffed) => "The flame is out. You stumble about, feeling for a match…"
-    :gliding if is_aiming => "Steer the ring onto your flame, and press G. Escape puts it away."
+    :gliding if hand is :ring(_) =>
+      "Steer the ring onto your flame, and press G. Escape puts it away."
+    :gliding if hand is :chalk(_) and @remark != refusal => chalk_advice
     :gliding if game.candle.is_too_fast() => "Too fast! Ease off, or the flame will die."
     :gliding => @remark else advice(game, scene.can_guess())
     :escaped | :lost => ""

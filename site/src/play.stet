@@ -29,9 +29,13 @@ var was_plan_seen = false
 pub live is_practice =
   @was_plan_seen or (@can_resume and @entered is some(hall) and records.has_seen_plan(hall))
 
-// Where the ring is, while a guess is being made with the keys. Steering moves it, and not the
-// candle, at this many tiles a second.
-pub var aim: Vector? = none
+// What steering moves: the candle, the ring that aims a guess, or the chalk's tip.
+pub type Hand = candle | ring(Vector) | chalk(Vector)
+pub var hand = Hand.candle
+pub live is_chalk_out = @hand is :chalk(_)
+pub live can_steer = not @is_in_foyer and @scene.game.phase == :gliding
+
+// The ring and the tip move at this many tiles a second.
 const aim_speed = 2.5
 
 pub fn scene_for(hall: Invitation) -> Scene { Scene(Game(Hall(hall.level, hall.seed), hall.seed)) }
@@ -59,7 +63,7 @@ fn start(hall: Invitation) {
   @scene = scene_for(hall)
   @was_plan_seen = records.has_seen_plan(hall)
   @is_in_foyer = false
-  @aim = none
+  take_up(:candle)
   narrator.fall_silent()
   sound.wake()
 }
@@ -74,7 +78,7 @@ pub fn toggle_pause() {
 }
 
 pub fn advance(steering: Vector, seconds: F64) {
-  push = if @aim is none { steering } else { Vector {} }
+  push = if @hand is :candle { steering } else { Vector {} }
   steps = (seconds / longest_step).ceil().to_int_clamped(1, 10)
   for _ in 0..steps {
     if @scene.advance(push, seconds / F64(steps)) is some(event) { react_to(event) }
@@ -85,33 +89,62 @@ pub fn advance(steering: Vector, seconds: F64) {
 }
 
 fn move_aim(step: Vector) {
-  (place, size) = ((@aim else return) + step, @scene.game.hall.level.size())
-  inside = Vector { x: place.x.clamp(0.0, size.x), y: place.y.clamp(0.0, size.y) }
-  @aim = if @scene.can_guess() { inside } else { none }
+  match @hand {
+    :candle => return
+    :ring(place) if @scene.can_guess() => @hand = :ring(kept_in_hall(place + step))
+    :chalk(tip) if @can_steer => @hand = :chalk(kept_in_hall(tip + step))
+    :ring(_) | :chalk(_) => take_up(:candle)
+  }
+}
+
+fn kept_in_hall(place: Vector) -> Vector {
+  size = @scene.game.hall.level.size()
+  Vector { x: place.x.clamp(0.0, size.x), y: place.y.clamp(0.0, size.y) }
+}
+
+fn middle_of_hall() -> Vector { @scene.game.hall.level.size() / 2.0 }
+
+fn take_up(next: Hand) {
+  // A press that began as one thing mustn't end as another, such as a guess.
+  if @is_chalk_out or next is :chalk(_) { controls.drop_drag() }
+  @hand = next
+}
+
+pub fn toggle_chalk() {
+  if not @can_steer { return }
+  if @is_chalk_out {
+    take_up(:candle)
+  } else {
+    take_up(:chalk(middle_of_hall()))
+    narrator.fall_silent()
+  }
 }
 
 // Brings up the ring in the middle of the hall, or guesses at the flame that's in it.
 pub fn aim_or_guess() {
-  if @aim is some(place) {
+  if @hand is :ring(place) {
     guess(place)
   } else if allow_guess() {
-    @aim = @scene.game.hall.level.size() / 2.0
+    take_up(:ring(middle_of_hall()))
   }
 }
 
-pub fn stop_aiming() { @aim = none }
+// Puts the ring or the chalk away, except that a paused game keeps its chalk.
+pub fn put_away() {
+  if not (@is_chalk_out and @is_in_foyer) { take_up(:candle) }
+}
 
 pub fn guess(place: Vector) {
-  if not allow_guess() { return }
+  if @is_chalk_out or not allow_guess() { return }
   flame = @scene.guess(place) else return
-  @aim = none
+  take_up(:candle)
   narrator.answer(flame)
   sound.answer(flame.is_mine())
 }
 
 // Whether the player may guess now. If they've already had their guess, they're told so.
 fn allow_guess() -> Bool {
-  if @is_in_foyer or @scene.game.phase != :gliding { return false }
+  if not @can_steer { return false }
   if not @scene.can_guess() { narrator.refuse_guess() }
   @scene.can_guess()
 }

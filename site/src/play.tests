@@ -1,5 +1,6 @@
 import test_tabs { css, open_tab, role, wait }
 import ./rules/level { Level }
+import ./rules/vector { Vector }
 import ./visitor { Visitor }
 
 with test_tabs
@@ -106,4 +107,83 @@ test "a double click isn't an answer, even where the question comes up under the
   answer = tab.bounding_box("Give it up")
   expect 0.0 < doorway.x + 120.0 - answer.x < answer.width
   expect 0.0 < doorway.y + 58.0 - answer.y < answer.height
+}
+
+test "C and the button take the chalk out and put it away, and it trades places with the ring" {
+  set_time_limit(2m)
+  visitor = Visitor()
+  tab = visitor.tab
+  expect not visitor.has_chalk_out()
+  tab.press("c")
+  expect visitor.has_chalk_out() and visitor.narration().starts_with("Drag to chalk a line.")
+  tab.click("Chalk")
+  expect not visitor.has_chalk_out() and visitor.narration().starts_with("Which flame is yours?")
+  tab.press("g")
+  tab.click("Chalk")
+  expect visitor.has_chalk_out()
+  tab.press("c")
+  expect not visitor.has_chalk_out() and visitor.narration().starts_with("Which flame is yours?")
+  tab.press("c")
+  tab.press("g")
+  expect not visitor.has_chalk_out() and visitor.narration().starts_with("Steer the ring")
+  tab.press("c")
+  tab.press("escape")
+  expect not visitor.has_chalk_out() and visitor.narration().starts_with("Which flame is yours?")
+}
+
+test "with the chalk out the candle coasts to rest, whatever is held, and the clock runs" {
+  set_time_limit(2m)
+  var visitor = Visitor(is_on_phone: true)
+  (tab, canvas) = (visitor.tab, css("canvas"))
+  tab.finger_down(canvas, 100.0, 400.0)
+  tab.finger_move(canvas, 128.0, 400.0)
+  visitor.pass_time(Vector { y: 0.5 }, 8)
+  tab.press("c")
+  visitor.move_ring("right", frames: 25)
+  expect visitor.gauge("Pace") == 0 and visitor.tally()[2] == "0:04"
+  expect visitor.sees_flame_at(visitor.twin.game.candle.position)
+
+  // The finger that was steering has to be put down again.
+  tab.press("c")
+  visitor.hold([], frames: 3)
+  expect visitor.gauge("Pace") == 0 and tab.count(css(".knob")) == 0
+}
+
+test "the chalk comes out after the guess is spent, and stays out when G is refused" {
+  set_time_limit(2m)
+  var visitor = Visitor()
+  visitor.click_flame(visitor.twin.game.candle.position)
+  visitor.tab.press("c")
+  expect visitor.narration().starts_with("Drag to chalk a line.")
+  visitor.tab.press("g")
+  expect visitor.narration().starts_with("You get one guess")
+  visitor.hold([], frames: 41)
+  expect visitor.has_chalk_out() and visitor.narration().starts_with("Drag to chalk a line.")
+}
+
+test "a paused game's chalk stays as it was, and a new game's is away until there's light" {
+  set_time_limit(2m)
+  var visitor = Visitor()
+  tab = visitor.tab
+  for key in ["p", "c", "p"] { tab.press(key) }
+  expect not visitor.has_chalk_out()
+  for key in ["c", "p", "c", "escape", "p", "?", "escape"] { tab.press(key) }
+  expect visitor.has_chalk_out()
+
+  tab.click("Pause")
+  tab.click("Enter The Gallery")
+  tab.click("Give it up")
+  expect not visitor.has_chalk_out()
+  tab.press("c")
+  expect not visitor.has_chalk_out() and tab.attribute("Chalk", "aria-disabled") == "true"
+}
+
+test "coasting into a lamp puts the chalk away" {
+  set_time_limit(2m)
+  var visitor = Visitor(seed: 34)
+  visitor.walk_to(visitor.twin.game.hall.lamp(0), within: 4_900)
+  visitor.tab.press("c")
+  expect visitor.has_chalk_out()
+  visitor.hold([], frames: 10)
+  expect visitor.tally()[0] == "1 of 2" and not visitor.has_chalk_out()
 }

@@ -20,7 +20,7 @@ pub view Stage() {
       role="img"
       aria-label="The hall, seen from above"
       on.mount={await run(element)}
-      on.pointerdown={controls.begin_drag(event)}
+      on.pointerdown={if not play.is_chalk_out { controls.begin_drag(event) }}
       on.pointermove={controls.move_drag(event)}
       on.pointerup={if controls.end_drag(event) { guess_at(event) }}
       on.pointercancel={_ = controls.end_drag(event)}
@@ -68,7 +68,7 @@ fn run(canvas: HTMLCanvasElement) {
 
       brush = Brush { pen, camera, pixel_ratio, clock }
       picture.draw(brush, play.scene, sprites)
-      if play.aim is some(place) { answer.draw_aim(brush, place) }
+      if play.hand is :ring(place) { answer.draw_aim(brush, place) }
     }
   }
 }

@@ -106,9 +106,9 @@ pub fn Visitor.pass_time(edit self, steering: Vector, frames: Int) {
 }
 
 // Steers to the goal in short pushes. It stops there, or as soon as the game takes over.
-pub fn Visitor.walk_to(edit self, goal: Point) {
+pub fn Visitor.walk_to(edit self, goal: Point, within: Int = 2_000) {
   var way = player.way_to(goal, @twin.game)
-  while @twin.game.phase == :gliding and not @twin.game.candle.position.is_within(2_000, goal) {
+  while @twin.game.phase == :gliding and not @twin.game.candle.position.is_within(within, goal) {
     steering = player.steer_along(edit way, @twin.game)
     var keys = List<Text>()
     if steering.x.abs() > 0.3 {
@@ -166,6 +166,8 @@ fn clear_run(game: Game, key: Text) -> Int {
 pub fn Visitor.narration(self) -> Text { @tab.texts(css(".dashboard p")).join("") }
 
 pub fn Visitor.sees_practice(self) -> Bool { @tab.is_visible(css("header p", text: "Practice")) }
+
+pub fn Visitor.has_chalk_out(self) -> Bool { @tab.attribute("Chalk", "aria-pressed") == "true" }
 
 // The lamps, the matches and the time.
 pub fn Visitor.tally(self) -> List<Text> { @tab.texts(css(".tally dd")) }

@@ -1,4 +1,5 @@
 // What the player is doing to steer.
+import ./chalk
 import ./rules/vector { Vector }
 
 // These are the keys' places, so W, A, S and D make a cross on any keyboard.
@@ -13,7 +14,7 @@ table direction_of(code: Str) -> Vector? {
 // A drag works like a joystick, from wherever it began. Steering toward the pointer would give
 // away which flame is real. These are in pixels.
 pub const stick_radius = 56.0
-const dead_zone = 8.0
+pub const dead_zone = 8.0
 
 pub data Drag { pointer: Int, anchor: Vector, at: Vector, has_moved: Bool = false }
 
@@ -66,7 +67,10 @@ pub fn press(event: KeyEvent) {
 
 pub fn release(event: KeyEvent) { @held_keys.swap_remove(event.code) }
 
-pub fn drop_drag() { @drag = none }
+pub fn drop_drag() {
+  @drag = none
+  chalk.drop_stroke()
+}
 
 pub fn let_go() {
   @held_keys = Set<Text>()

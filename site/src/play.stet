@@ -1,5 +1,6 @@
 // The game that's being played.
 import widgets/dialog
+import ./chalk
 import ./controls
 import ./invitation { Invitation }
 import ./narrator
@@ -64,6 +65,7 @@ fn start(hall: Invitation) {
   @was_plan_seen = records.has_seen_plan(hall)
   @is_in_foyer = false
   take_up(:candle)
+  chalk.wipe()
   narrator.fall_silent()
   sound.wake()
 }
@@ -75,6 +77,7 @@ pub fn go_to_foyer() { @is_in_foyer = true }
 // Pauses a game that's under way, or goes on with it, unless `enter` is waiting for an answer.
 pub fn toggle_pause() {
   if @can_resume and not enter.running { @is_in_foyer = not @is_in_foyer }
+  chalk.drop_stroke()
 }
 
 pub fn advance(steering: Vector, seconds: F64) {

@@ -1,5 +1,6 @@
 // The canvas, and the loop that plays and draws each frame.
 import browser
+import ./chalk
 import ./controls
 import ./foyer
 import ./help
@@ -7,6 +8,7 @@ import ./picture/answer
 import ./picture/brush { Brush }
 import ./picture/camera { Camera }
 import ./picture/picture
+import ./picture/sketch { Sketch }
 import ./picture/sprites { Sprites }
 import ./play
 import ./rules/vector { Vector }
@@ -20,10 +22,10 @@ pub view Stage() {
       role="img"
       aria-label="The hall, seen from above"
       on.mount={await run(element)}
-      on.pointerdown={if not play.is_chalk_out { controls.begin_drag(event) }}
-      on.pointermove={controls.move_drag(event)}
-      on.pointerup={if controls.end_drag(event) { guess_at(event) }}
-      on.pointercancel={_ = controls.end_drag(event)}
+      on.pointerdown={press(event)}
+      on.pointermove={move(event)}
+      on.pointerup={lift(event)}
+      on.pointercancel={cancel(event)}
     ></canvas>
     if controls.drag is some(drag) and drag.has_moved {
       <div
@@ -37,8 +39,40 @@ pub view Stage() {
   </div>
 }
 
+fn camera_of(event: PointerEvent) -> Camera {
+  Camera.fitting(play.scene.game.hall.level, event.width, event.height)
+}
+
+fn place_of(event: PointerEvent) -> Vector {
+  camera_of(event).place_at(Vector { x: event.x, y: event.y })
+}
+
+fn press(event: PointerEvent) {
+  if not play.is_chalk_out {
+    controls.begin_drag(event)
+  } else if event.button == 0 {
+    chalk.press(:pointer(event.id), place_of(event))
+  }
+}
+
+fn move(event: PointerEvent) {
+  controls.move_drag(event)
+  slack = controls.dead_zone / camera_of(event).pixels_per_tile
+  chalk.move(:pointer(event.id), place_of(event), slack: slack)
+}
+
+fn lift(event: PointerEvent) {
+  if controls.end_drag(event) { guess_at(event) }
+  chalk.lift(:pointer(event.id), play.scene.game.hall.level)
+}
+
+fn cancel(event: PointerEvent) {
+  _ = controls.end_drag(event)
+  chalk.cancel(:pointer(event.id))
+}
+
 fn guess_at(event: PointerEvent) {
-  camera = Camera.fitting(play.scene.game.hall.level, event.width, event.height)
+  camera = camera_of(event)
   play.guess(camera.place_at(Vector {
     x: event.x,
     y: event.y + answer.flame_body * camera.pixels_per_tile,
@@ -59,16 +93,18 @@ fn run(canvas: HTMLCanvasElement) {
     if play.is_in_foyer {
       camera = Camera.filling(foyer.backdrop.game.hall.level, width, height)
       foyer.drift(seconds)
-      picture.draw(Brush { pen, camera, pixel_ratio, clock }, foyer.backdrop, sprites)
+      picture.draw(Brush { pen, camera, pixel_ratio, clock }, foyer.backdrop, Sketch {}, sprites)
     } else {
-      camera = Camera.fitting(play.scene.game.hall.level, width, height)
+      level = play.scene.game.hall.level
+      camera = Camera.fitting(level, width, height)
       if not help.is_open {
         play.advance(camera.direction_in_hall(controls.steering()), seconds)
       }
 
       brush = Brush { pen, camera, pixel_ratio, clock }
-      picture.draw(brush, play.scene, sprites)
+      picture.draw(brush, play.scene, chalk.to_draw(level), sprites)
       if play.hand is :ring(place) { answer.draw_aim(brush, place) }
+      if play.is_chalk_out { sketch.draw_corners(brush, level) }
     }
   }
 }

@@ -9,9 +9,10 @@ import ./brush { Brush, gold, tint }
 import ./flames
 import ./plan
 import ./room
+import ./sketch { Sketch }
 import ./sprites { Sprites }
 
-pub fn draw(brush: Brush, scene: Scene, sprites: Sprites) {
+pub fn draw(brush: Brush, scene: Scene, chalked: Sketch, sprites: Sprites) {
   // The flames and their pools of light are drawn from the scene, with nothing touched up.
   claim before flames.draw_flames(_, drawn, _) {
     identical(drawn, flames.looks_of(scene.flames(), scene.game))
@@ -40,6 +41,9 @@ pub fn draw(brush: Brush, scene: Scene, sprites: Sprites) {
   room.draw_inlay(brush, game.hall)
   pen.global_composite_operation = :lighter
   room.draw_glimmer(brush, game.hall)
+  pen.global_composite_operation = :source_over
+  sketch.draw_lines(brush, chalked, sprites)
+  pen.global_composite_operation = :lighter
   if game.is_over() { plan.draw(brush, game) }
   room.draw_walls(brush)
   room.draw_doors(brush, game)

@@ -1,17 +1,25 @@
 // There can be two hundred flames, so one is painted ahead of time and then stamped.
 import browser
 import math { tau }
+import random
 import ../rules/mirror { candle_radius }
 import ../rules/point { tile }
+import ./brush { chalk_white, tint }
 
 // Each sprite is this many pixels square, and is painted as if it ran from -0.5 to 0.5.
 const side = 192.0
+
+// A line of chalk is only a strip across the middle of that square, and is this many tiles wide.
+pub const strip_width = 0.25
 
 pub data Sprites {
   // The light that a flame throws on the floor.
   pool: OffscreenCanvas,
   saucer: OffscreenCanvas,
   flame: OffscreenCanvas,
+  // One stretch of chalk, and one that's about to be chalked.
+  line: OffscreenCanvas,
+  fresh_line: OffscreenCanvas,
   // The pools are gathered on this small canvas, which is then stretched over the floor.
   light_map: HTMLCanvasElement,
 }
@@ -21,14 +29,16 @@ pub fn Sprites.new() -> Sprites {
     pool: sprite(paint_pool),
     saucer: sprite(paint_saucer),
     flame: sprite(paint_flame),
+    line: sprite(pen => paint_chalk(pen, "168 162 154", 0.05), height: strip_width),
+    fresh_line: sprite(pen => paint_chalk(pen, chalk_white, 0.075), height: strip_width),
     light_map: document.create_element("canvas"),
   }
 }
 
-fn sprite(paint: fn(OffscreenCanvasRenderingContext2D)) -> OffscreenCanvas {
-  canvas = OffscreenCanvas(side, side)
+fn sprite(paint: fn(OffscreenCanvasRenderingContext2D), height: F64 = 1.0) -> OffscreenCanvas {
+  canvas = OffscreenCanvas(side, side * height)
   if canvas.get_context("2d") is some(pen) {
-    pen.set_transform(side, 0, 0, side, side / 2.0, side / 2.0)
+    pen.set_transform(side, 0, 0, side, side / 2.0, side * height / 2.0)
     paint(pen)
   }
 
@@ -79,4 +89,25 @@ fn fill_teardrop(pen: OffscreenCanvasRenderingContext2D, bottom: F64, top: F64, 
   pen.bezier_curve_to(half_width * 1.2, bottom, half_width, waist, 0, top)
   pen.bezier_curve_to(-half_width, waist, -half_width * 1.2, bottom, 0, bottom)
   pen.fill()
+}
+
+// Glass is smooth and shining, so chalk is ragged, grainy and dull. Its core is opaque, so that the
+// sheen on a pane doesn't show through it.
+fn paint_chalk(pen: OffscreenCanvasRenderingContext2D, rgb: Str, width: F64) {
+  var rng = random.new(3)
+  pen.fill_style = tint(rgb, 1.0)
+  for i in 0..50 {
+    (above, below) = (0.3 + 0.35 * rng.float(), 0.3 + 0.35 * rng.float())
+    pen.fill_rect(F64(i) / 50.0 - 0.51, -above * width, 0.03, (above + below) * width)
+  }
+
+  // Dust falls beside the line, and then the floor's grain darkens it in specks.
+  for is_dust in [true, false] {
+    pen.global_composite_operation = if is_dust { :source_over } else { :source_atop }
+    for _ in 0..130 {
+      pen.fill_style = tint(if is_dust { rgb } else { "30 24 36" }, 0.15 + 0.45 * rng.float())
+      off_line = (rng.float() - rng.float()) * width * (if is_dust { 1.5 } else { 0.8 })
+      pen.fill_rect(rng.float() - 0.51, off_line - 0.007, 0.008 + 0.02 * rng.float(), 0.014)
+    }
+  }
 }

@@ -1,0 +1,53 @@
+// What the player has chalked, and the stroke that they're making. Nothing here changes the game.
+import ./picture/sketch { Sketch }
+import ./rules/level { Level }
+import ./rules/lines { Lines, Stretch, nearest_corner, run_between }
+import ./rules/vector { Vector }
+
+// What's pressing the chalk to the floor. Only one thing does at a time.
+pub type Grip = pointer(Int) | space
+
+// It's in tiles, so it keeps its place if the screen is turned.
+data Stroke { grip: Grip, from: Vector, to: Vector, has_moved: Bool = false }
+
+var lines = Lines()
+var stroke: Stroke? = none
+
+pub fn wipe() { @lines = Lines() }
+pub fn drop_stroke() { @stroke = none }
+
+pub fn press(grip: Grip, place: Vector) {
+  if @stroke is none { @stroke = Stroke { grip, from: place, to: place } }
+}
+
+// It's still a tap until it has gone more than `slack` tiles from where it began.
+pub fn move(grip: Grip, place: Vector, slack: F64 = 0.0) {
+  if edit @stroke is some(held) and held.grip == grip {
+    held.to = place
+    if (place - held.from).length() > slack { held.has_moved = true }
+  }
+}
+
+pub fn cancel(grip: Grip) {
+  if @stroke?.grip == grip { drop_stroke() }
+}
+
+pub fn lift(grip: Grip, level: Level) {
+  held = copy @stroke else return
+  if held.grip != grip { return }
+  drop_stroke()
+  if held.has_moved { @lines.toggle(held.run(level)) }
+}
+
+fn Stroke.run(self, level: Level) -> List<Stretch> {
+  run_between(nearest_corner(@from, level), nearest_corner(@to, level), level)
+}
+
+pub fn to_draw(level: Level) -> Sketch {
+  if @stroke is some(held) and held.has_moved {
+    ends = [held.from, held.to].map(end => nearest_corner(end, level))
+    return Sketch { lines: @lines, run: held.run(level), ends }
+  }
+
+  Sketch { lines: @lines }
+}

@@ -1,0 +1,62 @@
+// Draws the player's chalk. It's never told where the glass is.
+import browser
+import math { tau }
+import ../rules/level { Level }
+import ../rules/lines { Lines, Stretch }
+import ../rules/point { Point }
+import ../rules/vector { Vector }
+import ./brush { Brush, chalk_white, tint }
+import ./sprites { Sprites, strip_width }
+
+pub data Sketch {
+  lines: Lines = Lines(),
+  // While a line is being dragged, these are its stretches and the corners at its ends.
+  run: List<Stretch> = [],
+  ends: List<Point> = [],
+}
+
+// A drag shows what letting go would do: its run is bright if that would chalk it, and all but gone
+// if that would rub it out.
+pub fn draw_lines(brush: Brush, sketch: Sketch, sprites: Sprites) {
+  for stretch in sketch.lines.chalked {
+    if not sketch.run.has(stretch) { stamp(brush, stretch, sprites.line) }
+  }
+
+  is_rubbing = sketch.lines.has_all(sketch.run)
+  brush.pen.global_alpha = if is_rubbing { 0.25 } else { 1.0 }
+  for stretch in sketch.run {
+    stamp(brush, stretch, if is_rubbing { sprites.line } else { sprites.fresh_line })
+  }
+
+  brush.pen.global_alpha = 1
+  brush.on_floor()
+  for end in sketch.ends { dot(brush, Vector.of(end), 0.09, tint(chalk_white, 1.0)) }
+}
+
+// The floor's pattern doesn't show the corners of its tiles, so they're dotted while the chalk is
+// out.
+pub fn draw_corners(brush: Brush, level: Level) {
+  brush.on_floor()
+  color = tint(chalk_white, 0.45)
+  for column in 0..=level.columns {
+    for row in 0..=level.rows {
+      dot(brush, Vector { x: F64(column), y: F64(row) }, 0.03, color)
+    }
+  }
+}
+
+fn dot(brush: Brush, place: Vector, radius: F64, color: Str) {
+  brush.pen.begin_path()
+  brush.pen.arc(place.x, place.y, radius, 0, tau)
+  brush.pen.fill_style = color
+  brush.pen.fill()
+}
+
+fn stamp(brush: Brush, stretch: Stretch, strip: OffscreenCanvas) {
+  (step, middle) =
+    (Vector.of(stretch.slant.step()), Vector.of(stretch.from.plus(stretch.to())) / 2.0)
+  across = Vector { x: -step.y, y: step.x } / step.length()
+  brush.on_floor()
+  brush.pen.transform(step.x, step.y, across.x, across.y, middle.x, middle.y)
+  brush.pen.draw_image(strip, -0.5, -strip_width / 2.0, 1, strip_width)
+}

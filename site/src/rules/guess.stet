@@ -38,9 +38,15 @@ pub fn Guess.age_in(self, game: Game) -> F64? {
   }
 }
 
-// The flame that someone who points at `place` means. One that they can barely see doesn't count.
+// Whether someone who points at `place` could mean this flame. One that they can barely see doesn't
+// count.
+pub fn is_in_reach(place: Vector, flame: Flame, game: Game) -> Bool {
+  visibility(flame, game) > 0.3 and miss(place, flame) < widest_miss
+}
+
+// The flame that they do mean.
 pub fn flame_at(place: Vector, flames: [Flame], game: Game) -> Flame? {
-  near = flames.filter(flame => visibility(flame, game) > 0.3 and miss(place, flame) < widest_miss)
+  near = flames.filter(flame => is_in_reach(place, flame, game))
   try near.min_by(flame => miss(place, flame) - (if flame.is_mine() { overlap } else { 0.0 }))
 }
 

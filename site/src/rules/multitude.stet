@@ -18,6 +18,8 @@ pub const fringe = tile / 2
 const probe = Point { x: 1, y: 2 }
 
 pub data Phantom {
+  // Where its mirrors put `probe`, which stays the same even if its light finds another way.
+  key: Point,
   reflection: Reflection,
   is_lit: Bool = true,
   // How far it has faded in, from 0 to 1.
@@ -32,7 +34,7 @@ pub type Multitude {
   level: Level,
   // The most reflections that are lit at once.
   crowd: Size,
-  // The key is where the phantom's mirrors put `probe`.
+  // Each is kept under its own key.
   pub readonly phantoms: Map<Point, Phantom>,
 }
   claim every _, phantom in @phantoms { phantom.reflection.is_of(@source, @glass) }
@@ -76,7 +78,7 @@ pub fn Multitude.trace_light(edit self) {
     reflection =
       Reflection.along(sighting.ray, @source, @glass) else panic("a ray has too many bounces")
     presence = @phantoms.get(sighting.key)?.presence else 0.0
-    @phantoms[sighting.key] = Phantom { reflection, presence }
+    @phantoms[sighting.key] = Phantom { key: sighting.key, reflection, presence }
   }
 }
 

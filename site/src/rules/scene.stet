@@ -20,6 +20,11 @@ pub type Origin = candle | lamp(Int)
 // `phantom` is none for a real flame.
 pub data Flame { origin: Origin, position: Point, phantom: Phantom? = none }
 
+// What tells one flame from the others, from one moment to the next.
+pub data FlameId { origin: Origin, key: Point? }
+
+pub fn Flame.id(self) -> FlameId { FlameId { origin: @origin, key: @phantom?.key } }
+
 pub fn Flame.presence(self) -> F64 { @phantom?.presence else 1.0 }
 
 pub fn Flame.is_mine(self) -> Bool {

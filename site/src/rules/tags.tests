@@ -1,0 +1,147 @@
+import ./hall { Hall }
+import ./level { Level }
+import ./multitude { Phantom }
+import ./player
+import ./reflection { Reflection }
+import ./scene { Scene }
+import ./vector { distance }
+
+const frame = 1.0 / 40.0
+
+fn play(edit scene: Scene, edit tags: Tags, steering: Vector, frames: Int) {
+  for _ in 0..frames {
+    _ = scene.advance(steering, frame)
+    tags.drop_lost(scene.flames(), scene.game)
+  }
+}
+
+fn awake_in(level: Level, seed: Int) -> Scene {
+  var scene = Scene(Game(Hall(level, seed), seed))
+  _ = scene.advance(Vector {}, 2.0)
+  _ = scene.advance(Vector {}, 1.0)
+  scene
+}
+
+fn Tags.tap_at(edit self, x: F64, y: F64, scene: Scene) {
+  @tap(Vector { x, y }, scene.flames(), scene.game)
+}
+
+// Such as "maybe 3.58 1.31".
+fn Tags.described(self, scene: Scene) -> List<Text> {
+  @shown_on(scene.flames(), scene.game).map(shown => {
+    place = Vector.of(shown.at)
+    "{shown.tag.name} {place.x.to_fixed(2)} {place.y.to_fixed(2)}"
+  })
+}
+
+test "taps go from maybe to not mine to nothing, and one that's near no flame does nothing" {
+  var scene = awake_in(:gallery, 11), tags = Tags()
+  for expected in ["maybe 1.34 1.44", "not_mine 1.34 1.44", ""] {
+    tags.tap_at(1.37, 1.51, scene)
+    tags.tap_at(4.0, 20.0, scene)
+    expect tags.described(scene).join(", ") == expected
+  }
+
+  expect scene.guess(Vector { x: 1.37, y: 1.51 })?.is_mine() == true
+}
+
+test "tags follow their flames, and one that has faded out stays gone when its flame is back" {
+  var scene = awake_in(:vestibule, 1), tags = Tags()
+  for (x, y) in [(3.58, 1.31), (6.42, 0.69), (6.42, 1.31), (6.42, 1.31)] {
+    tags.tap_at(x, y, scene)
+  }
+
+  fading = tags.by_flame.keys()[1]
+  play(edit scene, edit tags, Vector { x: 1.0 }, frames: 20)
+  play(edit scene, edit tags, Vector {}, frames: 120)
+  expect tags.described(scene) == ["maybe 4.07 1.31", "not_mine 5.93 1.31"]
+  play(edit scene, edit tags, Vector { x: -1.0 }, frames: 20)
+  play(edit scene, edit tags, Vector {}, frames: 120)
+  expect tags.described(scene) == ["maybe 3.58 1.31", "not_mine 6.42 1.31"]
+
+  // It takes a little more than going back for that flame to win its place in the crowd again.
+  play(edit scene, edit tags, Vector { x: -1.0 }, frames: 8)
+  play(edit scene, edit tags, Vector {}, frames: 120)
+  expect scene.flames().any(flame => flame.id() == fading)
+  expect tags.by_flame.size == 2 and not tags.by_flame.has(fading)
+}
+
+test "a tap on the twin that's just beyond a wall tags the nearest flame inside" {
+  var scene = awake_in(:vestibule, 3), tags = Tags()
+  play(edit scene, edit tags, Vector { x: -0.6 }, frames: 200)
+  candle = Vector.of(scene.game.candle.position)
+  expect scene.flames().any(flame => Vector.of(flame.position) == Vector { ..candle, x: -candle.x })
+  tags.tap_at(-candle.x, candle.y, scene)
+  expect tags.by_flame.keys() == [scene.flames()[0].id()]
+}
+
+test "a tie goes the same way whichever of the two is real, or comes first" {
+  scene = awake_in(:gallery, 11)
+  mine = scene.flames()[0]
+  twin = scene.flames().first_where(flame => {
+    flame.position == Point { x: mine.position.y, y: mine.position.x }
+  }) else panic("there's no twin")
+
+  swapped = [Flame { ..mine, position: twin.position }, Flame { ..twin, position: mine.position }]
+  for flames in [[mine, twin], [twin, mine], swapped] {
+    expect flame_to_tag(Vector { x: 1.39, y: 1.39 }, flames, scene.game)?.position == twin.position
+  }
+
+  // The real flame doesn't win by heading the list when another stands in the very same place.
+  for other in scene.flames()[1..] {
+    flames = [mine, Flame { ..other, position: mine.position }]
+    if other.turn(Vector { x: 1.0, y: 2.0 }) == Vector { x: 1.0, y: 2.0 } { continue }
+    expect flame_to_tag(Vector.of(mine.position), flames, scene.game)?.id() == other.id()
+  }
+}
+
+// The tests' own way to follow a flame, which uses no id. It moves as its mirrors say, and it's
+// still showing if there's a flame in that place which moves in that way.
+data Followed { first: Flame, tag: Tag }
+
+fn Followed.find(self, scene: Scene) -> Flame? {
+  var place = if @first.origin == :candle { scene.game.candle.position } else { @first.position }
+  if @first.origin == :candle and @first.phantom is some(phantom) {
+    for mirror in phantom.reflection.mirrors { place = mirror.reflect(place) }
+  }
+
+  askew = Vector { x: 1.0, y: 2.0 }
+  try scene.flames().first_where(flame => {
+    flame.origin == @first.origin
+      and flame.position == place
+      and flame.turn(askew) == @first.turn(askew)
+      and visibility(flame, scene.game) > 0.0
+  })
+}
+
+test "on any walk, each tag stays on its own flame until that fades out or the dark comes" {
+  var scene = awake_in(each(Level.all), each(1..=5)), tags = Tags()
+  for _ in 0..2 {
+    var followed = List<Followed>()
+    for i, flame in scene.flames() {
+      is_stacked = scene.flames().count(other => other.position == flame.position) > 1
+      if is_stacked or not scene.game.hall.contains(flame.position) { continue }
+      for _ in 0..=i % 2 {
+        tags.tap(Vector.of(flame.position), scene.flames(), scene.game)
+      }
+
+      followed.push(Followed { first: flame, tag: if i % 2 == 0 { :maybe } else { :not_mine } })
+    }
+
+    expect followed.size >= 12
+    var way = player.way_to(player.next_goal(scene.game), scene.game)
+    while scene.game.phase == :gliding {
+      followed.retain(one => one.find(scene) is not none)
+      expected = followed.filter_map(one => {
+        flame = try one.find(scene)
+        ShownTag { tag: one.tag, at: flame.position, alpha: visibility(flame, scene.game) }
+      })
+
+      expect tags.shown_on(scene.flames(), scene.game) == expected
+      play(edit scene, edit tags, player.steer_along(edit way, scene.game), frames: 1)
+    }
+
+    expect tags.by_flame.size == 0
+    play(edit scene, edit tags, Vector {}, frames: 150)
+  }
+}

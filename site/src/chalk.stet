@@ -2,6 +2,8 @@
 import ./picture/sketch { Sketch }
 import ./rules/level { Level }
 import ./rules/lines { Lines, Stretch, nearest_corner, run_between }
+import ./rules/scene { Scene }
+import ./rules/tags { Tags }
 import ./rules/vector { Vector }
 
 // What's pressing the chalk to the floor. Only one thing does at a time.
@@ -11,9 +13,14 @@ pub type Grip = pointer(Int) | space
 data Stroke { grip: Grip, from: Vector, to: Vector, has_moved: Bool = false }
 
 var lines = Lines()
+var tags = Tags()
 var stroke: Stroke? = none
 
-pub fn wipe() { @lines = Lines() }
+pub fn wipe() {
+  @lines = Lines()
+  @tags = Tags()
+}
+
 pub fn drop_stroke() { @stroke = none }
 
 pub fn press(grip: Grip, place: Vector) {
@@ -32,11 +39,20 @@ pub fn cancel(grip: Grip) {
   if @stroke?.grip == grip { drop_stroke() }
 }
 
-pub fn lift(grip: Grip, level: Level) {
-  held = copy @stroke else return
-  if held.grip != grip { return }
+// Ends a drag, or else returns the place that was tapped.
+pub fn lift(grip: Grip, level: Level) -> Vector? {
+  held = copy @stroke else return none
+  if held.grip != grip { return none }
   drop_stroke()
-  if held.has_moved { @lines.toggle(held.run(level)) }
+  if not held.has_moved { return held.to }
+  @lines.toggle(held.run(level))
+  none
+}
+
+pub fn tag(place: Vector, scene: Scene) { @tags.tap(place, scene.flames(), scene.game) }
+
+pub fn drop_lost_tags(scene: Scene) {
+  if @tags.by_flame.size > 0 { @tags.drop_lost(scene.flames(), scene.game) }
 }
 
 fn Stroke.run(self, level: Level) -> List<Stretch> {
@@ -46,8 +62,8 @@ fn Stroke.run(self, level: Level) -> List<Stretch> {
 pub fn to_draw(level: Level) -> Sketch {
   if @stroke is some(held) and held.has_moved {
     ends = [held.from, held.to].map(end => nearest_corner(end, level))
-    return Sketch { lines: @lines, run: held.run(level), ends }
+    return Sketch { lines: @lines, tags: @tags, run: held.run(level), ends }
   }
 
-  Sketch { lines: @lines }
+  Sketch { lines: @lines, tags: @tags }
 }

@@ -1,5 +1,8 @@
 import test_tabs { css }
-import ./chalker { colors_along, drag, let_go, lines_seen, move_to, press_at }
+import ./chalker {
+  color_beside, colors_along, drag, let_go, lines_seen, move_to, point_of, press_at, sees_chalk,
+  tag_seen, tags_seen, tap, tap_flame,
+}
 import ./visitor { Visitor }
 
 with test_tabs
@@ -105,4 +108,107 @@ test "a second finger draws nothing, a canceled touch is dropped, and a drag may
   tab.finger_up(finger: 2)
   let_go(visitor)
   expect lines_seen(edit visitor) == ["0,2-1,2"]
+}
+
+test "tags go with their flames, and the candle crosses a line as if it weren't there" {
+  set_time_limit(5m)
+  var visitor = with_chalk_out(is_on_phone: each(false, true))
+  drag(visitor, (2.0, 1.0), (2.0, 2.0))
+  for place in [(3.58, 1.31), (6.42, 0.69), (6.42, 1.31), (6.42, 1.31)] {
+    tap_flame(visitor, place)
+  }
+
+  expect tags_seen(edit visitor) == ["maybe 3.58 1.31", "maybe 6.42 0.69", "not mine 6.42 1.31"]
+
+  visitor.tab.press("c")
+  visitor.hold(["right"], frames: 5)
+  visitor.hold([], frames: 30)
+  expect visitor.sees_flame_at(point_of((2.07, 1.31))) and visitor.gauge("Flame") == 100
+  expect tags_seen(edit visitor) == ["maybe 4.07 1.31", "not mine 5.93 1.31"]
+
+  // This is far enough back for the flame that faded out to show again.
+  visitor.hold(["left"], frames: 7)
+  visitor.hold([], frames: 30)
+  expect visitor.sees_flame_at(point_of((6.61, 0.69)))
+  expect tags_seen(edit visitor) == ["maybe 3.39 1.31", "not mine 6.61 1.31"]
+  visitor.click_flame(visitor.twin.game.candle.position)
+  expect visitor.narration().starts_with("Yes, that one is yours!")
+}
+
+test "a tap that would be a right guess tags the nearer reflection, and changes no answer" {
+  set_time_limit(3m)
+  var visitor = with_chalk_out(level: :gallery, seed: 11)
+  visitor.tab.resize(1280, 800)
+  tap(visitor, (1.37, 1.41))
+  expect tags_seen(edit visitor) == ["maybe 1.34 1.44"]
+  visitor.tab.press("c")
+  tap(visitor, (1.37, 1.41))
+  expect visitor.narration().starts_with("Yes, that one is yours!")
+  visitor.tab.press("c")
+  tap(visitor, (1.37, 1.41))
+
+  // The ring for a right guess would be in the way.
+  visitor.hold([], frames: 60)
+  expect tags_seen(edit visitor) == ["not mine 1.34 1.44"]
+  tap(visitor, (1.37, 1.41))
+  expect tags_seen(edit visitor).is_empty()
+}
+
+test "the dark takes every tag at once, and leaves the lines" {
+  set_time_limit(5m)
+  var visitor = with_chalk_out()
+  drag(visitor, (4.0, 2.0), (5.0, 2.0))
+  for place in [(1.58, 1.31), (3.58, 1.31)] { tap_flame(visitor, place) }
+  expect tags_seen(edit visitor) == ["maybe 1.58 1.31", "maybe 3.58 1.31"]
+  visitor.tab.press("c")
+  if each(true, false) { visitor.walk_to(visitor.twin.game.hall.lamp(0)) } else { visitor.snuff() }
+
+  // The flames haven't faded yet.
+  visitor.tab.press("c")
+  expect tags_seen(edit visitor).is_empty() and not visitor.has_chalk_out()
+  expect visitor.twin.game.phase is :blinded(_) and visitor.twin.game.seconds_in_phase < 0.5
+  expect sees_chalk(visitor, (4.0, 2.0), (5.0, 2.0))
+  visitor.wait_to_wake()
+  expect tags_seen(edit visitor).is_empty() and lines_seen(edit visitor) == ["4,2-5,2"]
+}
+
+test "a game that's kept keeps its chalk and marks, and one that's given up doesn't" {
+  set_time_limit(5m)
+  var visitor = with_chalk_out(level: :gallery, seed: 42)
+  (tab, candle) = (visitor.tab, Vector.of(visitor.twin.game.candle.position))
+  drag(visitor, (4.0, 2.0), (5.0, 2.0))
+  tap_flame(visitor, (candle.x, candle.y))
+  tagged = tags_seen(edit visitor)
+  expect tagged.size == 1
+  press_at(visitor, (4.0, 3.0))
+  move_to(visitor, (6.0, 3.0))
+  tab.press("p")
+  let_go(visitor)
+  for button in ["Enter The Ballroom", "Keep it", "Back to your candle"] { tab.click(button) }
+  expect visitor.has_chalk_out()
+  expect tags_seen(edit visitor) == tagged and lines_seen(edit visitor) == ["4,2-5,2"]
+
+  for button in ["Pause", "Enter The Gallery", "Give it up"] { tab.click(button) }
+  expect lines_seen(edit visitor).is_empty()
+}
+
+test "a tag is painted on my flame just as on a reflection" {
+  set_time_limit(3m)
+  var visitor = with_chalk_out()
+  visitor.tab.resize(546, 620)
+  (mine, other) = (point_of((1.58, 1.31)), point_of((3.58, 1.31)))
+  for name in ["maybe", "not mine"] {
+    for place in [(1.58, 1.31), (3.58, 1.31)] { tap_flame(visitor, place) }
+    visitor.hold([])
+    expect tag_seen(visitor, mine) == name and tag_seen(visitor, other) == name
+    spots = if name == "maybe" {
+      [(0.22, 0.14), (0.15, 0.14)]
+    } else {
+      [(0.18, -0.26), (0.18, 0.1)]
+    }
+
+    for (x, y) in spots {
+      expect color_beside(visitor, mine, x, y) == color_beside(visitor, other, x, y)
+    }
+  }
 }

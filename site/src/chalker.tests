@@ -1,5 +1,6 @@
 // Uses the chalk as a player does, and reads it back from the canvas. Places are in tiles.
 import test_tabs { TestColor, css }
+import ./picture/camera { Camera }
 import ./rules/point { Point }
 import ./rules/vector { Vector }
 import ./visitor { Visitor }
@@ -36,6 +37,52 @@ pub fn drag(visitor: Visitor, from: Place, to: Place) {
   press_at(visitor, from)
   move_to(visitor, to)
   let_go(visitor)
+}
+
+pub fn tap(visitor: Visitor, place: Place) {
+  press_at(visitor, place)
+  let_go(visitor)
+}
+
+// Taps the body of the flame that stands here.
+pub fn tap_flame(visitor: Visitor, place: Place) {
+  tap(
+    visitor,
+    if visitor.is_on_phone { (place.0 + 0.1, place.1) } else { (place.0, place.1 - 0.1) },
+  )
+}
+
+// The color at a place that's measured from a flame's wick, right and down on the screen.
+pub fn color_beside(visitor: Visitor, wick: Point, x: F64, y: F64) -> TestColor {
+  box = visitor.tab.bounding_box(css("canvas"))
+  camera = Camera.fitting(visitor.twin.game.hall.level, box.width, box.height)
+  pixel = camera.pixel_of(Vector.of(wick)) + Vector { x, y } * camera.pixels_per_tile
+  visitor.tab.color_at(css("canvas"), pixel.x, pixel.y)
+}
+
+// "Maybe" is a green triangle, and "not mine" is a pink cross. A neighboring flame may hide one
+// corner.
+pub fn tag_seen(visitor: Visitor, wick: Point) -> Text? {
+  triangle = [(-0.22, 0.14), (0.0, 0.14), (0.22, 0.14)]
+  cross = [(-0.18, -0.26), (0.18, -0.26), (-0.18, 0.1), (0.18, 0.1)]
+  if triangle.count(((x, y)) => is_green(color_beside(visitor, wick, x, y))) >= 2 { return "maybe" }
+  if cross.count(((x, y)) => is_pink(color_beside(visitor, wick, x, y))) >= 3 { return "not mine" }
+  none
+}
+
+pub fn is_green(color: TestColor) -> Bool { color.g > color.r + 20 and color.g > color.b + 20 }
+pub fn is_pink(color: TestColor) -> Bool { color.r > color.b + 15 and color.b > color.g + 15 }
+
+// Every tag that shows on a flame in the next frame, as in "maybe 3.58 1.31".
+pub fn tags_seen(edit visitor: Visitor) -> List<Text> {
+  visitor.hold([])
+  flames = visitor.twin.flames().filter(flame => visitor.twin.game.hall.contains(flame.position))
+  flames
+    .filter_map(flame => {
+      place = Vector.of(flame.position)
+      "{try tag_seen(visitor, flame.position)} {place.x.to_fixed(2)} {place.y.to_fixed(2)}"
+    })
+    .sorted()
 }
 
 // These leave out the middle, where two diagonals cross.

@@ -85,6 +85,7 @@ pub fn advance(steering: Vector, seconds: F64) {
   steps = (seconds / longest_step).ceil().to_int_clamped(1, 10)
   for _ in 0..steps {
     if @scene.advance(push, seconds / F64(steps)) is some(event) { react_to(event) }
+    chalk.drop_lost_tags(@scene)
   }
 
   move_aim(steering.limited_to(1.0) * (aim_speed * seconds))

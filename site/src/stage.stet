@@ -1,6 +1,6 @@
 // The canvas, and the loop that plays and draws each frame.
 import browser
-import ./chalk
+import ./chalk { Grip }
 import ./controls
 import ./foyer
 import ./help
@@ -62,8 +62,8 @@ fn move(event: PointerEvent) {
 }
 
 fn lift(event: PointerEvent) {
-  if controls.end_drag(event) { guess_at(event) }
-  chalk.lift(:pointer(event.id), play.scene.game.hall.level)
+  if controls.end_drag(event) { play.guess(wick_under(place_of(event), camera_of(event))) }
+  lift_chalk(:pointer(event.id), camera_of(event))
 }
 
 fn cancel(event: PointerEvent) {
@@ -71,12 +71,14 @@ fn cancel(event: PointerEvent) {
   chalk.cancel(:pointer(event.id))
 }
 
-fn guess_at(event: PointerEvent) {
-  camera = camera_of(event)
-  play.guess(camera.place_at(Vector {
-    x: event.x,
-    y: event.y + answer.flame_body * camera.pixels_per_tile,
-  }))
+fn lift_chalk(grip: Grip, camera: Camera) {
+  tapped = chalk.lift(grip, play.scene.game.hall.level) else return
+  chalk.tag(wick_under(tapped, camera), play.scene)
+}
+
+// Where a flame stands if its body is at `place`.
+fn wick_under(place: Vector, camera: Camera) -> Vector {
+  place + camera.direction_in_hall(Vector { y: answer.flame_body })
 }
 
 fn run(canvas: HTMLCanvasElement) {

@@ -77,5 +77,7 @@ pub const gold = "246 200 116"
 pub const ember = "255 143 107"
 pub const silver = "176 212 245"
 pub const chalk_white = "255 250 240"
+pub const chalk_green = "110 225 150"
+pub const chalk_pink = "240 100 175"
 
 pub fn tint(rgb: Str, alpha: F64) -> Text { "rgb({rgb} / {alpha.clamp(0.0, 1.0).to_fixed(3)})" }

@@ -1,15 +1,17 @@
-// Draws the player's chalk. It's never told where the glass is.
+// Draws the player's chalk. It's never told where the glass is, or which flame is real.
 import browser
 import math { tau }
 import ../rules/level { Level }
 import ../rules/lines { Lines, Stretch }
 import ../rules/point { Point }
+import ../rules/tags { ShownTag, Tags }
 import ../rules/vector { Vector }
-import ./brush { Brush, chalk_white, tint }
+import ./brush { Brush, chalk_green, chalk_pink, chalk_white, tint }
 import ./sprites { Sprites, strip_width }
 
 pub data Sketch {
   lines: Lines = Lines(),
+  tags: Tags = Tags(),
   // While a line is being dragged, these are its stretches and the corners at its ends.
   run: List<Stretch> = [],
   ends: List<Point> = [],
@@ -32,6 +34,33 @@ pub fn draw_lines(brush: Brush, sketch: Sketch, sprites: Sprites) {
   brush.on_floor()
   for end in sketch.ends { dot(brush, Vector.of(end), 0.09, tint(chalk_white, 1.0)) }
 }
+
+// Neither tag is round, as a guess's rings are, and each has a dark edge to part it from the lines.
+pub fn draw_tags(brush: Brush, tags: [ShownTag]) {
+  for shown in tags {
+    (strokes, rgb) = match shown.tag {
+      :maybe => (triangle, chalk_green)
+      :not_mine => (cross, chalk_pink)
+    }
+
+    brush.standing_at(Vector.of(shown.at))
+    brush.pen.begin_path()
+    for (from_x, from_y, to_x, to_y) in strokes {
+      brush.pen.move_to(from_x, from_y)
+      brush.pen.line_to(to_x, to_y)
+    }
+
+    brush.stroke(tint("7 6 13", 0.7 * shown.alpha), 0.1)
+    brush.stroke(tint(rgb, shown.alpha), 0.045)
+  }
+}
+
+// Each stroke is from one point to another, measured from the flame's wick.
+const triangle: List<(F64, F64, F64, F64)> = [
+  (0.0, -0.42, 0.26, 0.14), (0.26, 0.14, -0.26, 0.14), (-0.26, 0.14, 0.0, -0.42),
+]
+
+const cross: List<(F64, F64, F64, F64)> = [(-0.2, -0.28, 0.2, 0.12), (0.2, -0.28, -0.2, 0.12)]
 
 // The floor's pattern doesn't show the corners of its tiles, so they're dotted while the chalk is
 // out.

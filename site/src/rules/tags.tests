@@ -1,8 +1,6 @@
 import ./hall { Hall }
 import ./level { Level }
-import ./multitude { Phantom }
 import ./player
-import ./reflection { Reflection }
 import ./scene { Scene }
 import ./vector { distance }
 

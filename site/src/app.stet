@@ -48,14 +48,19 @@ fn press(event: KeyEvent) {
     some(:mute) => sound.toggle()
     some(:help) => help.open()
     none if event.key == "Escape" => play.put_away()
+    none if event.code == "Space" => stage.press_space(event)
     none => if not play.is_in_foyer { controls.press(event) }
   }
+}
+
+fn release(event: KeyEvent) {
+  if event.code == "Space" { stage.release_space(event) } else { controls.release(event) }
 }
 
 view Page() {
   live is_over = play.scene.game.is_over()
 
-  <main class="dark" on.keydown={press(event)} on.keyup={controls.release(event)}>
+  <main class="dark" on.keydown={press(event)} on.keyup={release(event)}>
     <TopBar/>
     <Stage/>
     if play.is_in_foyer { <Foyer/> } else if @is_over { <Results/> } else { <Dashboard/> }

@@ -1,4 +1,4 @@
-import test_tabs { css }
+import test_tabs { css, role }
 import ./chalker {
   color_beside, colors_along, drag, let_go, lines_seen, move_to, point_of, press_at, sees_chalk,
   tag_seen, tags_seen, tap, tap_flame,
@@ -211,4 +211,63 @@ test "a tag is painted on my flame just as on a reflection" {
       expect color_beside(visitor, mine, x, y) == color_beside(visitor, other, x, y)
     }
   }
+}
+
+// The tip moves a quarter of a tile in each frame.
+test "the keys alone chalk a line and tag a flame, and Space leaves the button alone" {
+  set_time_limit(5m)
+  var visitor = Visitor(is_on_phone: each(false, true))
+  tab = visitor.tab
+  tab.press("g")
+  tab.click("Chalk")
+  visitor.hold([])
+  expect tab.is_focused("Chalk") and color_beside(visitor, point_of((4.0, 2.5)), 0.2, -0.22).b > 230
+  expect color_beside(visitor, point_of((4.0, 2.5)), -0.36, -0.1).b < 100
+  visitor.move_ring("up", frames: 2)
+  tab.key_down("space")
+  visitor.move_ring("right", frames: 4)
+  tab.key_repeat("space")
+  visitor.move_ring("right", frames: 4)
+  tab.key_up("space")
+  expect lines_seen(edit visitor) == ["4,2-5,2", "5,2-6,2"] and visitor.has_chalk_out()
+
+  visitor.move_ring("left", frames: 2)
+  visitor.move_ring("up", frames: 3)
+  tab.press("space")
+  expect visitor.has_chalk_out()
+  tab.press("g")
+  expect not visitor.has_chalk_out() and visitor.narration().starts_with("Steer the ring")
+  expect tags_seen(edit visitor) == ["maybe 5.58 1.31"]
+  expect lines_seen(edit visitor) == ["4,2-5,2", "5,2-6,2"]
+}
+
+test "a Space that's held as the chalk goes away draws nothing and presses nothing" {
+  set_time_limit(3m)
+  var visitor = Visitor()
+  tab = visitor.tab
+  tab.focus("Chalk")
+  tab.press("space")
+  expect visitor.has_chalk_out()
+  tab.key_down("space")
+  visitor.move_ring("right", frames: 8)
+  tab.press("escape")
+  tab.key_repeat("space")
+  tab.key_up("space")
+  expect not visitor.has_chalk_out()
+
+  tab.press("c")
+  tab.key_down("space")
+  visitor.move_ring("right", frames: 8)
+  tab.press("p")
+  tab.key_repeat("space")
+  tab.key_up("space")
+  expect tab.is_focused("Back to your candle")
+
+  // While the game waits, Space is for the buttons again.
+  tab.press("space")
+  tab.press("?")
+  tab.focus("Close")
+  tab.press("space")
+  expect tab.count(role(:dialog)) == 0
+  expect visitor.has_chalk_out() and lines_seen(edit visitor).is_empty()
 }

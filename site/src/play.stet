@@ -96,7 +96,11 @@ fn move_aim(step: Vector) {
   match @hand {
     :candle => return
     :ring(place) if @scene.can_guess() => @hand = :ring(kept_in_hall(place + step))
-    :chalk(tip) if @can_steer => @hand = :chalk(kept_in_hall(tip + step))
+    :chalk(tip) if @can_steer => {
+      moved = kept_in_hall(tip + step)
+      @hand = :chalk(moved)
+      chalk.move(:space, moved)
+    }
     :ring(_) | :chalk(_) => take_up(:candle)
   }
 }

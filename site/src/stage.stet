@@ -1,5 +1,6 @@
 // The canvas, and the loop that plays and draws each frame.
 import browser
+import page
 import ./chalk { Grip }
 import ./controls
 import ./foyer
@@ -71,6 +72,27 @@ fn cancel(event: PointerEvent) {
   chalk.cancel(:pointer(event.id))
 }
 
+live can_chalk = play.is_chalk_out and play.can_steer and not help.is_open
+
+// A Space that was pressed for the chalk presses no button, even if the chalk has been put away.
+var is_space_taken = false
+
+pub fn press_space(event: KeyEvent) {
+  if not event.repeat {
+    @is_space_taken = @can_chalk
+    if @can_chalk and play.hand is :chalk(tip) { chalk.press(:space, tip) }
+  }
+
+  if @is_space_taken or @can_chalk { event.prevent_default() }
+}
+
+pub fn release_space(event: KeyEvent) {
+  if @is_space_taken or @can_chalk { event.prevent_default() }
+  @is_space_taken = false
+  box = page.rect("canvas") else panic("the stage is always there")
+  lift_chalk(:space, Camera.fitting(play.scene.game.hall.level, box.width, box.height))
+}
+
 fn lift_chalk(grip: Grip, camera: Camera) {
   tapped = chalk.lift(grip, play.scene.game.hall.level) else return
   chalk.tag(wick_under(tapped, camera), play.scene)
@@ -106,7 +128,10 @@ fn run(canvas: HTMLCanvasElement) {
       brush = Brush { pen, camera, pixel_ratio, clock }
       picture.draw(brush, play.scene, chalk.to_draw(level), sprites)
       if play.hand is :ring(place) { answer.draw_aim(brush, place) }
-      if play.is_chalk_out { sketch.draw_corners(brush, level) }
+      if play.hand is :chalk(tip) {
+        sketch.draw_corners(brush, level)
+        sketch.draw_tip(brush, tip)
+      }
     }
   }
 }

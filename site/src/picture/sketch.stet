@@ -9,6 +9,8 @@ import ../rules/vector { Vector }
 import ./brush { Brush, chalk_green, chalk_pink, chalk_white, tint }
 import ./sprites { Sprites, strip_width }
 
+const night = "7 6 13"
+
 pub data Sketch {
   lines: Lines = Lines(),
   tags: Tags = Tags(),
@@ -35,32 +37,33 @@ pub fn draw_lines(brush: Brush, sketch: Sketch, sprites: Sprites) {
   for end in sketch.ends { dot(brush, Vector.of(end), 0.09, tint(chalk_white, 1.0)) }
 }
 
-// Neither tag is round, as a guess's rings are, and each has a dark edge to part it from the lines.
+// Neither tag is round, as a guess's rings are.
 pub fn draw_tags(brush: Brush, tags: [ShownTag]) {
   for shown in tags {
-    (strokes, rgb) = match shown.tag {
-      :maybe => (triangle, chalk_green)
-      :not_mine => (cross, chalk_pink)
-    }
-
     brush.standing_at(Vector.of(shown.at))
-    brush.pen.begin_path()
-    for (from_x, from_y, to_x, to_y) in strokes {
-      brush.pen.move_to(from_x, from_y)
-      brush.pen.line_to(to_x, to_y)
+    match shown.tag {
+      :maybe => draw_sign(brush, triangle, chalk_green, shown.alpha)
+      :not_mine => draw_sign(brush, cross, chalk_pink, shown.alpha)
     }
-
-    brush.stroke(tint("7 6 13", 0.7 * shown.alpha), 0.1)
-    brush.stroke(tint(rgb, shown.alpha), 0.045)
   }
 }
 
-// Each stroke is from one point to another, measured from the flame's wick.
-const triangle: List<(F64, F64, F64, F64)> = [
-  (0.0, -0.42, 0.26, 0.14), (0.26, 0.14, -0.26, 0.14), (-0.26, 0.14, 0.0, -0.42),
-]
+// A dark edge parts it from any lines that it lies over.
+fn draw_sign(brush: Brush, strokes: [(F64, F64, F64, F64)], rgb: Str, alpha: F64) {
+  brush.pen.begin_path()
+  for (from_x, from_y, to_x, to_y) in strokes {
+    brush.pen.move_to(from_x, from_y)
+    brush.pen.line_to(to_x, to_y)
+  }
 
-const cross: List<(F64, F64, F64, F64)> = [(-0.2, -0.28, 0.2, 0.12), (0.2, -0.28, -0.2, 0.12)]
+  brush.stroke(tint(night, 0.7 * alpha), 0.1)
+  brush.stroke(tint(rgb, alpha), 0.045)
+}
+
+// Each stroke is from one point to another, measured from the flame's wick.
+const triangle = [(0.0, -0.42, 0.26, 0.14), (0.26, 0.14, -0.26, 0.14), (-0.26, 0.14, 0.0, -0.42)]
+
+const cross = [(-0.2, -0.28, 0.2, 0.12), (0.2, -0.28, -0.2, 0.12)]
 
 // The floor's pattern doesn't show the corners of its tiles, so they're dotted while the chalk is
 // out.
@@ -73,6 +76,20 @@ pub fn draw_corners(brush: Brush, level: Level) {
     }
   }
 }
+
+// A stick of chalk, with its point at `tip`.
+pub fn draw_tip(brush: Brush, tip: Vector) {
+  brush.standing_at(tip)
+  brush.pen.global_composite_operation = :source_over
+  brush.pen.begin_path()
+  for (x, y) in stick { brush.pen.line_to(x, y) }
+  brush.pen.close_path()
+  brush.stroke(tint(night, 0.7), 0.06)
+  brush.pen.fill_style = tint(chalk_white, 1.0)
+  brush.pen.fill()
+}
+
+const stick = [(0.0, 0.0), (0.02, -0.11), (0.25, -0.38), (0.35, -0.3), (0.11, -0.03)]
 
 fn dot(brush: Brush, place: Vector, radius: F64, color: Str) {
   brush.pen.begin_path()

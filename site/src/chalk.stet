@@ -12,7 +12,7 @@ pub type Grip = pointer(Int) | space
 // It's in tiles, so it keeps its place if the screen is turned.
 data Stroke { grip: Grip, from: Vector, to: Vector, has_moved: Bool = false }
 
-var lines = Lines()
+pub var lines = Lines()
 var tags = Tags()
 var stroke: Stroke? = none
 

@@ -24,6 +24,9 @@ h2 { margin: 0; color: var(--gold); font-size: 1.6rem; }
 .strayed::before { border-top: 3px dotted #c3a6ff; }
 .legend .knock::before { content: "✕"; width: auto; color: var(--ember); }
 .legend .snuffed::before { width: 0.7rem; height: 0.7rem; border: 2px solid var(--ember); border-radius: 50%; }
+.right::before { height: 7px; border-block: 2px solid #6ee196; }
+.wrong::before { border-top: 2px dashed #be508c; }
+.chalked .legend { max-width: 24rem; }
 
 @keyframes appear { from { opacity: 0; } }
 
@@ -38,4 +41,11 @@ h2 { margin: 0; color: var(--gold); font-size: 1.6rem; }
   h2 { font-size: 1.15rem; }
   .figures { gap: 0.6rem; }
   .figures dd { font-size: 1rem; }
+}
+
+/* A fifth figure only fits if they all close up. */
+@media (max-width: 430px), (max-height: 450px) and (orientation: landscape) {
+  .chalked .figures { flex-wrap: wrap; justify-content: space-between; gap: 0 0.25rem; width: 100%; }
+  .chalked dt { font-size: 0.62rem; letter-spacing: 0; }
+  .chalked .figures dd { font-size: 0.9rem; }
 }

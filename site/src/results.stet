@@ -1,6 +1,7 @@
 // What's shown under the floor plan when a game is over.
 import icons { Icon }
 import widgets/toasts
+import ./chalk
 import ./hud { clock_text }
 import ./play
 
@@ -15,11 +16,13 @@ action copy_link() {
   }
 }
 
+live verdicts = chalk.lines.verdicts(play.scene.game)
+
 pub view Results() {
   live level = play.scene.game.hall.level
   live has_escaped = play.scene.game.phase == :escaped
 
-  <footer class="results">
+  <footer class="results" class.chalked={not @verdicts.is_empty()}>
     <div>
       <h2>
         if @has_escaped { "You found the way out" } else { "Your last flame is out" }
@@ -63,6 +66,7 @@ view Figures() {
   live knocks = play.scene.game.knocks()
   live guesses = play.scene.guesses.size
   live right_guesses = play.scene.guesses.count(guess => guess.flame.is_mine())
+  live right_stretches = @verdicts.count(verdict => verdict.is_right)
 
   <dl class="figures">
     <div><dt>"Time"</dt><dd>{@time}</dd></div>
@@ -70,6 +74,9 @@ view Figures() {
     <div><dt>"Knocks"</dt><dd>{@knocks}</dd></div>
     if @guesses > 0 {
       <div><dt>"Guessed"</dt><dd>"{@right_guesses} of {@guesses}"</dd></div>
+    }
+    if not @verdicts.is_empty() {
+      <div><dt>"Chalked"</dt><dd>"{@right_stretches} of {@verdicts.size}"</dd></div>
     }
   </dl>
 }
@@ -81,5 +88,9 @@ view Legend() {
     <li class="strayed">"in the dark"</li>
     <li class="knock">"knock"</li>
     <li class="snuffed">"went out"</li>
+    if not @verdicts.is_empty() {
+      <li class="right">"right chalk"</li>
+      <li class="wrong">"wrong chalk"</li>
+    }
   </ul>
 }

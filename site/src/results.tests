@@ -1,4 +1,5 @@
 import test_tabs { css }
+import ./chalker { Place, drag, is_green, is_pink, lines_seen, point_of }
 import ./rules/point { Point }
 import ./rules/vector { Vector, distance }
 import ./visitor { Visitor }
@@ -206,4 +207,82 @@ test "on any screen practice is named in play and at the end, with the rest stil
   visitor.click_flame(visitor.twin.game.candle.position)
   visitor.finish()
   expect_to_fit_every_screen(visitor, [".practice", "h2", ".legend", ".figures", ".results .row"])
+}
+
+// A right stretch has green on both sides of its pane, and a wrong one is pink with gaps.
+fn verdict_seen(visitor: Visitor, from: Place, to: Place) -> Str {
+  (start, end) = (point_of(from), point_of(to))
+  along = Vector.of(end.minus(start)) / distance(start, end)
+  places = List.filled_by(20, i => between(start, end, (F64(i) + 0.5) / 20.0))
+  greens = [-0.08, 0.08].map(side => {
+    aside = (Vector { x: -along.y, y: along.x } * side).to_point()
+    places.count(place => is_green(visitor.color_at(place.plus(aside))))
+  })
+
+  pinks = places.count(place => is_pink(visitor.color_at(place)))
+  if greens.all(count => count >= 10) and pinks == 0 { return "right" }
+  if greens.all(count => count <= 3) and 6 <= pinks <= 15 { return "wrong" }
+  "neither"
+}
+
+test "the ending tells right chalk from wrong, and the next game has a clean floor" {
+  set_time_limit(8m)
+  var visitor = Visitor()
+  tab = visitor.tab
+  tab.press("c")
+  drag(visitor, (1.0, 1.0), (4.0, 1.0))
+  drag(visitor, (2.0, 2.0), (3.0, 3.0))
+  drag(visitor, (2.0, 3.0), (3.0, 2.0))
+  tab.press("c")
+  visitor.finish()
+  visitor.hold([], frames: 50)
+  time = "0:{visitor.ticks_awake / 40}"
+  expect tab.texts(css(".figures dt")).last() == "Chalked"
+  expect tab.texts(css(".figures dd")).last() == "3 of 5"
+  expect tab.texts(css(".legend li"))[5..] == ["right chalk", "wrong chalk"]
+
+  tab.resize(1280, 800)
+  visitor.hold([])
+  expect verdict_seen(visitor, (1.0, 1.0), (2.0, 1.0)) == "right"
+  expect verdict_seen(visitor, (2.0, 1.0), (3.0, 1.0)) == "wrong"
+  expect verdict_seen(visitor, (3.0, 1.0), (4.0, 1.0)) == "right"
+  expect verdict_seen(visitor, (2.0, 2.0), (3.0, 3.0)) == "right"
+  expect verdict_seen(visitor, (2.0, 3.0), (3.0, 2.0)) == "wrong"
+  expect verdict_seen(visitor, (4.0, 1.0), (5.0, 1.0)) == "neither"
+  expect_all_glass(visitor)
+  expect_whole_path(visitor)
+
+  tab.resize(740, 480)
+  visitor.play_again(seed: 1)
+  expect lines_seen(edit visitor).is_empty()
+  visitor.finish()
+  expect not tab.screen().lower_ascii().contains("chalk")
+  tab.click("Choose a hall")
+  expect tab.texts(css(".doorway small"))[0] == "2 lamps · best {time}"
+}
+
+test "on any screen the chalk's button and advice are in sight, and so is the fullest ending" {
+  set_time_limit(5m)
+  var visitor = Visitor()
+  tab = visitor.tab
+  tab.store(:local, "which-flame.seen", `{"halls":[{"level":"vestibule","seed":1}]}`)
+  visitor.click_flame(visitor.twin.game.candle.position)
+  tab.press("c")
+  drag(visitor, (0.0, 1.0), (8.0, 1.0))
+  drag(visitor, (0.0, 2.0), (8.0, 2.0))
+  expect_to_fit_every_screen(visitor, ["button.chalk", ".dashboard p", "[aria-label=Pace]"])
+  for (width, height) in screens {
+    tab.resize(width, height)
+    (button, advice) = (tab.bounding_box("Chalk"), tab.bounding_box(css(".dashboard p")))
+    others = tab.bounding_boxes(css("canvas, main > header, .gauge"))
+    expect not button.overlaps(advice)
+    expect not others.any(box => box.overlaps(button) or box.overlaps(advice))
+  }
+
+  tab.resize(740, 480)
+  tab.press("c")
+  visitor.finish()
+  parts = [".practice", "h2", ".legend", ".figures > :last-child", ".results .row"]
+  expect tab.count(css(".figures dd")) == 5
+  expect_to_fit_every_screen(visitor, parts)
 }

@@ -42,8 +42,13 @@ pub fn draw(brush: Brush, scene: Scene, chalked: Sketch, sprites: Sprites) {
   pen.global_composite_operation = :lighter
   room.draw_glimmer(brush, game.hall)
   pen.global_composite_operation = :source_over
-  sketch.draw_lines(brush, chalked, sprites)
-  sketch.draw_tags(brush, chalked.tags.shown_on(burning, game))
+  if game.is_over() {
+    sketch.draw_verdicts(brush, chalked.lines.verdicts(game), sprites)
+  } else {
+    sketch.draw_lines(brush, chalked, sprites)
+    sketch.draw_tags(brush, chalked.tags.shown_on(burning, game))
+  }
+
   pen.global_composite_operation = :lighter
   if game.is_over() { plan.draw(brush, game) }
   room.draw_walls(brush)

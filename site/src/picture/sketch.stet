@@ -1,8 +1,9 @@
-// Draws the player's chalk. It's never told where the glass is, or which flame is real.
+// Draws the player's chalk. It's never told which flame is real, nor where the glass is until the
+// end.
 import browser
 import math { tau }
 import ../rules/level { Level }
-import ../rules/lines { Lines, Stretch }
+import ../rules/lines { Lines, Stretch, Verdict }
 import ../rules/point { Point }
 import ../rules/tags { ShownTag, Tags }
 import ../rules/vector { Vector }
@@ -35,6 +36,16 @@ pub fn draw_lines(brush: Brush, sketch: Sketch, sprites: Sprites) {
   brush.pen.global_alpha = 1
   brush.on_floor()
   for end in sketch.ends { dot(brush, Vector.of(end), 0.09, tint(chalk_white, 1.0)) }
+}
+
+pub fn draw_verdicts(brush: Brush, verdicts: [Verdict], sprites: Sprites) {
+  for verdict in verdicts {
+    stamp(
+      brush,
+      verdict.stretch,
+      if verdict.is_right { sprites.right_line } else { sprites.wrong_line },
+    )
+  }
 }
 
 // Neither tag is round, as a guess's rings are.

@@ -4,7 +4,7 @@ import math { tau }
 import random
 import ../rules/mirror { candle_radius }
 import ../rules/point { tile }
-import ./brush { chalk_white, tint }
+import ./brush { chalk_green, chalk_white, tint }
 
 // Each sprite is this many pixels square, and is painted as if it ran from -0.5 to 0.5.
 const side = 192.0
@@ -20,6 +20,9 @@ pub data Sprites {
   // One stretch of chalk, and one that's about to be chalked.
   line: OffscreenCanvas,
   fresh_line: OffscreenCanvas,
+  // A stretch as the ending shows it.
+  right_line: OffscreenCanvas,
+  wrong_line: OffscreenCanvas,
   // The pools are gathered on this small canvas, which is then stretched over the floor.
   light_map: HTMLCanvasElement,
 }
@@ -31,6 +34,8 @@ pub fn Sprites.new() -> Sprites {
     flame: sprite(paint_flame),
     line: sprite(pen => paint_chalk(pen, "168 162 154", 0.05), height: strip_width),
     fresh_line: sprite(pen => paint_chalk(pen, chalk_white, 0.075), height: strip_width),
+    right_line: sprite(paint_right_line, height: strip_width),
+    wrong_line: sprite(paint_wrong_line, height: strip_width),
     light_map: document.create_element("canvas"),
   }
 }
@@ -95,6 +100,7 @@ fn fill_teardrop(pen: OffscreenCanvasRenderingContext2D, bottom: F64, top: F64, 
 // sheen on a pane doesn't show through it.
 fn paint_chalk(pen: OffscreenCanvasRenderingContext2D, rgb: Str, width: F64) {
   var rng = random.new(3)
+  pen.global_composite_operation = :source_over
   pen.fill_style = tint(rgb, 1.0)
   for i in 0..50 {
     (above, below) = (0.3 + 0.35 * rng.float(), 0.3 + 0.35 * rng.float())
@@ -110,4 +116,18 @@ fn paint_chalk(pen: OffscreenCanvasRenderingContext2D, rgb: Str, width: F64) {
       pen.fill_rect(rng.float() - 0.51, off_line - 0.007, 0.008 + 0.02 * rng.float(), 0.014)
     }
   }
+}
+
+// It's doubled, so that its pane shows between the two.
+fn paint_right_line(pen: OffscreenCanvasRenderingContext2D) {
+  for shift in [-0.08, 0.16] {
+    pen.translate(0, shift)
+    paint_chalk(pen, chalk_green, 0.035)
+  }
+}
+
+// It's broken into dashes, and faint, so that many of them don't hide the plan.
+fn paint_wrong_line(pen: OffscreenCanvasRenderingContext2D) {
+  paint_chalk(pen, "190 80 140", 0.045)
+  for gap in 0..=4 { pen.clear_rect(F64(gap) / 4.0 - 0.55, -0.5, 0.1, 1) }
 }

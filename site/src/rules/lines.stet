@@ -1,5 +1,6 @@
 // The lines that the player chalks where they think there's glass. They're drawn knowing only the
 // size of the hall, so they can't give its mirrors away.
+import ./game { Game }
 import ./level { Level }
 import ./mirror { Slant }
 import ./point { Point, tile }
@@ -92,4 +93,27 @@ pub fn Lines.toggle(edit self, run: [Stretch]) {
   } else {
     for stretch in run { @chalked.add(stretch) }
   }
+}
+
+pub data Verdict { stretch: Stretch, is_right: Bool }
+
+// This is the only place where chalk meets the mirrors, and it says nothing until the game is over.
+pub fn Lines.verdicts(self, game: Game) -> List<Verdict> {
+  claim result.size == if game.phase is :escaped | :lost { @chalked.size } else { 0 }
+  claim every verdict in result { @chalked.has(verdict.stretch) }
+  claim every verdict in result {
+    verdict.is_right == any pane in game.hall.panes() {
+      is_on_line(verdict.stretch.from, pane.from, pane.to)
+        and is_on_line(verdict.stretch.to(), pane.from, pane.to)
+    }
+  }
+
+  var verdicts = List<Verdict>()
+  if not game.is_over() { return verdicts }
+  for stretch in @chalked {
+    is_right = game.hall.panes().any(pane => stretch.lies_along(pane.from, pane.to))
+    verdicts.push(Verdict { stretch, is_right })
+  }
+
+  verdicts
 }

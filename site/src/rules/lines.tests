@@ -1,4 +1,6 @@
+import ./hall { Hall }
 import ./level { Level }
+import ./player
 import ./point { Point }
 import ./vector { Vector }
 
@@ -56,4 +58,26 @@ test "a run that's partly chalked is finished, and one that's all chalked is rub
   lines.toggle(run_between(corner(5, 1), corner(3, 1), :vestibule))
   expect lines.chalked.size == 2
   expect lines.has_all(run_between(corner(1, 1), corner(3, 1), :vestibule))
+}
+
+test "with every stretch chalked, the right ones are the panes, and none is judged before the end" {
+  (level, seed) = (each(Level.all), each(1..=3))
+  var game = Game(Hall(level, seed), seed), lines = Lines()
+  lines.toggle(stretches_of(level))
+  while not game.is_over() {
+    expect lines.verdicts(game).is_empty()
+    _ = game.advance(Vector {}, 3.0)
+    var way = player.way_to(player.next_goal(game), game)
+    while game.phase == :gliding { _ = game.advance(player.steer_along(edit way, game), 0.025) }
+  }
+
+  glazed = game.hall.panes().flat_map(pane => {
+    (from, to) = (pane.from, pane.to)
+    walked((from.x / 10_000, from.y / 10_000), (to.x / 10_000, to.y / 10_000), level)
+  })
+
+  verdicts = lines.verdicts(game)
+  expect verdicts.size == lines.chalked.size
+  expect verdicts.filter(it => it.is_right).map(it => as_walked(it.stretch)).sorted()
+    == glazed.sorted()
 }

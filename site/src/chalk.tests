@@ -1,8 +1,9 @@
-import test_tabs { css, role }
+import test_tabs { css, open_tab, role }
 import ./chalker {
   color_beside, colors_along, drag, let_go, lines_seen, move_to, point_of, press_at, sees_chalk,
   tag_seen, tags_seen, tap, tap_flame,
 }
+import ./rules/point { Point }
 import ./visitor { Visitor }
 
 with test_tabs
@@ -270,4 +271,92 @@ test "a Space that's held as the chalk goes away draws nothing and presses nothi
   tab.press("space")
   expect tab.count(role(:dialog)) == 0
   expect visitor.has_chalk_out() and lines_seen(edit visitor).is_empty()
+}
+
+test "the help explains chalk, and lists its key" {
+  tab = open_tab("/")
+  tab.press("?")
+  expect tab.is_visible("Keep notes in chalk")
+    and tab.is_visible("Take the chalk out, or put it away")
+}
+
+// Rows and columns go in one drag each, and so does each whole diagonal.
+fn chalk_everything(visitor: Visitor) {
+  for y in 1..7 { drag(visitor, (0.0, F64(y)), (12.0, F64(y))) }
+  for x in 1..12 { drag(visitor, (F64(x), 0.0), (F64(x), 7.0)) }
+  for x in -6..12 {
+    (left, right) = (F64(max(x, 0)), F64(min(x + 7, 12)))
+    drag(visitor, (left, left - F64(x)), (right, right - F64(x)))
+    drag(visitor, (left, 7.0 - left + F64(x)), (right, 7.0 - right + F64(x)))
+  }
+}
+
+test "a phone's Labyrinth can still be read with every stretch chalked and every flame tagged" {
+  set_time_limit(8m)
+  var visitor = with_chalk_out(level: :labyrinth, seed: 7, is_on_phone: true)
+  (tab, hall) = (visitor.tab, visitor.twin.game.hall)
+  tab.store(:local, "which-flame.seen", `{"halls":[{"level":"labyrinth","seed":7}]}`)
+  tab.resize(390, 700, pixel_ratio: 2.0)
+  chalk_everything(visitor)
+  flames = visitor.twin.flames().filter(flame => hall.contains(flame.position))
+  for i, flame in flames {
+    place = Vector.of(flame.position)
+    for _ in 0..=i % 2 { tap_flame(visitor, (place.x, place.y)) }
+  }
+
+  visitor.hold([])
+  expect flames.all(flame => visitor.sees_flame_at(flame.position))
+  for i, flame in flames {
+    // Where flames crowd together, one's tag lies over another's.
+    if flames.count(other => other.position.is_within(5_000, flame.position)) > 1 { continue }
+    if hall.lamps().any(lamp => lamp.is_within(6_000, flame.position)) { continue }
+    expect tag_seen(visitor, flame.position) == if i % 2 == 0 { "maybe" } else { "not mine" }
+  }
+
+  // A lantern's foot and the doors are brighter than any chalk.
+  for lamp in hall.lamps() { expect color_beside(visitor, lamp, 0.1, 0.18).b > 200 }
+  expect visitor.color_at(Point { x: 120_000, y: hall.exit().y + 2_000 }).b > 170
+  expect visitor.color_at(Point { x: 0, y: hall.entrance.y + 2_000 }).r > 170
+
+  button = tab.bounding_box("Chalk")
+  expect visitor.sees_practice() and button.y + button.height <= 700.0
+  others = tab.bounding_boxes(css("canvas, main > header, .gauge, .dashboard p"))
+  expect not others.any(box => box.overlaps(button))
+
+  tab.click("Chalk")
+  tab.resize(390, 700)
+  visitor.lose()
+  visitor.hold([], frames: 50)
+  tab.resize(390, 700, pixel_ratio: 2.0)
+  visitor.hold([])
+  glazed = hall.panes().sum(pane => max(pane.to.x - pane.from.x, pane.to.y - pane.from.y) / 10_000)
+  expect tab.texts(css("h2")) == ["Your last flame is out"]
+  expect tab.texts(css(".figures dd")).last() == "{glazed} of 317"
+  for pane in hall.panes() {
+    expect visitor.colors_across(pane, 0.3, pixels: 1).any(color => color.b > 220)
+  }
+}
+
+test "a tag fades as its flame does" {
+  set_time_limit(3m)
+  var visitor = with_chalk_out()
+  visitor.tab.resize(1280, 800)
+  tap_flame(visitor, (6.42, 0.69))
+  visitor.tab.press("c")
+  tagged = visitor.twin.flames()
+      .first_where(flame => { flame.position.is_within(100, point_of((6.42, 0.69))) })
+    else panic("there's no such flame")
+
+  var faded_frames = 0
+  for i in 0..20 {
+    visitor.hold(if i < 5 { ["right"] } else { [] })
+    flame = visitor.twin.flames().first_where(other => other.id() == tagged.id()) else break
+
+    // The floor's own green is under 90, and the tag's is 225.
+    green = F64(color_beside(visitor, flame.position, 0.22, 0.14).g)
+    expect 225.0 * flame.presence() - 2.0 <= green <= 90.0 + 135.0 * flame.presence()
+    if flame.presence() < 0.5 { faded_frames += 1 }
+  }
+
+  expect faded_frames >= 3
 }

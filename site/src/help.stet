@@ -36,6 +36,14 @@ pub view Help(children: view()) {
       "Each time that you come out of the dark, you may tap one flame, or pick it with G. If it’s yours, the glass nearby gleams. "
       "If not, you see where its light came from, and lose {penalty_seconds} seconds."
     </p>
+    <h3>"Keep notes in chalk"</h3>
+    <p>
+      "Press C or “Chalk”, and the candle rests while the clock runs. "
+      "Drag from corner to corner where you think there’s glass, and again to rub the line out. "
+      "Tap a flame for △ maybe, again for ✕ not mine, and again to clear it. "
+      "Lines last the whole game, and tags until you lose sight of your flame. "
+      "By the keys, steer the chalk’s tip, and press Space to tap or hold it to drag."
+    </p>
     children()
     <footer><button class="primary" on.click={@is_open = false}>"Close"</button></footer>
   </dialog.Dialog>

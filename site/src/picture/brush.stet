@@ -73,6 +73,7 @@ pub fn Brush.glow(self, center: Vector, radius: F64, rgb: Str, alpha: F64) {
   @pen.fill_rect(center.x - radius, center.y - radius, 2.0 * radius, 2.0 * radius)
 }
 
+pub const night = "7 6 13"
 pub const gold = "246 200 116"
 pub const ember = "255 143 107"
 pub const silver = "176 212 245"

@@ -46,6 +46,7 @@ pub fn draw(brush: Brush, scene: Scene, chalked: Sketch, sprites: Sprites) {
     sketch.draw_verdicts(brush, chalked.lines.verdicts(game), sprites)
   } else {
     sketch.draw_lines(brush, chalked, sprites)
+    if chalked.lines.chalked.size > 0 { room.shade_lamps(brush, game.hall) }
     sketch.draw_tags(brush, chalked.tags.shown_on(burning, game))
   }
 

@@ -6,7 +6,7 @@ import ../rules/level { Level }
 import ../rules/mirror { Mirror }
 import ../rules/ramp { ramp }
 import ../rules/vector { Vector }
-import ./brush { Brush, gold, silver, tint }
+import ./brush { Brush, gold, night, silver, tint }
 
 pub fn draw_floor(brush: Brush) {
   brush.on_floor()
@@ -107,6 +107,19 @@ pub fn draw_lamps(brush: Brush, game: Game) {
 const lantern_outline = [
   (0.0, -0.47), (0.22, -0.34), (0.19, -0.34), (0.13, 0.12), (0.17, 0.18), (0.0, 0.18),
 ]
+
+// A lantern is drawn in thin lines, which would be lost among chalk if its inside weren't dark.
+pub fn shade_lamps(brush: Brush, hall: Hall) {
+  brush.pen.fill_style = tint(night, 0.6)
+  for lamp in hall.lamps() {
+    brush.standing_at(Vector.of(lamp))
+    brush.pen.begin_path()
+    for (x, y) in lantern_outline { brush.pen.line_to(x, y) }
+    for (x, y) in reverse lantern_outline { brush.pen.line_to(-x, y) }
+    brush.pen.fill()
+    brush.stroke(tint(night, 0.6), 0.1)
+  }
+}
 
 fn draw_lantern(brush: Brush, color: Str) {
   for side in [-1.0, 1.0] {

@@ -7,10 +7,8 @@ import ../rules/lines { Lines, Stretch, Verdict }
 import ../rules/point { Point }
 import ../rules/tags { ShownTag, Tags }
 import ../rules/vector { Vector }
-import ./brush { Brush, chalk_green, chalk_pink, chalk_white, tint }
+import ./brush { Brush, chalk_green, chalk_pink, chalk_white, night, tint }
 import ./sprites { Sprites, strip_width }
-
-const night = "7 6 13"
 
 pub data Sketch {
   lines: Lines = Lines(),

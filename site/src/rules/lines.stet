@@ -15,6 +15,7 @@ pub fn Stretch.to(self) -> Point { @from.plus(@slant.step()) }
 fn Stretch.lies_along(self, start: Point, end: Point) -> Bool {
   claim result == (is_on_line(@from, start, end) and is_on_line(@to(), start, end))
 
+  proof line_through_both(self, start, end)
   @slant.offset(start) == @slant.offset(@from)
     and @slant.offset(end) == @slant.offset(@from)
     and is_between(@from, start, end)
@@ -29,6 +30,23 @@ spec fn is_on_line(point: Point, a: Point, b: Point) -> Bool {
   (b.x - a.x) * (point.y - a.y) == (b.y - a.y) * (point.x - a.x)
     and (a.x <= point.x <= b.x or b.x <= point.x <= a.x)
     and (a.y <= point.y <= b.y or b.y <= point.y <= a.y)
+}
+
+// A line that runs through both ends of a stretch has the stretch's slant.
+proof fn line_through_both(stretch: Stretch, a: Point, b: Point) {
+  spec (from, slant) = (stretch.from, stretch.slant)
+  claim if is_on_line(from, a, b) and is_on_line(stretch.to(), a, b) {
+    slant.offset(a) == slant.offset(from) and slant.offset(b) == slant.offset(from)
+  }
+
+  if is_on_line(from, a, b) and is_on_line(stretch.to(), a, b) {
+    match slant {
+      :level => prove a.y == b.y
+      :upright => prove a.x == b.x
+      :falling => prove b.x - a.x == b.y - a.y
+      :rising => prove b.x - a.x == a.y - b.y
+    }
+  }
 }
 
 // It joins two corners of the hall's tiles, and isn't part of a wall.

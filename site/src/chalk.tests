@@ -222,7 +222,7 @@ test "the keys alone chalk a line and tag a flame, and Space leaves the button a
   tab.press("g")
   tab.click("Chalk")
   visitor.hold([])
-  expect tab.is_focused("Chalk") and color_beside(visitor, point_of((4.0, 2.5)), 0.2, -0.22).b > 230
+  expect tab.is_focused("Chalk") and visitor.color_at(point_of((4.0, 2.5))).b > 230
   expect color_beside(visitor, point_of((4.0, 2.5)), -0.36, -0.1).b < 100
   visitor.move_ring("up", frames: 2)
   tab.key_down("space")

@@ -86,16 +86,14 @@ pub fn draw_corners(brush: Brush, level: Level) {
   }
 }
 
-// A stick of chalk, with its point at `tip`.
+// A stick of chalk, with its point at `tip`. A finger can't move it, so it mustn't hide a flame.
 pub fn draw_tip(brush: Brush, tip: Vector) {
   brush.standing_at(tip)
-  brush.pen.global_composite_operation = :source_over
   brush.pen.begin_path()
   for (x, y) in stick { brush.pen.line_to(x, y) }
   brush.pen.close_path()
-  brush.stroke(tint(night, 0.7), 0.06)
-  brush.pen.fill_style = tint(chalk_white, 1.0)
-  brush.pen.fill()
+  brush.stroke(tint(chalk_white, 0.9), 0.03)
+  dot(brush, Vector {}, 0.05, tint(chalk_white, 1.0))
 }
 
 const stick = [(0.0, 0.0), (0.02, -0.11), (0.25, -0.38), (0.35, -0.3), (0.11, -0.03)]

@@ -152,6 +152,20 @@ like those of any of your reflections in full view, except in the answer to a gu
 - Only tested: what the question says, that the game stands still behind it, and that a double click
   on a hall's button isn't taken for an answer.
 
+**Until the ending, chalk tells you nothing that you didn't put there, and it never changes the
+game.** Lines are worked out from the hall's size alone, and the chalk's code only reads the game.
+- Proved: each stretch of a run lies on the line between its two corners, and isn't part of a wall.
+  The run is all chalked, or all rubbed out if it was whole, and no other stretch changes. No
+  stretch is judged before the game is over, and then it's right just when a pane runs along it all.
+- Proved: of the flames that can be tagged, a tap picks a nearest one, and changes only its tag.
+  When the tags are checked, one is kept just if you can steer and its flame shows at all. Each
+  that's handed to the drawing has its flame's place and visibility.
+- Only tested: which corner is nearest, and that a run has no gaps, between any two corners of any
+  hall. Which flames can be tagged, ties, and which tag follows which. That the tags are checked at
+  every step, and that a flame is known again from one step to the next, on twenty walks. All the
+  controls, that the candle coasts, and that a tap is no guess. A line on glass is compared with one
+  on bare floor, and a tag on your flame with one on a reflection, at a few pixels in one hall.
+
 The proofs stop where the painting starts, and say nothing about a call that panics, as one would on
 coordinates near 2^63. Speed, the flame's strength, guesses, which time is best and the rest of the
 page are only tested. So no claim says that steering moves the candle, or limits how far it goes in
@@ -163,9 +177,12 @@ a frame. The page tests play through the real controls. Nothing checks how the s
   are exact. Start with mirror.stet, hall.stet, game.stet and scene.stet.
   beam.tests is the tests' own tracer, and has to stay apart from light.stet, which it checks.
   sight.stet says how well a flame can be seen, for both the picture and the guesses.
-- site/src/picture draws a scene on the canvas. flames.stet has the claims on how flames look.
+  lines.stet and tags.stet have the chalk's rules.
+- site/src/picture draws a scene on the canvas. flames.stet has the claims on how flames look, and
+  sketch.stet draws the chalk.
 - site/src has the state, the controls and the views.
 
 The page uses Stet's look, icons, dialog, shortcuts, toasts and tooltips. The steering keys don't go
-through shortcuts, which reports presses and not how long a key is held. Nor does Escape, which only
-puts the ring away. The four best times are captions on the halls' buttons, so there's no data table.
+through shortcuts, which reports presses and not how long a key is held. Nor does the chalk's Space,
+or Escape, which only puts the ring or the chalk away. The four best times are captions on the
+halls' buttons, so there's no data table.

@@ -11,6 +11,15 @@ leave by the bright door. Then the true floor plan appears, with the path that y
 
 It's written in Stet, whose pages are experimental. It has only been tried in Chromium.
 
+## A question for the owner
+
+**Should tags on the flames that move last through the dark too?** You asked for every tag back, but
+only those on the lamps and their reflections come back, because of the rule that chalk tells you
+nothing that you didn't put there. You stray in the dark, so a tag that came back on your own flame
+would point it out, and one on a reflection of it would show how far you'd gone. Your flame is
+always there afterward, while about half of the reflections that obey you aren't, so even which tags
+came back would be a clue. Keeping them means giving up that rule, and most of what the dark is for.
+
 ## Playing
 
 - **Steer** with the arrow keys or W A S D, or drag anywhere. P pauses, M mutes and ? shows the help.
@@ -44,7 +53,8 @@ Escape leaves it paused, just as it was.
 ring, losing sight of your flame and the ending put it away too. While it's out, the candle coasts
 to rest, the clock runs, and a tap is never a guess. It never runs out. Pausing, the help and "Keep
 it" leave it as it was, except that a half-drawn line is dropped, as it is when the chalk is put
-away. While the game is paused, C and Escape don't touch it.
+away. While the game is paused, C and Escape don't touch it. With your guess spent, G is refused and
+the chalk stays out.
 
 **Drag to chalk a line.** A stretch is a side or a diagonal of a tile, but not part of a wall. Each
 end of a drag goes to the nearest corner in the hall. If a straight run of stretches joins the two,
@@ -55,11 +65,18 @@ Lines last the whole game, and stop neither candle nor light.
 A tap picks the nearest flame inside the walls that a guess could reach and see. A tie is settled by
 where the flames stand, and then by how they move, never by which is yours. A tag follows its flame
 and fades with it. It's gone for good once the flame has faded right out, which includes drifting
-out of sight beyond a wall. All tags go when you lose sight of your flame, and at the ending.
+out of sight beyond a wall. The ending has no tags, and a new game starts with none.
+
+**As the dark comes,** every tag fades with its flame. A tag on a flame that never moves, which is a
+lamp or a lamp's reflection, comes back with it just as you left it, so it lasts the whole game. A
+tag on a flame that moves, which is yours or a reflection of yours, doesn't come back. It's the same
+whether a lamp dazzled you or your flame went out, and pausing or the help changes none of it.
 
 **By the keys,** steering moves the chalk's tip, which starts in the middle of the hall each time
 that it's taken out. Space is a tap there, and moving with Space held is a drag. That Space presses
-no button, even if the chalk is put away before you let go.
+no button, even if the chalk is put away before you let go. Pressing on the hall with a finger or
+the mouse's main button hides the tip, without moving it, until you press a steering key or Space,
+or take the chalk out afresh. A key that was already held doesn't count as pressed.
 
 **The ending** shows your lines on the true plan. A stretch is right, and drawn double, if a pane
 runs along all of it. A wrong one is broken into dashes. "Chalked 3 of 5" counts the right ones.

@@ -155,18 +155,19 @@ test "a tap that would be a right guess tags the nearer reflection, and changes 
   expect tags_seen(edit visitor).is_empty()
 }
 
-test "the dark takes every tag at once, and leaves the lines" {
+test "the dark takes the tags on my flame and its reflections, and leaves the lines" {
   set_time_limit(5m)
   var visitor = with_chalk_out()
   drag(visitor, (4.0, 2.0), (5.0, 2.0))
   for place in [(1.58, 1.31), (3.58, 1.31)] { tap_flame(visitor, place) }
   expect tags_seen(edit visitor) == ["maybe 1.58 1.31", "maybe 3.58 1.31"]
   visitor.tab.press("c")
-  if each(true, false) { visitor.walk_to(visitor.twin.game.hall.lamp(0)) } else { visitor.snuff() }
+  is_dazzled = each(true, false)
+  if is_dazzled { visitor.walk_to(visitor.twin.game.hall.lamp(0)) } else { visitor.snuff() }
 
-  // The flames haven't faded yet.
+  // A dazzled candle's flames haven't faded yet, but those of one that went out have.
   visitor.tab.press("c")
-  expect tags_seen(edit visitor).is_empty() and not visitor.has_chalk_out()
+  expect tags_seen(edit visitor).is_empty() != is_dazzled and not visitor.has_chalk_out()
   expect visitor.twin.game.phase is :blinded(_) and visitor.twin.game.seconds_in_phase < 0.5
   expect sees_chalk(visitor, (4.0, 2.0), (5.0, 2.0))
   visitor.wait_to_wake()
@@ -273,11 +274,19 @@ test "a Space that's held as the chalk goes away draws nothing and presses nothi
   expect visitor.has_chalk_out() and lines_seen(edit visitor).is_empty()
 }
 
-test "the help explains chalk, and lists its key" {
+test "the help explains chalk and how long a tag lasts, and lists its key" {
   tab = open_tab("/")
   tab.press("?")
   expect tab.is_visible("Keep notes in chalk")
     and tab.is_visible("Take the chalk out, or put it away")
+  expect tab.has_text(
+    role(:dialog),
+    "tags on flames that never move, which come back after the dark",
+  )
+  expect tab.has_text(
+    role(:dialog),
+    "moving flame lasts until that flame fades out or the dark comes",
+  )
 }
 
 // Rows and columns go in one drag each, and so does each whole diagonal.

@@ -41,7 +41,8 @@ pub view Help(children: view()) {
       "Press C or “Chalk”, and the candle rests while the clock runs. "
       "Drag from corner to corner where you think there’s glass, and again to rub the line out. "
       "Tap a flame for △ maybe, again for ✕ not mine, and again to clear it. "
-      "Lines last the whole game, and tags until you lose sight of your flame. "
+      "Lines last the whole game. So do tags on flames that never move, which come back after the dark. "
+      "A tag on a moving flame lasts until that flame fades out or the dark comes, so it can’t give you away. "
       "By the keys, steer the chalk’s tip, and press Space to tap or hold it to drag."
     </p>
     children()

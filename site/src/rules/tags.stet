@@ -61,21 +61,34 @@ pub fn Tags.tap(edit self, place: Vector, flames: [Flame], game: Game) {
   }
 }
 
+// A lamp's flames stand still and never fade out, so only the dark can hide them, and their tags
+// wait for them. The candle's flames stray in the dark, and a tag on any of them would show where
+// to.
+fn keeps_tag(flame: Flame, game: Game) -> Bool {
+  not game.is_over() and (flame.origin is :lamp(_) or visibility(flame, game) > 0.0)
+}
+
 // Call this after every step of the game, since a reflection that has faded out can be back in the
 // next, and mustn't find its tag.
 pub fn Tags.drop_lost(edit self, flames: [Flame], game: Game) {
   claim every id: FlameId {
     @by_flame.get(id)
-      == if game.phase is :gliding
-          and any flame in flames { flame.id() == id and visibility(flame, game) > 0.0 } {
-            (old @by_flame).get(id)
-          } else {
-            none
-          }
+      == if game.phase is :gliding | :blinded(_) and any flame in flames {
+        flame.id() == id and (id.origin is :lamp(_) or visibility(flame, game) > 0.0)
+      } {
+        (old @by_flame).get(id)
+      } else {
+        none
+      }
   }
 
-  showing = flames.filter(flame => visibility(flame, game) > 0.0).map(flame => flame.id())
-  @by_flame.retain((id, _) => game.phase is :gliding and showing.has(id))
+  // No tag follows the candle, or a reflection of it, to where it strays.
+  claim if game.phase is :blinded(cause) and cause.seconds - game.seconds_in_phase <= 0.25 {
+    every id, _ in @by_flame { id.origin != :candle }
+  }
+
+  kept = flames.filter(flame => keeps_tag(flame, game)).map(flame => flame.id())
+  @by_flame.retain((id, _) => kept.has(id))
 }
 
 // A tag as it shows in this frame.

@@ -94,52 +94,100 @@ test "a tie goes the same way whichever of the two is real, or comes first" {
 }
 
 // The tests' own way to follow a flame, which uses no id. It moves as its mirrors say, and it's
-// still showing if there's a flame in that place which moves in that way.
+// still there if there's a flame in that place which moves in that way.
 data Followed { first: Flame, tag: Tag }
 
-fn Followed.find(self, scene: Scene) -> Flame? {
-  var place = if @first.origin == :candle { scene.game.candle.position } else { @first.position }
+fn Followed.find(self, flames: [Flame], game: Game) -> Flame? {
+  var place = if @first.origin == :candle { game.candle.position } else { @first.position }
   if @first.origin == :candle and @first.phantom is some(phantom) {
     for mirror in phantom.reflection.mirrors { place = mirror.reflect(place) }
   }
 
   askew = Vector { x: 1.0, y: 2.0 }
-  try scene.flames().first_where(flame => {
+  try flames.first_where(flame => {
     flame.origin == @first.origin
       and flame.position == place
       and flame.turn(askew) == @first.turn(askew)
-      and visibility(flame, scene.game) > 0.0
   })
 }
 
-test "on any walk, each tag stays on its own flame until that fades out or the dark comes" {
-  var scene = awake_in(each(Level.all), each(1..=5)), tags = Tags()
-  for _ in 0..2 {
-    var followed = List<Followed>()
-    for i, flame in scene.flames() {
-      is_stacked = scene.flames().count(other => other.position == flame.position) > 1
-      if is_stacked or not scene.game.hall.contains(flame.position) { continue }
-      for _ in 0..=i % 2 {
-        tags.tap(Vector.of(flame.position), scene.flames(), scene.game)
-      }
-
-      followed.push(Followed { first: flame, tag: if i % 2 == 0 { :maybe } else { :not_mine } })
+// Tags each flame inside the walls that has no tag yet, and that a tap can single out.
+fn tag_the_rest(edit tags: Tags, edit followed: List<Followed>, scene: Scene) {
+  flames = scene.flames()
+  taken = followed.filter_map(one => one.find(flames, scene.game)?.position)
+  for i, flame in flames {
+    is_stacked = flames.count(other => other.position == flame.position) > 1
+    if is_stacked or taken.has(flame.position) or not scene.game.hall.contains(flame.position) {
+      continue
     }
 
-    expect followed.size >= 12
+    for _ in 0..=i % 2 { tags.tap(Vector.of(flame.position), flames, scene.game) }
+    followed.push(Followed { first: flame, tag: if i % 2 == 0 { :maybe } else { :not_mine } })
+  }
+}
+
+// A flame that stands still keeps its tag. One that moves has it for as long as it shows.
+fn expect_on_their_flames(tags: Tags, edit followed: List<Followed>, scene: Scene) {
+  (flames, game) = (scene.flames(), scene.game)
+  followed.retain(one => {
+    one.first.turn(Vector { x: 1.0 }) == Vector {}
+      or (one.find(flames, game) is some(flame) and visibility(flame, game) > 0.0)
+  })
+
+  expected = followed.map(one => {
+    flame = one.find(flames, game) else panic("a flame that stands still has gone")
+    ShownTag { tag: one.tag, at: flame.position, alpha: visibility(flame, game) }
+  })
+
+  expect tags.shown_on(flames, game) == expected
+}
+
+test "on any walk, each tag stays on its own flame, and the lamps' tags last through the dark" {
+  set_time_limit(2m)
+  var scene = awake_in(each(Level.all), each(1..=5)), tags = Tags(), followed = List<Followed>()
+  for lamps_lit in 0..2 {
+    tag_the_rest(edit tags, edit followed, scene)
+    still = followed.count(one => one.first.origin != :candle)
+    expect followed.size - still >= 12 and (still > 0) == (lamps_lit > 0)
     var way = player.way_to(player.next_goal(scene.game), scene.game)
     while scene.game.phase == :gliding {
-      followed.retain(one => one.find(scene) is not none)
-      expected = followed.filter_map(one => {
-        flame = try one.find(scene)
-        ShownTag { tag: one.tag, at: flame.position, alpha: visibility(flame, scene.game) }
-      })
-
-      expect tags.shown_on(scene.flames(), scene.game) == expected
+      expect_on_their_flames(tags, edit followed, scene)
       play(edit scene, edit tags, player.steer_along(edit way, scene.game), frames: 1)
     }
 
-    expect tags.by_flame.size == 0
-    play(edit scene, edit tags, Vector {}, frames: 150)
+    for _ in 0..150 {
+      expect_on_their_flames(tags, edit followed, scene)
+      play(edit scene, edit tags, Vector {}, frames: 1)
+    }
+
+    expect tags.by_flame.size == still
   }
+}
+
+// Were it otherwise, the tags would say something about where the candle had gone.
+test "the same tags come back in the same places, wherever the candle strays, until the ending" {
+  set_time_limit(2m)
+  var scene = awake_in(each(Level.all), each(1..=2)), tags = Tags()
+  while not scene.game.is_over() {
+    flames = scene.flames()
+    for flame in flames {
+      if tags.by_flame.has(flame.id()) { continue }
+      tags.tap(Vector.of(flame.position), flames, scene.game)
+    }
+
+    tagged = tags.described(scene)
+    var way = player.way_to(player.next_goal(scene.game), scene.game)
+    while scene.game.phase == :gliding {
+      play(edit scene, edit tags, player.steer_along(edit way, scene.game), frames: 1)
+    }
+
+    if scene.game.is_over() { break }
+    unmoved = tags.described(scene).filter(tag => tagged.has(tag))
+    play(edit scene, edit tags, Vector {}, frames: 88)
+    expect tags.shown_on(scene.flames(), scene.game).all(shown => shown.alpha == 0.0)
+    play(edit scene, edit tags, Vector {}, frames: 60)
+    expect tags.described(scene) == unmoved
+  }
+
+  expect scene.game.phase == :escaped and tags.by_flame.size == 0
 }

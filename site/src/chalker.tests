@@ -61,10 +61,11 @@ pub fn color_beside(visitor: Visitor, wick: Point, x: F64, y: F64) -> TestColor 
 }
 
 // "Maybe" is a green triangle, and "not mine" is a pink cross. A neighboring flame may hide one
-// corner.
+// corner, and a lantern's frame lies over the upper ends of a cross.
 pub fn tag_seen(visitor: Visitor, wick: Point) -> Text? {
   triangle = [(-0.22, 0.14), (0.0, 0.14), (0.22, 0.14)]
-  cross = [(-0.18, -0.26), (0.18, -0.26), (-0.18, 0.1), (0.18, 0.1)]
+  arm = if visitor.twin.game.hall.lamps().has(wick) { 0.11 } else { 0.18 }
+  cross = [(-arm, -0.08 - arm), (arm, -0.08 - arm), (-0.18, 0.1), (0.18, 0.1)]
   if triangle.count(((x, y)) => is_green(color_beside(visitor, wick, x, y))) >= 2 { return "maybe" }
   if cross.count(((x, y)) => is_pink(color_beside(visitor, wick, x, y))) >= 3 { return "not mine" }
   none

@@ -164,6 +164,31 @@ test "on any walk, each tag stays on its own flame, and the lamps' tags last thr
   }
 }
 
+fn light_lamp(edit scene: Scene, edit tags: Tags, lamp: Point) {
+  var way = player.way_to(lamp, scene.game)
+  while scene.game.phase == :gliding {
+    play(edit scene, edit tags, player.steer_along(edit way, scene.game), frames: 1)
+  }
+
+  play(edit scene, edit tags, Vector {}, frames: 150)
+}
+
+test "a tag doesn't pass to another flame that comes out of the dark almost in the same place" {
+  var scene = awake_in(:labyrinth, 7), tags = Tags()
+  first =
+    scene.game.dark_lamps().first_where(lamp => lamp.is_within(100, Point { x: 43_400, y: 34_300 }))
+  light_lamp(edit scene, edit tags, first else panic("there's no such lamp"))
+  for _ in 0..2 { tags.tap_at(5.66, 6.57, scene) }
+  for lamp in scene.game.dark_lamps() {
+    light_lamp(edit scene, edit tags, lamp)
+    expect tags.described(scene) == ["not_mine 5.66 6.57"]
+  }
+
+  near =
+    scene.flames().filter(flame => flame.position.is_within(400, Point { x: 56_600, y: 65_700 }))
+  expect scene.game.is_exit_open() and near.size == 2 and near[0].origin == :candle
+}
+
 // Were it otherwise, the tags would say something about where the candle had gone.
 test "the same tags come back in the same places, wherever the candle strays, until the ending" {
   set_time_limit(2m)

@@ -16,6 +16,9 @@ pub var lines = Lines()
 var tags = Tags()
 var stroke: Stroke? = none
 
+// Only the keys move the tip, so it's hidden from someone who chalks with a finger or the mouse.
+pub var is_tip_hidden = false
+
 pub fn wipe() {
   @lines = Lines()
   @tags = Tags()
@@ -23,7 +26,10 @@ pub fn wipe() {
 
 pub fn drop_stroke() { @stroke = none }
 
+pub fn show_tip() { @is_tip_hidden = false }
+
 pub fn press(grip: Grip, place: Vector) {
+  @is_tip_hidden = grip is :pointer(_)
   if @stroke is none { @stroke = Stroke { grip, from: place, to: place } }
 }
 

@@ -1,7 +1,7 @@
 import test_tabs { css, open_tab, role }
 import ./chalker {
-  color_beside, colors_along, drag, let_go, lines_seen, move_to, point_of, press_at, sees_chalk,
-  tag_seen, tags_seen, tap, tap_flame,
+  Place, color_beside, colors_along, drag, let_go, lines_seen, move_to, point_of, press_at,
+  sees_chalk, tag_seen, tags_seen, tap, tap_flame,
 }
 import ./rules/point { Point }
 import ./visitor { Visitor }
@@ -241,6 +241,49 @@ test "the keys alone chalk a line and tag a flame, and Space leaves the button a
   expect not visitor.has_chalk_out() and visitor.narration().starts_with("Steer the ring")
   expect tags_seen(edit visitor) == ["maybe 5.58 1.31"]
   expect lines_seen(edit visitor) == ["4,2-5,2", "5,2-6,2"]
+}
+
+// Whether the tip's point shows at this place in the next frame.
+fn sees_tip(edit visitor: Visitor, place: Place) -> Bool {
+  visitor.hold([])
+  visitor.color_at(point_of(place)).b > 230
+}
+
+test "a drag hides the tip where it is, until it's steered or the chalk is taken out afresh" {
+  set_time_limit(3m)
+  var visitor = with_chalk_out(is_on_phone: each(false, true))
+  expect sees_tip(edit visitor, (4.0, 2.5))
+  drag(visitor, (1.0, 1.0), (2.0, 1.0))
+  expect not sees_tip(edit visitor, (4.0, 2.5)) and sees_chalk(visitor, (1.0, 1.0), (2.0, 1.0))
+  visitor.move_ring("right", frames: 4)
+  expect sees_tip(edit visitor, (5.0, 2.5))
+  drag(visitor, (1.0, 1.0), (2.0, 1.0))
+  expect not sees_tip(edit visitor, (5.0, 2.5))
+  for _ in 0..2 { visitor.tab.press("c") }
+  expect sees_tip(edit visitor, (4.0, 2.5))
+}
+
+test "the tip hides as the press begins, and only a fresh steering key or Space shows it again" {
+  set_time_limit(3m)
+  var visitor = with_chalk_out()
+  tab = visitor.tab
+  visitor.move_ring("right", frames: 4)
+  for key in ["space", "left", "w"] {
+    press_at(visitor, (1.0, 3.0))
+    expect not sees_tip(edit visitor, (5.0, 2.5))
+    let_go(visitor)
+    for other in ["m", "ctrl+left", "p", "left", "p", "?", "left", "escape"] { tab.press(other) }
+    expect not sees_tip(edit visitor, (5.0, 2.5)) and visitor.has_chalk_out()
+
+    // It's let go before the next frame, so the tip doesn't move.
+    tab.press(key)
+    expect sees_tip(edit visitor, (5.0, 2.5))
+  }
+
+  for key in ["left", "right"] { tab.key_down(key) }
+  tap(visitor, (1.0, 3.0))
+  tab.key_repeat("right")
+  expect not sees_tip(edit visitor, (5.0, 2.5))
 }
 
 test "a Space that's held as the chalk goes away draws nothing and presses nothing" {

@@ -63,6 +63,7 @@ pub fn press(event: KeyEvent) {
   if direction_of(event.code) is none or event.ctrl or event.meta or event.alt { return }
   event.prevent_default()
   @held_keys.add(event.code)
+  if not event.repeat { chalk.show_tip() }
 }
 
 pub fn release(event: KeyEvent) { @held_keys.swap_remove(event.code) }

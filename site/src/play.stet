@@ -124,6 +124,7 @@ pub fn toggle_chalk() {
     take_up(:candle)
   } else {
     take_up(:chalk(middle_of_hall()))
+    chalk.show_tip()
     narrator.fall_silent()
   }
 }

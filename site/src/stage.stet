@@ -130,7 +130,7 @@ fn run(canvas: HTMLCanvasElement) {
       if play.hand is :ring(place) { answer.draw_aim(brush, place) }
       if play.hand is :chalk(tip) {
         sketch.draw_corners(brush, level)
-        sketch.draw_tip(brush, tip)
+        if not chalk.is_tip_hidden { sketch.draw_tip(brush, tip) }
       }
     }
   }

@@ -62,8 +62,8 @@ pub fn Tags.tap(edit self, place: Vector, flames: [Flame], game: Game) {
 }
 
 // A lamp's flames stand still and never fade out, so only the dark can hide them, and their tags
-// wait for them. The candle's flames stray in the dark, and a tag on any of them would show where
-// to.
+// wait for them. The candle's flames lose theirs in the dark, or the tags would show where it had
+// strayed.
 fn keeps_tag(flame: Flame, game: Game) -> Bool {
   not game.is_over() and (flame.origin is :lamp(_) or visibility(flame, game) > 0.0)
 }
@@ -102,6 +102,11 @@ pub fn Tags.shown_on(self, flames: [Flame], game: Game) -> List<ShownTag> {
         and shown.at == flame.position
         and identical(shown.alpha, visibility(flame, game))
     }
+  }
+
+  // Someone who can see no flame sees no tag.
+  claim if flames.all(flame => visibility(flame, game) == 0.0) {
+    every shown in result { shown.alpha == 0.0 }
   }
 
   ids = flames.map(flame => flame.id())

@@ -175,13 +175,24 @@ game.** Lines are worked out from the hall's size alone, and the chalk's code on
   The run is all chalked, or all rubbed out if it was whole, and no other stretch changes. No
   stretch is judged before the game is over, and then it's right just when a pane runs along it all.
 - Proved: of the flames that can be tagged, a tap picks a nearest one, and changes only its tag.
-  When the tags are checked, one is kept just if you can steer and its flame shows at all. Each
-  that's handed to the drawing has its flame's place and visibility.
+  When the tags are checked in the last quarter second of the dark, none is left on the candle or
+  any reflection of it.
 - Only tested: which corner is nearest, and that a run has no gaps, between any two corners of any
   hall. Which flames can be tagged, ties, and which tag follows which. That the tags are checked at
-  every step, and that a flame is known again from one step to the next, on twenty walks. All the
+  every step, and that those which come back after the dark stand just where they did. All the
   controls, that the candle coasts, and that a tap is no guess. A line on glass is compared with one
   on bare floor, and a tag on your flame with one on a reflection, at a few pixels in one hall.
+
+**A tag only ever shows on the flame that you gave it to. While you can see no flame, you see no
+tag.**
+- Proved: checking the tags adds none and alters none. One is kept just if the game isn't over, and
+  its flame is still there and either comes from a lamp or shows at all. Each that's handed to the
+  drawing has the place and visibility of a flame that goes by the id it was given to. So if no
+  flame is visible, no tag is.
+- Only tested: that an id picks out the same flame from one step to the next and through the dark,
+  on twenty walks, and that a lamp's flames never go. That every tag is drawn, how it fades on the
+  canvas, pausing and the help in the dark, and that a new game has none. Two flames can stand
+  almost in the same place, and then a tag on one lies over both.
 
 The proofs stop where the painting starts, and say nothing about a call that panics, as one would on
 coordinates near 2^63. Speed, the flame's strength, guesses, which time is best and the rest of the

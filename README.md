@@ -88,46 +88,49 @@ runs along all of it. A wrong one is broken into dashes. "Chalked 3 of 5" counts
   shown before the page had practice weren't noted.
 - A reload drops a game under way without asking.
 - The Vestibule has only 16 panes, since it's for beginners, so its crowd may thin. For a fifth of a
-  walk through it there are fewer than 24 reflections inside the walls, and at worst 5.
+  walk through it there are fewer than 24 reflections inside the walls, and in a bare corner there
+  can be just one.
+- Two flames can stand almost in the same place, and then a tag on one lies over both. So you can
+  come out of the dark with your own flame under a cross that belongs to a lamp's reflection.
 - A reflection may outlast its light by up to a second while it fades. Otherwise flames would blink.
 - A rare Labyrinth is a few panes short of its fifty, since any more would seal off part of the
   floor.
 
 ## The rules that it keeps
 
+"Proved" holds for every hall and every game, and "only tested" for those that were tried. The
+proofs cover what the game works out, and stop where the painting starts. So all that you see on the
+canvas is only tested, by reading pixels back in a few halls. So are the controls, speed, the
+flame's strength, guesses and the rest of the page: nothing proves that steering moves the candle,
+or limits how far it goes in a frame. The proofs say nothing about a step that stops with an error,
+and nothing checks how the sound sounds.
+
 **Every false flame is a true reflection through a definite sequence of mirrors, up to a fixed
 depth.** The panes are half silvered, so light both bounces off them and passes through. The
-reflections that catch the most light are the ones shown. One that loses its light fades out, and
-stays a true reflection meanwhile.
-- Proved: each flame that's handed to the drawing is the candle, a lit lamp, or exactly where one of
-  those appears through a sequence of one to five of this hall's mirrors. Reflecting in a mirror
-  puts a point on the other side of it, at the same distance from both its ends, and the image moves
-  just as far as the original. The candle is never more than a fifth of a tile from where its light
-  was last traced.
-- Only tested: the tracing itself, and that a twin meets you at the glass. A separate tracer checks
-  every frame of generated play, and finds that a reflection which no light makes is gone within a
-  second, whether the candle runs, creeps or rests. On a walk, under one in ten are like that.
-  The ray that answers a wrong guess is checked against the law of reflection, and is left out for
-  those. A twin can be missing when you meet a pane end on.
+reflections that catch the most light are the ones shown. One that loses its light fades out.
+- Proved: each flame is the candle, a lit lamp, or exactly where one of those appears through one to
+  five of this hall's mirrors. A reflection in a mirror moves just as far as its original. The
+  candle's light is traced again before it has gone more than a fifth of a tile.
+- Only tested: that light can really take that way through the mirrors, and that a reflection is
+  gone within a second of losing its light. On a walk, under one in ten are fading like that. Also
+  that the ray which answers a wrong guess obeys the law of reflection (a fading flame gets no ray),
+  and that a twin meets you at the glass. A twin can be missing when you meet a pane end on.
 
 **Only one flame is your candle, and each lamp adds its own multitude.**
 - Proved: exactly one of the flames is the real candle. Every lit lamp is there once, no dark one
   is, and none of the reflections that were found for the candle or a lit lamp is left out.
 - Only tested: how many are found, and that they fade in. You come out of the dark among at least 24
   reflections inside the walls, and stray farther if that's what it takes. Two Vestibules in 60,000
-  had no such place to go to. The crowd can thin as you cross a bare part of a hall, and a lamp in
-  such a part has fewer too. The least that's been seen inside the walls is 5.
+  had no such place to go to. The crowd can thin as you cross a bare part of a hall (see Limits),
+  and a lamp in such a part can add as few as 2 inside the walls.
 
 **The flames are identical.** While you can steer, your flame, its flash and its pool of light look
 like those of any of your reflections in full view, except in the answer to a guess.
-- Proved: the candle and all its reflections are given the same size. Until the game is over,
-  they're given the same brightness too, apart from those that are fading or beyond the walls. The
-  lamps' flames match them while the candle is at full strength.
-- Only tested: that they're painted as they're given, that each leans with its own motion, and that
-  none shows while the candle strays. The real flame is compared, pixel by pixel, with reflections
-  that follow it, in one hall on a wide screen and a phone. On a wide screen, the flash of one knock
-  is read back beside every reflection in full view. So is the pool of light under each, at rest in
-  a Vestibule and a Labyrinth, and it has to be within 6% of what they share.
+- Proved: the candle and all its reflections have the same size. Until the game is over, they have
+  the same brightness too, apart from those that are fading or beyond the walls. The lamps' flames
+  match them while the candle is at full strength.
+- Only tested: that each leans with its own motion, that none shows while the candle strays, and
+  that a knock's flash is beside each. Their pools of light have to match to within 6%.
 
 **Only the real candle lights a lamp.**
 - Proved: a game starts with every lamp dark. One is only lit while the real candle is burning
@@ -138,66 +141,57 @@ like those of any of your reflections in full view, except in the answer to a gu
 
 **Every lamp is placed where a path wide enough for the player connects it to the entrance.**
 - Proved: every hall that gets built has a route from the entrance to each lamp and to the exit,
-  which stays at least the candle's radius from every mirror. The candle's own trail keeps the same
-  distance, even in the dark, and any step of it is clear in the other direction too.
+  which stays at least the candle's radius from every mirror. The candle keeps that distance too,
+  even in the dark, and there's always room to go back the way that it came.
 - Checked on every call: each leg of a route and each move of the candle is tried against the
-  mirrors, and dropped if it would touch one. Building a hall panics if that leaves no route to the
-  exit.
+  mirrors, and dropped if it would touch one. If that leaves no route to the exit, building the hall
+  stops with an error.
 - Only tested: that building a hall always succeeds, that the lamps are well apart, and that the
   steering can follow those routes. A simulated player finishes generated halls of every size.
 
-**The mirrors are nearly invisible, until the ending shows the true plan and your path.**
-- Proved: the sheen on the glass is given an opacity of at most an eighth, as long as a sine is
-  between -1 and 1. The plan is only drawn for a game that's over. Adding a step to the trail leaves
-  the rest as it was, except to stretch a last leg that's under a tenth of a tile.
-- Only tested: that the trail is where the candle went, and all that's painted. The glass is read
-  back during play in every size of hall, on a wide screen and a phone. The ending is read back in
-  the Vestibule on both, and in the Labyrinth on a phone: every mirror, every leg of the path, and
-  bare floor elsewhere.
-- A knock and the answer to a guess show some glass on purpose.
+**The mirrors are nearly invisible, until the ending shows the true plan and your path.** A knock
+and the answer to a guess show some glass on purpose.
+- Proved: the sheen on the glass is at most an eighth opaque, given that a sine is between -1 and 1.
+  The plan is only drawn for a game that's over. What's been recorded of your path is never changed,
+  except that steps of under a tenth of a tile are run together.
+- Only tested: that the recorded path is where the candle went, and that the ending shows every
+  mirror and every leg of it.
 
 **A best time only ever comes from a game that wasn't practice.**
-- Proved: a time is only handed to the records after an escape that isn't marked as practice, and
-  once the list of halls has answered that the plan is new. Adding a hall to that list says whether
-  it was there, makes it the latest, and keeps the 199 latest of the others.
-- Only tested: that every ending adds its own hall, that the list is saved and read back, other
-  tabs, a browser that keeps nothing, and that "Practice" is in sight on eight sizes of screen.
+- Proved: a time is only saved after an escape that isn't marked as practice. Adding a hall to the
+  list of plans that you've seen says whether it was there, and keeps the latest 200.
+- Only tested: that the right games are marked as practice, also after a reload, with other tabs,
+  and in a browser that keeps nothing. That "Practice" is in sight, and which time is best.
 
 **Nothing that you press on the page drops a game under way without your saying so.**
-- Proved: the function that starts a game only runs if there's been none yet, the last is over, or
-  you've just been asked a question and agreed.
+- Proved: a new game only starts if none is under way, or you've just been asked a question and
+  agreed.
 - Only tested: what the question says, that the game stands still behind it, and that a double click
   on a hall's button isn't taken for an answer.
 
 **Until the ending, chalk tells you nothing that you didn't put there, and it never changes the
-game.** Lines are worked out from the hall's size alone, and the chalk's code only reads the game.
-- Proved: each stretch of a run lies on the line between its two corners, and isn't part of a wall.
-  The run is all chalked, or all rubbed out if it was whole, and no other stretch changes. No
-  stretch is judged before the game is over, and then it's right just when a pane runs along it all.
-- Proved: of the flames that can be tagged, a tap picks a nearest one, and changes only its tag.
-  When the tags are checked in the last quarter second of the dark, none is left on the candle or
-  any reflection of it.
-- Only tested: which corner is nearest, and that a run has no gaps, between any two corners of any
-  hall. Which flames can be tagged, ties, and which tag follows which. That the tags are checked at
-  every step, and that those which come back after the dark stand just where they did. All the
-  controls, that the candle coasts, and that a tap is no guess. A line on glass is compared with one
-  on bare floor, and a tag on your flame with one on a reflection, at a few pixels in one hall.
+game.** Just these parts of that rule are proved.
+- Proved for lines: a drag chalks only stretches that lie between its two corners, and none that's
+  part of a wall. They're all chalked, or all rubbed out if they all were already, and no other
+  changes. None is judged before the game is over, and then it's right just when a pane runs along
+  all of it.
+- Proved for tags: of the flames that can be tagged, a tap picks a nearest one, and changes only its
+  tag. The rule for dropping tags leaves none on the candle or its reflections in the last quarter
+  second of the dark.
+- Only tested: that chalk looks and acts the same on glass as on bare floor, and on your flame as on
+  a reflection, even in a tie. That the candle coasts, and a tap is no guess. Which corner is
+  nearest, that a line has no gaps, which flames can be tagged, and which tag follows which. That
+  the rule for dropping tags is applied at every step.
 
 **A tag only ever shows on the flame that you gave it to. While you can see no flame, you see no
-tag.**
-- Proved: checking the tags adds none and alters none. One is kept just if the game isn't over, and
-  its flame is still there and either comes from a lamp or shows at all. Each that's handed to the
-  drawing has the place and visibility of a flame that goes by the id it was given to. So if no
-  flame is visible, no tag is.
-- Only tested: that an id picks out the same flame from one step to the next and through the dark,
-  on twenty walks, and that a lamp's flames never go. That every tag is drawn, how it fades on the
-  canvas, pausing and the help in the dark, and that a new game has none. Two flames can stand
-  almost in the same place, and then a tag on one lies over both.
-
-The proofs stop where the painting starts, and say nothing about a call that panics, as one would on
-coordinates near 2^63. Speed, the flame's strength, guesses, which time is best and the rest of the
-page are only tested. So no claim says that steering moves the candle, or limits how far it goes in
-a frame. The page tests play through the real controls. Nothing checks how the sound sounds.
+tag.** Limits has an exception, for two flames in almost the same place.
+- Proved: the rule for dropping tags adds none and alters none. Until the game is over, it keeps a
+  tag for as long as its flame shows at all, or for a lamp's flames, as long as the flame is there.
+  A tag is given its flame's place and visibility, so if no flame counts as visible, no tag does.
+- Only tested: that the picture uses that place and visibility, so that a tag sits on its flame and
+  fades with it. That no flame is taken for another from one step to the next or through the dark,
+  and that a lamp's flames never go or move. That pausing and the help change no tag, and that a new
+  game has none.
 
 ## The code
 

@@ -11,15 +11,6 @@ leave by the bright door. Then the true floor plan appears, with the path that y
 
 It's written in Stet, whose pages are experimental. It has only been tried in Chromium.
 
-## A question for the owner
-
-**Should tags on the flames that move last through the dark too?** You asked for every tag back, but
-only those on the lamps and their reflections come back, because of the rule that chalk tells you
-nothing that you didn't put there. You stray in the dark, so a tag that came back on your own flame
-would point it out, and one on a reflection of it would show how far you'd gone. Your flame is
-always there afterward, while about half of the reflections that obey you aren't, so even which tags
-came back would be a clue. Keeping them means giving up that rule, and most of what the dark is for.
-
 ## Playing
 
 - **Steer** with the arrow keys or W A S D, or drag anywhere. P pauses, M mutes and ? shows the help.
@@ -71,6 +62,11 @@ out of sight beyond a wall. The ending has no tags, and a new game starts with n
 lamp or a lamp's reflection, comes back with it just as you left it, so it lasts the whole game. A
 tag on a flame that moves, which is yours or a reflection of yours, doesn't come back. It's the same
 whether a lamp dazzled you or your flame went out, and pausing or the help changes none of it.
+
+**Tags on the flames that move don't come back, because chalk tells you nothing that you didn't put
+there.** You stray in the dark, so a tag that came back on your own flame would point it out, and
+one on a reflection of it would show how far you'd gone. Your flame is always there afterward, while
+about half of the reflections that obey you aren't, so even which tags came back would be a clue.
 
 **By the keys,** steering moves the chalk's tip, which starts in the middle of the hall each time
 that it's taken out. Space is a tap there, and moving with Space held is a drag. That Space presses

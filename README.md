@@ -6,6 +6,7 @@ leave by the bright door. Then the true floor plan appears, with the path that y
 
     stet run --watch    # serves it at http://127.0.0.1:8080
     stet test           # the page tests need Chromium
+    stet test --scripts # also restarts Chromium's graphics in mid game, which needs Python 3
     stet prove
     stet release        # writes the site to site/dist
 
@@ -37,6 +38,9 @@ game, but it says "Practice", and its time doesn't count. Giving up a game shows
 
 **Choosing a hall while a game is paused** first asks whether to give that game up. "Keep it" or
 Escape leaves it paused, just as it was.
+
+**If the browser resets its graphics,** the hall is blank until it can draw again, which takes
+Chromium half a second. The game goes on meanwhile, and then everything shows as it would have.
 
 ## Chalk
 
@@ -189,6 +193,10 @@ tag.** Limits has an exception, for two flames in almost the same place.
   and that a lamp's flames never go or move. That pausing and the help change no tag, and that a new
   game has none.
 
+**No reset of the graphics changes your game.**
+- Only tested: a visit to one hall with seven resets, from the first screen to the next game, has
+  the same pictures and figures as one with none.
+
 ## The code
 
 - site/src/rules has the game, with no vars or views. Positions are whole numbers, so reflections
@@ -199,6 +207,7 @@ tag.** Limits has an exception, for two flames in almost the same place.
 - site/src/picture draws a scene on the canvas. flames.stet has the claims on how flames look, and
   sketch.stet draws the chalk.
 - site/src has the state, the controls and the views.
+- test/ has a script that resets a real Chromium's graphics, which a page test can't do.
 
 The page uses Stet's look, icons, dialog, shortcuts, toasts and tooltips. The steering keys don't go
 through shortcuts, which reports presses and not how long a key is held. Nor does the chalk's Space,

@@ -40,14 +40,22 @@ pub fn Sprites.new() -> Sprites {
   }
 }
 
-fn sprite(paint: fn(OffscreenCanvasRenderingContext2D), height: F64 = 1.0) -> OffscreenCanvas {
+fn sprite(
+  paint: later nonblocking fn(OffscreenCanvasRenderingContext2D),
+  height: F64 = 1.0,
+) -> OffscreenCanvas {
   canvas = OffscreenCanvas(side, side * height)
-  if canvas.get_context("2d") is some(pen) {
-    pen.set_transform(side, 0, 0, side, side / 2.0, side * height / 2.0)
-    paint(pen)
-  }
+  paint_on(canvas, paint)
 
+  // A reset of the browser's graphics wipes every canvas, and gives each back in its own time.
+  canvas.on_contextrestored(_ => paint_on(canvas, paint))
   canvas
+}
+
+fn paint_on(canvas: OffscreenCanvas, paint: fn(OffscreenCanvasRenderingContext2D)) {
+  pen = canvas.get_context("2d") else return
+  pen.set_transform(side, 0, 0, side, side / 2.0, F64(canvas.height) / 2.0)
+  paint(pen)
 }
 
 fn paint_pool(pen: OffscreenCanvasRenderingContext2D) {

@@ -1,6 +1,6 @@
 // Which presses on the hall make a guess, a tag or a line, and which only steer.
 import test_tabs { css, role, wait }
-import ./chalker { point_of, tags_seen }
+import ./chalker { let_go, move_to, point_of, press_at, sees_chalk, tag_seen, tags_seen }
 import ./rules/vector { Vector }
 import ./visitor { Visitor }
 
@@ -106,4 +106,90 @@ test "a drag that begins just after going back steers" {
   visitor.hold([], frames: 15)
   expect visitor.sees_flame_at(visitor.twin.game.candle.position)
   expect not visitor.sees_flame_at(start)
+}
+
+// A reflection stands here as the player wakes in Vestibule 1.
+const flame = (3.58, 1.31)
+
+// Once the guess is spent, the page refuses each press that it takes for another. So one game can
+// try any number of presses.
+fn with_guess_spent(is_on_phone: Bool) -> Visitor {
+  var visitor = Visitor(is_on_phone: is_on_phone)
+  visitor.click_flame(visitor.twin.game.candle.position)
+  visitor
+}
+
+fn was_taken_for_guess(visitor: Visitor) -> Bool {
+  was_refused = visitor.narration().starts_with("You get one guess")
+
+  // Taking the chalk out clears the refusal.
+  for _ in 0..2 { visitor.tab.press("c") }
+  was_refused
+}
+
+table WayBack       | away_key: Str | is_click: Bool {
+  click_back        | "p"           | true
+  click_close       | "?"           | true
+  click_beside_help | "?"           | true
+  press_p           | "p"           | false
+  enter_on_back     | "p"           | false
+  escape            | "?"           | false
+  space_on_close    | "?"           | false
+}
+
+fn leave_and_return(visitor: Visitor, way: WayBack) {
+  tab = visitor.tab
+  tab.press(way.away_key)
+  match way {
+    :click_back => click_at(visitor, middle_of(visitor, back), back)
+    :click_close => if visitor.is_on_phone { tab.tap("Close") } else { tab.click("Close") }
+    :click_beside_help => click_at(visitor, Vector { x: 3.0, y: 200.0 }, role(:dialog))
+    :press_p => tab.press("p")
+    :enter_on_back => tab.press_in(back, "enter")
+    :escape => {
+      // This click is no way back, though it comes just before one.
+      tab.click(css("dialog h2"))
+      tab.press("escape")
+    }
+    :space_on_close => tab.press_in("Close", "space")
+  }
+}
+
+type Deed = guess | tag | line
+
+// The press is held until the half second is over, since it's the start that counts.
+fn press_achieves(edit visitor: Visitor, deed: Deed, way: WayBack, delay: Duration) -> Bool {
+  from = (4.0, 2.0)
+  to = (5.0, 2.0)
+  (old_tag, had_line) = (tag_seen(visitor, point_of(flame)), sees_chalk(visitor, from, to))
+  if visitor.has_chalk_out() == (deed == :guess) { visitor.tab.press("c") }
+  leave_and_return(visitor, way)
+  wait(delay)
+  press_at(visitor, if deed == :line { from } else { flame })
+  wait(600ms - delay)
+  if deed == :line { move_to(visitor, to) }
+  let_go(visitor)
+  visitor.hold([])
+  match deed {
+    :guess => was_taken_for_guess(visitor)
+    :tag => tag_seen(visitor, point_of(flame)) != old_tag
+    :line => sees_chalk(visitor, from, to) != had_line
+  }
+}
+
+test "a press counts unless it begins within half a second of a click that went back" {
+  set_time_limit(8m)
+  var visitor = with_guess_spent(is_on_phone: each(false, true))
+  var wrong = List<Text>()
+  for way in WayBack.all {
+    for delay in if way.is_click { [20ms, 480ms, 520ms][..] } else { [20ms][..] } {
+      for deed in Deed.all {
+        if press_achieves(edit visitor, deed, way, delay) == (way.is_click and delay < 500ms) {
+          wrong.push("{deed.name} {delay} after {way.name}")
+        }
+      }
+    }
+  }
+
+  expect wrong.is_empty()
 }

@@ -39,6 +39,10 @@ game, but it says "Practice", and its time doesn't count. Giving up a game shows
 **Choosing a hall while a game is paused** first asks whether to give that game up. "Keep it" or
 Escape leaves it paused, just as it was.
 
+**When a click or tap has brought you back to the hall,** from the pause or the help, a press that
+begins within the next half second makes no guess, tag or line. So a double click does no harm. That
+press can still steer. The keys work at once, and so does a press after going back by the keys.
+
 **If the browser resets its graphics,** the hall is blank until it can draw again, which takes
 Chromium half a second. The game goes on meanwhile, and then everything shows as it would have.
 

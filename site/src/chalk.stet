@@ -27,6 +27,7 @@ pub fn wipe() {
 pub fn drop_stroke() { @stroke = none }
 
 pub fn show_tip() { @is_tip_hidden = false }
+pub fn hide_tip() { @is_tip_hidden = true }
 
 pub fn press(grip: Grip, place: Vector) {
   @is_tip_hidden = grip is :pointer(_)

@@ -16,7 +16,7 @@ table direction_of(code: Str) -> Vector? {
 pub const stick_radius = 56.0
 pub const dead_zone = 8.0
 
-pub data Drag { pointer: Int, anchor: Vector, at: Vector, has_moved: Bool = false }
+pub data Drag { pointer: Int, anchor: Vector, at: Vector, may_guess: Bool, has_moved: Bool = false }
 
 var held_keys = Set<Text>()
 pub var drag: Drag? = none
@@ -33,10 +33,10 @@ fn pull_of(held: Drag) -> Vector {
   if pull.length() < dead_zone { Vector {} } else { pull / stick_radius }
 }
 
-pub fn begin_drag(event: PointerEvent) {
+pub fn begin_drag(event: PointerEvent, may_guess: Bool) {
   if @drag is not none or event.button != 0 { return }
   at = Vector { x: event.x, y: event.y }
-  @drag = Drag { pointer: event.id, anchor: at, at }
+  @drag = Drag { pointer: event.id, anchor: at, at, may_guess }
 }
 
 pub fn move_drag(event: PointerEvent) {
@@ -49,12 +49,12 @@ pub fn move_drag(event: PointerEvent) {
   }
 }
 
-// Returns true if the pointer never moved, which makes it a tap.
+// Returns true if that makes a guess, which only a pointer that never moved can.
 pub fn end_drag(event: PointerEvent) -> Bool {
   held = copy @drag else return false
   if held.pointer != event.id { return false }
   @drag = none
-  not held.has_moved
+  held.may_guess and not held.has_moved
 }
 
 pub fn press(event: KeyEvent) {

@@ -2,6 +2,7 @@
 import ./hud { clock_text }
 import ./invitation { Invitation }
 import ./play
+import ./presses
 import ./records
 import ./rules/level { Level }
 import ./rules/scene { Scene }
@@ -23,7 +24,7 @@ pub fn drift(seconds: F64) {
 }
 
 pub view Foyer() {
-  <section class="foyer">
+  <section class="foyer" on.click={presses.note_click(event)}>
     <h1>"Which Flame " <em>"Is Mine"</em></h1>
     <p class="premise">
       "You carry a candle into a hall of mirrors. One of these flames is yours. "

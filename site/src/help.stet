@@ -1,6 +1,7 @@
 // How to play. The game waits while this is open.
 import widgets/dialog
 import ./controls
+import ./presses
 import ./rules/game { spare_matches }
 import ./rules/guess { penalty_seconds }
 
@@ -14,7 +15,7 @@ pub fn open() {
 
 // `children` lists the shortcuts.
 pub view Help(children: view()) {
-  <dialog.Dialog aria-label="How to play" class="help" on.close={@is_open = false}>
+  <dialog.Dialog aria-label="How to play" class="help" on.close={@is_open = false} on.click={presses.note_click(event)}>
     <h2 tabindex="-1" autofocus>"How to play"</h2>
     <p>
       "Light every lamp, and then leave by the bright door. Steer with the arrow keys or W A S D, or drag anywhere."

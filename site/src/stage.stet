@@ -12,6 +12,7 @@ import ./picture/picture
 import ./picture/sketch { Sketch }
 import ./picture/sprites { Sprites }
 import ./play
+import ./presses
 import ./rules/vector { Vector }
 
 // A hidden tab gets no frames, so a longer gap than this counts as this.
@@ -49,10 +50,11 @@ fn place_of(event: PointerEvent) -> Vector {
 }
 
 fn press(event: PointerEvent) {
+  is_meant = not presses.is_too_soon(event)
   if not play.is_chalk_out {
-    controls.begin_drag(event)
+    controls.begin_drag(event, may_guess: is_meant)
   } else if event.button == 0 {
-    chalk.press(:pointer(event.id), place_of(event))
+    if is_meant { chalk.press(:pointer(event.id), place_of(event)) } else { chalk.hide_tip() }
   }
 }
 

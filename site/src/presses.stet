@@ -1,0 +1,21 @@
+// Tells when a press on the hall can't have been aimed at anything in it. It may still steer.
+import ./help
+import ./play
+
+const double_click_ms = 500.0
+
+// The time of the last click or tap that brought the player back to the hall.
+var clicked_back_at: F64? = none
+
+// Whatever covers the hall calls this for each click on it, once that has had its effect.
+pub fn note_click(click: PointerEvent) {
+  // Pressing a button by the keys is a click too, but with a count of 0.
+  if click.click_count > 0 and not play.is_in_foyer and not help.is_open {
+    @clicked_back_at = click.time_stamp
+  }
+}
+
+// Whether this press may be the second half of a double click that went back to the hall.
+pub fn is_too_soon(press: PointerEvent) -> Bool {
+  @clicked_back_at is some(time) and press.time_stamp - time <= double_click_ms
+}

@@ -1,6 +1,6 @@
 // Which presses on the hall make a guess, a tag or a line, and which only steer.
 import test_tabs { css, role, wait }
-import ./chalker { let_go, move_to, point_of, press_at, sees_chalk, tag_seen, tags_seen }
+import ./chalker { let_go, move_to, point_of, press_at, sees_chalk, tag_seen, tags_seen, tap }
 import ./rules/vector { Vector }
 import ./visitor { Visitor }
 
@@ -192,4 +192,32 @@ test "a press counts unless it begins within half a second of a click that went 
   }
 
   expect wrong.is_empty()
+}
+
+// It ends three seconds after the press began, with the player awake.
+fn pressing_since_the_dark(is_on_phone: Bool) -> Visitor {
+  // A whole second has gone by, so the press can't be taken for part of a double click.
+  var visitor = Visitor(is_on_phone: is_on_phone, frames: 10)
+  expect visitor.narration().starts_with("You shield the candle")
+  press_at(visitor, flame)
+  visitor.hold([], frames: 30)
+  visitor
+}
+
+test "a press that began in the dark is no guess, though a tap there afterward is" {
+  set_time_limit(2m)
+  visitor = pressing_since_the_dark(is_on_phone: each(true, false))
+  let_go(visitor)
+  expect visitor.tally()[2] == "0:02" and visitor.narration().starts_with("Which flame is yours?")
+  tap(visitor, flame)
+  expect visitor.narration().starts_with("No, that’s your reflection in 2 mirrors.")
+}
+
+test "a press that began in the dark steers after waking" {
+  set_time_limit(2m)
+  visitor = pressing_since_the_dark(is_on_phone: each(true, false))
+  expect visitor.gauge("Pace") == 0
+  move_to(visitor, (3.58, 2.5))
+  wait(300ms)
+  expect visitor.gauge("Pace") > 20
 }

@@ -21,7 +21,8 @@ pub data Visitor {
   ticks_awake: Int = 0,
 }
 
-pub fn Visitor.new(level: Level = :vestibule, seed: Int = 1, is_on_phone: Bool = false) -> Visitor {
+// Enters a hall, and waits for `frames` tenths of a second. The dark takes 16 of those.
+pub fn Visitor.new(level: Level = :vestibule, seed: Int = 1, is_on_phone: Bool = false, frames: Int = 30) -> Visitor {
   tab = open_blank_tab()
   tab.set_frame_rate(10)
   if is_on_phone {
@@ -34,7 +35,7 @@ pub fn Visitor.new(level: Level = :vestibule, seed: Int = 1, is_on_phone: Bool =
   tab.visit("/?hall={level.name}&seed={seed}")
   tab.click("Enter the hall you were sent")
   var visitor = Visitor { tab, twin: Scene(Game(Hall(level, seed), seed)), is_on_phone }
-  visitor.hold([], frames: 30)
+  visitor.hold([], frames: frames)
   visitor
 }
 

@@ -97,5 +97,28 @@ def no_reset_changes_what_shows():
             assert tab.texts("dd") == figures, when
 
 
+def press_on_blank_hall_is_no_guess():
+    with Tab() as tab:
+        tab.click("Enter the hall you were sent")
+        tab.play(30)
+        flame = tab.pixel_of((3.58, 1.21))
+        tab.mouse("mousePressed", flame)
+        tab.reset_graphics()
+        tab.mouse("mouseReleased", flame)
+        assert tab.texts(".tally dd")[2] == "0:01", "a press held through a reset was a guess"
+
+        while not tab.reset_graphics(meanwhile=lambda: tab.mouse("mousePressed", flame)):
+            # That press may have missed the reset, so it's dropped by taking the chalk out.
+            tab.press("c")
+            tab.mouse("mouseReleased", flame)
+            tab.press("c")
+        tab.mouse("mouseReleased", flame)
+        assert tab.texts(".tally dd")[2] == "0:01", "a press that began in a reset was a guess"
+
+        tab.tap((3.58, 1.21))
+        assert tab.texts(".tally dd")[2] == "0:21"
+
+
 flames_and_chalk_come_back()
 no_reset_changes_what_shows()
+press_on_blank_hall_is_no_guess()

@@ -221,3 +221,54 @@ test "a press that began in the dark steers after waking" {
   wait(300ms)
   expect visitor.gauge("Pace") > 20
 }
+
+// Each way that the page has of keeping the player from seeing the hall or from steering. A reset
+// of the graphics is in test/graphics_reset.py.
+type Interruption = pause | help | chalk | hidden_tab | lamp | snuffing
+
+fn interrupt(edit visitor: Visitor, interruption: Interruption) {
+  match interruption {
+    :pause => visitor.tab.press("p")
+    :help => visitor.tab.press("?")
+    :chalk => visitor.tab.press("c")
+    :hidden_tab => visitor.tab.hide()
+    :lamp => visitor.walk_to(visitor.twin.game.hall.lamp(1))
+    :snuffing => visitor.snuff()
+  }
+}
+
+fn go_on_after(edit visitor: Visitor, interruption: Interruption) {
+  match interruption {
+    :pause => visitor.tab.press("p")
+    :help | :chalk => visitor.tab.press("escape")
+    :hidden_tab => visitor.tab.show()
+    :lamp | :snuffing => visitor.wait_to_wake()
+  }
+}
+
+test "a press is only a guess if the player could see the hall and steer all through it" {
+  set_time_limit(4m)
+  interruption = each(Interruption.all)
+
+  // Only these leave the hall there to be pressed.
+  begins_during = interruption is :chalk | :lamp | :snuffing and each(false, true)
+
+  // A lit lamp's flame stays under the press, wherever the candle strays.
+  var visitor = Visitor(is_on_phone: each(false, true))
+  lamp = (2.34, 0.40)
+  visitor.walk_to(point_of(lamp))
+  visitor.wait_to_wake()
+
+  if not begins_during { press_at(visitor, lamp) }
+  interrupt(edit visitor, interruption)
+  if begins_during { press_at(visitor, lamp) }
+  go_on_after(edit visitor, interruption)
+  visitor.hold([], frames: 10)
+  let_go(visitor)
+  expect not visitor.narration().starts_with("No, that’s")
+
+  press_at(visitor, lamp)
+  visitor.hold([], frames: 10)
+  let_go(visitor)
+  expect visitor.narration().starts_with("No, that’s")
+}

@@ -127,11 +127,18 @@ class Tab:
     def play(self, frames, ms=100):
         self.evaluate(f"test.play({frames}, {ms})")
 
-    def reset_graphics(self):
-        """Returns once the browser has given the canvas back. No time passes in the game."""
+    def reset_graphics(self, meanwhile=lambda: None):
+        """Waits until the browser gives the canvas back. No time passes in the game.
+
+        Returns whether `meanwhile` was over before then, which it may not be on a busy machine.
+        """
         returns = self.evaluate("test.returns")
         self.call("Browser.crashGpuProcess")
+        self.wait_until(f"test.play(1, 0).then(() => test.losses > {returns})")
+        meanwhile()
+        was_late = self.evaluate("test.returns") > returns
         self.wait_until(f"test.play(1, 0).then(() => test.returns > {returns})")
+        return not was_late
 
     def key(self, kind, letter):
         self.call("Input.dispatchKeyEvent", type=kind, key=letter, code=f"Key{letter.upper()}")

@@ -24,7 +24,7 @@ pub fn drift(seconds: F64) {
 }
 
 pub view Foyer() {
-  <section class="foyer" on.click={presses.note_click(event)}>
+  <section class="foyer">
     <h1>"Which Flame " <em>"Is Mine"</em></h1>
     <p class="premise">
       "You carry a candle into a hall of mirrors. One of these flames is yours. "
@@ -38,9 +38,14 @@ pub view Foyer() {
   </section>
 }
 
+fn go_back(click: PointerEvent) {
+  play.toggle_pause()
+  presses.note_click(click)
+}
+
 view FirstChoice() {
   if play.can_resume {
-    <button class="primary" autofocus on.click={play.toggle_pause()}>"Back to your candle"</button>
+    <button class="primary" autofocus on.click={go_back(event)}>"Back to your candle"</button>
   } else if invitation.received is some(hall) and play.entered is none {
     <button class="primary" autofocus on.click={play.enter(hall)}>
       "Enter the hall you were sent"

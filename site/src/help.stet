@@ -15,7 +15,12 @@ pub fn open() {
 
 // `children` lists the shortcuts.
 pub view Help(children: view()) {
-  <dialog.Dialog aria-label="How to play" class="help" on.close={@is_open = false} on.click={presses.note_click(event)}>
+  <dialog.Dialog
+    aria-label="How to play"
+    class="help"
+    on.close={@is_open = false}
+    on.click={presses.note_click(event)}
+  >
     <h2 tabindex="-1" autofocus>"How to play"</h2>
     <p>
       "Light every lamp, and then leave by the bright door. Steer with the arrow keys or W A S D, or drag anywhere."

@@ -22,7 +22,12 @@ pub data Visitor {
 }
 
 // Enters a hall, and waits for `frames` tenths of a second. The dark takes 16 of those.
-pub fn Visitor.new(level: Level = :vestibule, seed: Int = 1, is_on_phone: Bool = false, frames: Int = 30) -> Visitor {
+pub fn Visitor.new(
+  level: Level = :vestibule,
+  seed: Int = 1,
+  is_on_phone: Bool = false,
+  frames: Int = 30,
+) -> Visitor {
   tab = open_blank_tab()
   tab.set_frame_rate(10)
   if is_on_phone {

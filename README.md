@@ -39,6 +39,10 @@ game, but it says "Practice", and its time doesn't count. Giving up a game shows
 **Choosing a hall while a game is paused** first asks whether to give that game up. "Keep it" or
 Escape leaves it paused, just as it was.
 
+**A press that was down during any part of the dark is never a guess,** by finger or mouse, though
+it steers once you wake. The dark ends as the clock starts. Nor does a press guess if it was down
+during a pause, the help or a reset of the graphics.
+
 **When a click or tap has brought you back to the hall,** from the pause or the help, a press that
 begins within the next half second makes no guess, tag or line. So a double click does no harm. That
 press can still steer. The keys work at once, and so does a press after going back by the keys.
@@ -196,6 +200,10 @@ tag.** Limits has an exception, for two flames in almost the same place.
   fades with it. That no flame is taken for another from one step to the next or through the dark,
   and that a lamp's flames never go or move. That pausing and the help change no tag, and that a new
   game has none.
+
+**A press only makes a guess if you could see the hall and steer from its start to its end.**
+- Only tested: with a press held through each kind of interruption, and with each kind of press
+  after each way back to the hall.
 
 **No reset of the graphics changes your game.**
 - Only tested: a visit to one hall with seven resets, from the first screen to the next game, has

@@ -49,6 +49,10 @@ pub fn move_drag(event: PointerEvent) {
   }
 }
 
+pub fn rule_out_guess() {
+  if edit @drag is some(held) { held.may_guess = false }
+}
+
 // Returns true if that makes a guess, which only a pointer that never moved can.
 pub fn end_drag(event: PointerEvent) -> Bool {
   held = copy @drag else return false

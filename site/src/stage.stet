@@ -52,7 +52,7 @@ fn place_of(event: PointerEvent) -> Vector {
 fn press(event: PointerEvent) {
   is_meant = not presses.is_too_soon(event)
   if not play.is_chalk_out {
-    controls.begin_drag(event, may_guess: is_meant)
+    controls.begin_drag(event, may_guess: is_meant and presses.can_see_and_steer)
   } else if event.button == 0 {
     if is_meant { chalk.press(:pointer(event.id), place_of(event)) } else { chalk.hide_tip() }
   }
@@ -107,6 +107,8 @@ fn wick_under(place: Vector, camera: Camera) -> Vector {
 
 fn run(canvas: HTMLCanvasElement) {
   pen = canvas.get_context("2d", alpha: false) else return
+  canvas.on_contextlost(_ => presses.note_blank_hall(true))
+  canvas.on_contextrestored(_ => presses.note_blank_hall(false))
   sprites = Sprites()
   var last_frame = await Window.next_frame()
   loop {

@@ -1,5 +1,7 @@
 import test_tabs
+import ../chalker { color_beside, point_of, tag_seen, tap_flame }
 import ../rules/level { Level }
+import ../rules/point { Point }
 import ../visitor { Visitor }
 
 with test_tabs
@@ -9,4 +11,55 @@ test "the glass is nearly invisible in every size of hall, on a wide screen or a
   level = each(Level.all)
   contrasts = Visitor(level: level, seed: 5, is_on_phone: each(false, true)).contrasts_of_glass()
   expect contrasts.size >= level.panes and contrasts.all(contrast => contrast < 40)
+}
+
+// How bright a place beside a lamp is to someone who sees no color, from 0 to 255.
+fn gray_beside(visitor: Visitor, lamp: Point, offset: Vector) -> Int {
+  color = color_beside(visitor, lamp, offset.x, offset.y)
+  (3 * color.r + 6 * color.g + color.b) / 10
+}
+
+// The light in a square of floor around a lamp.
+fn light_around(visitor: Visitor, lamp: Point) -> Int {
+  var total = 0
+  for x in -6..=6 {
+    for y in -7..=5 {
+      total += gray_beside(visitor, lamp, Vector { x: F64(x), y: F64(y) } / 10.0)
+    }
+  }
+
+  total
+}
+
+fn expect_lit_lamps_to_outshine_dark_ones(visitor: Visitor) {
+  dark = visitor.twin.game.dark_lamps()
+  lit = visitor.twin.game.hall.lamps().filter(lamp => not dark.has(lamp))
+  brightest = dark.map(lamp => light_around(visitor, lamp)).max() else panic("none is dark")
+  for lamp in lit { expect light_around(visitor, lamp) > brightest * 5 / 4 }
+}
+
+test "a dark lamp with a reflection on its wick is dimmer than a lit one, until it's lit" {
+  set_time_limit(5m)
+  var visitor = Visitor(level: :labyrinth, seed: 7, is_on_phone: each(false, true))
+  visitor.walk_to(point_of((4.34, 3.43)))
+  if not visitor.is_on_phone { visitor.tab.resize(1280, 800) }
+  visitor.wait_to_wake()
+  expect visitor.tally()[0] == "1 of 5"
+  expect_lit_lamps_to_outshine_dark_ones(visitor)
+
+  lamp = point_of((7.44, 0.32))
+  on_wick = visitor.twin.flames().first_where(flame => flame.position.is_within(300, lamp))
+  flame = on_wick?.position else panic("there's no flame on the wick")
+  expect visitor.sees_flame_at(flame)
+  visitor.tab.press("c")
+  tap_flame(visitor, (Vector.of(flame).x, Vector.of(flame).y))
+  visitor.tab.press("c")
+  visitor.hold([])
+  expect tag_seen(visitor, flame) == "maybe"
+
+  visitor.walk_to(lamp)
+  visitor.wait_to_wake()
+  expect visitor.tally()[0] == "2 of 5"
+  expect not visitor.twin.game.dark_lamps().any(dark => dark.is_within(100, lamp))
+  expect_lit_lamps_to_outshine_dark_ones(visitor)
 }

@@ -1,6 +1,8 @@
+import math { tau }
 import test_tabs
 import ../chalker { color_beside, point_of, tag_seen, tap_flame }
 import ../rules/level { Level }
+import ../rules/multitude { Multitude }
 import ../rules/point { Point }
 import ../visitor { Visitor }
 
@@ -62,4 +64,61 @@ test "a dark lamp with a reflection on its wick is dimmer than a lit one, until 
   expect visitor.tally()[0] == "2 of 5"
   expect not visitor.twin.game.dark_lamps().any(dark => dark.is_within(100, lamp))
   expect_lit_lamps_to_outshine_dark_ones(visitor)
+}
+
+// The grays at 24 places on a circle around a lantern.
+fn grays_around(visitor: Visitor, lamp: Point, radius: F64) -> List<Int> {
+  List.filled_by(24, i => {
+    gray_beside(visitor, lamp, Vector { y: -0.15 } + Vector.at_angle(F64(i) * tau / 24.0) * radius)
+  })
+}
+
+// This goes by shape alone. A lit lamp has twelve rays, and a dark one stands in a round shadow.
+// Flames may cover parts of either.
+fn lamp_seen(visitor: Visitor, lamp: Point) -> Text {
+  rays = grays_around(visitor, lamp, 0.57).chunks(2).list().count(pair => pair[1] > pair[0] + 50)
+  shaded = grays_around(visitor, lamp, 0.44).count(gray => gray < 30)
+  if rays >= 8 and shaded < 12 { return "lit" }
+  if rays <= 3 and shaded >= 12 { return "dark" }
+  "unclear, with {rays} rays and {shaded} of 24 places in shadow"
+}
+
+// A lamp that has a reflection of the first lamp on its wick.
+fn haunted_lamp(hall: Hall) -> Point? {
+  phantoms = Multitude(hall.lamp(0), hall, 28).phantoms
+  try hall.lamps()[1..].first_where(lamp => {
+    phantoms.any((_, phantom) => phantom.reflection.position.is_within(500, lamp))
+  })
+}
+
+fn expect_true_lamps(visitor: Visitor) {
+  game = visitor.twin.game
+  for i, lamp in game.hall.lamps() {
+    expect lamp_seen(visitor, lamp) == if game.is_lit[i] { "lit" } else { "dark" }
+  }
+}
+
+test "each lamp's shape says whether it's lit, in halls where reflections stand on dark ones" {
+  set_time_limit(8m)
+  (level, is_on_phone) = each(
+    (Level.vestibule, false),
+    (Level.gallery, true),
+    (Level.ballroom, false),
+    (Level.labyrinth, true),
+  )
+  var seed = 100
+  while haunted_lamp(Hall(level, seed)) is none { seed += 1 }
+  var visitor = Visitor(level: level, seed: seed, is_on_phone: is_on_phone)
+  hall = visitor.twin.game.hall
+  haunted = haunted_lamp(hall) else panic("it was there before")
+  expect_true_lamps(visitor)
+  for lamp in [hall.lamp(0), haunted] {
+    while visitor.twin.game.dark_lamps().has(lamp) {
+      visitor.walk_to(lamp)
+      visitor.wait_to_wake()
+      expect_true_lamps(visitor)
+    }
+
+    expect visitor.sees_flame_at(haunted)
+  }
 }

@@ -18,6 +18,8 @@ It's written in Stet, whose pages are experimental. It has only been tried in Ch
 - **Find yourself.** Most reflections go backward or sideways, but a few follow you exactly. Those
   can fade or drift through walls, and they leave a lamp dark.
 - **Find the glass.** As you near a mirror, a twin comes to meet you.
+- **Find the dark lamps.** Each stands in a ring of shadow, even if a reflection is on its wick. A
+  lit one has rays all around it. The shadow dims the floor, but no flame, glass or chalk.
 - **Go gently.** You gather speed for as long as you steer. Haste and knocks weaken the flame, and
   rest mends it. You have two matches, so the third time that it goes out ends the game.
 - **You lose sight of your flame** on entering, at each lamp and when it goes out, and stray a few
@@ -146,6 +148,12 @@ like those of any of your reflections in full view, except in the answer to a gu
   No lamp goes out. Nobody escapes except at the exit with every lamp lit, and a burning candle
   that's steered there then does.
 - Only tested: that straying in the dark doesn't leave the candle at a lamp or the exit.
+
+**You can tell a dark lamp from a lit one by its shape, and no lamp's look gives your flame away.**
+- Proved: of the game, what draws the lanterns and their rays is only told where the lamps are and
+  which are lit.
+- Only tested: that lit lamps have rays and dark ones have shadows, read without color, in halls of
+  every size where a reflection stands on a dark lamp's wick.
 
 **Every lamp is placed where a path wide enough for the player connects it to the entrance.**
 - Proved: every hall that gets built has a route from the entrance to each lamp and to the exit,

@@ -23,7 +23,8 @@ pub view Help(children: view()) {
   >
     <h2 tabindex="-1" autofocus>"How to play"</h2>
     <p>
-      "Light every lamp, and then leave by the bright door. Steer with the arrow keys or W A S D, or drag anywhere."
+      "Light every lamp, and then leave by the bright door. Steer with the arrow keys or W A S D, or drag anywhere. "
+      "A lit lamp has rays. One in a ring of shadow is dark, whatever flame stands on it."
     </p>
     <h3>"Find yourself"</h3>
     <p>

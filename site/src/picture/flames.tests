@@ -207,10 +207,17 @@ fn depth_in_tile(place: Point) -> Int {
   (place.x % 10_000 - 5_000).abs() + (place.y % 10_000 - 5_000).abs()
 }
 
-// It's clear of the walls, the diamonds' edges, and each flame's body and saucer.
+// How far the place is outside the nearest lamp's shadow, in tiles. It's negative inside one.
+fn beyond_shadow(place: Point, hall: Hall) -> F64 {
+  gaps = hall.lamps().map(lamp => distance(place, lamp.plus(Point { y: -1_500 })) - 0.5)
+  gaps.min() else panic("there's no lamp")
+}
+
+// It's clear of the walls, the edges of diamonds and shadows, and each flame's body and saucer.
 fn is_open_floor(place: Point, flames: [Flame], hall: Hall) -> Bool {
   hall.level.distance_outside(place) < -600
     and (depth_in_tile(place) - 5_000).abs() > 400
+    and beyond_shadow(place, hall).abs() > 0.025
     and not flames.any(flame => {
       place.is_within(1_900, flame.position)
         or place.is_within(3_000, flame.position.plus(Point { y: -1_500 }))
@@ -218,12 +225,13 @@ fn is_open_floor(place: Point, flames: [Flame], hall: Hall) -> Bool {
 }
 
 // The light of the pools alone. Silver, from the glass and the dark lamps, cancels out of this, and
-// the floor's own color and its diamonds are allowed for. A lantern's outline is too bright to
-// tell.
+// the floor's own color, its diamonds and a lamp's shadow are allowed for. A lantern's outline is
+// too bright to tell.
 fn warmth_at(visitor: Visitor, place: Point) -> F64? {
   color = visitor.color_at(place)
   if color.b == 255 { return none }
-  warmth = F64(color.r) - F64(color.b) * 176.0 / 245.0 + 4.2
+  share = if beyond_shadow(place, visitor.twin.game.hall) < 0.0 { 0.4 } else { 1.0 }
+  warmth = (F64(color.r) - F64(color.b) * 176.0 / 245.0) / share + 4.2
   if depth_in_tile(place) < 5_000 { warmth / 0.7 } else { warmth }
 }
 
@@ -234,7 +242,7 @@ data Reading { seen: F64 = 0.0, own: F64 = 0.0, all: F64 = 0.0 }
 fn reading_around(flame: Flame, visitor: Visitor) -> Reading {
   (game, flames) = (visitor.twin.game, visitor.twin.flames())
   var reading = Reading {}
-  for radius in [0.21, 0.28, 0.35] {
+  for radius in [0.21, 0.28, 0.35, 0.42] {
     for i in 0..16 {
       place = flame.position.plus((Vector.at_angle(F64(i) * tau / 16.0) * radius).to_point())
       if not is_open_floor(place, flames, game.hall) { continue }

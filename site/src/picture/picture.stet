@@ -22,6 +22,11 @@ pub fn draw(brush: Brush, scene: Scene, chalked: Sketch, sprites: Sprites) {
     identical(drawn, flames.looks_of(scene.flames(), scene.game))
   }
 
+  // A lamp is drawn from nothing but its place and whether it's lit.
+  claim before room.draw_lamps(_, lamps, is_lit) {
+    lamps == scene.game.hall.lamps() and is_lit == scene.game.is_lit
+  }
+
   (pen, game) = (brush.pen, scene.game)
   brush.clear()
   pen.global_composite_operation = :source_over
@@ -39,6 +44,7 @@ pub fn draw(brush: Brush, scene: Scene, chalked: Sketch, sprites: Sprites) {
   flames.draw_pools(brush, looks, sprites)
   pen.global_composite_operation = :source_over
   room.draw_inlay(brush, game.hall)
+  room.draw_lamp_shadows(brush, game.dark_lamps())
   pen.global_composite_operation = :lighter
   room.draw_glimmer(brush, game.hall)
   pen.global_composite_operation = :source_over
@@ -54,7 +60,7 @@ pub fn draw(brush: Brush, scene: Scene, chalked: Sketch, sprites: Sprites) {
   if game.is_over() { plan.draw(brush, game) }
   room.draw_walls(brush)
   room.draw_doors(brush, game)
-  room.draw_lamps(brush, game)
+  room.draw_lamps(brush, game.hall.lamps(), game.is_lit)
   flames.draw_flames(brush, looks, sprites)
   flames.draw_sparks(brush, burning, game)
   if scene.guesses.last() is some(guess) { answer.draw(brush, guess, game) }

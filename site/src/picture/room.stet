@@ -1,9 +1,11 @@
 // Draws what stands still: the floor, the walls, the glass, the doors and the lamps.
 import browser
+import math { tau }
 import ../rules/game { Game }
 import ../rules/hall { Hall }
 import ../rules/level { Level }
 import ../rules/mirror { Mirror }
+import ../rules/point { Point }
 import ../rules/ramp { ramp }
 import ../rules/vector { Vector }
 import ./brush { Brush, gold, night, silver, tint }
@@ -94,12 +96,45 @@ fn draw_door(brush: Brush, middle: Vector, color: Str) {
   brush.stroke_line([middle + Vector { y: -0.36 }, middle + Vector { y: 0.36 }], color, 0.06)
 }
 
-pub fn draw_lamps(brush: Brush, game: Game) {
-  for i, lamp in game.hall.lamps() {
+// A reflection can stand on any lamp's wick, so a flame there says nothing. What tells lamps apart
+// is all around them, and much larger than a flame: a dark one's shadow, and a lit one's rays.
+const lantern_middle = Vector { y: -0.15 }
+const shadow_radius = 0.5
+const rays = 12
+
+// It only dims the floor, so it comes before the glass, the chalk and the flames.
+pub fn draw_lamp_shadows(brush: Brush, dark_lamps: [Point]) {
+  brush.pen.fill_style = "rgb(0 0 0 / 0.6)"
+  for lamp in dark_lamps {
     brush.standing_at(Vector.of(lamp))
-    rgb = if game.is_lit[i] { gold } else { silver }
-    brush.glow(Vector { y: -0.1 }, 0.75, rgb, 0.24 + 0.07 * (brush.clock * 1.7 + F64(i)).sin())
-    draw_lantern(brush, tint(rgb, 0.95))
+    brush.pen.begin_path()
+    brush.pen.arc(lantern_middle.x, lantern_middle.y, shadow_radius, 0, tau)
+    brush.pen.fill()
+    brush.stroke(tint(silver, 0.35), 0.014)
+  }
+}
+
+// It's told nothing about the flames, so it can't give the real one away.
+pub fn draw_lamps(brush: Brush, lamps: [Point], is_lit: [Bool]) {
+  for i, lamp in lamps {
+    brush.standing_at(Vector.of(lamp))
+    if is_lit[i] {
+      brush.glow(lantern_middle, 0.75, gold, 0.24 + 0.07 * (brush.clock * 1.7 + F64(i)).sin())
+      draw_rays(brush)
+    }
+
+    draw_lantern(brush, tint(if is_lit[i] { gold } else { silver }, 0.95))
+  }
+}
+
+fn draw_rays(brush: Brush) {
+  for i in 0..rays {
+    way = Vector.at_angle((F64(i) + 0.5) * tau / F64(rays))
+    brush.stroke_line(
+      [lantern_middle + way * 0.44, lantern_middle + way * 0.64],
+      tint(gold, 0.8),
+      0.045,
+    )
   }
 }
 

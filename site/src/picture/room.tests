@@ -122,3 +122,21 @@ test "each lamp's shape says whether it's lit, in halls where reflections stand 
     expect visitor.sees_flame_at(haunted)
   }
 }
+
+test "a lamp that catches sends its ring out from itself, and not from the flame that lit it" {
+  set_time_limit(2m)
+  var visitor = Visitor()
+  lamp = visitor.twin.game.hall.lamp(1)
+  visitor.walk_to(lamp)
+  visitor.tab.resize(1280, 800)
+  visitor.hold([], frames: 2)
+  radius = 0.3 + 4.0 * visitor.twin.game.seconds_in_phase
+  ways = List.filled_by(16, i => Vector.at_angle(F64(i) * tau / 16.0))
+  on_ring = ways.count(way => {
+    gray_beside(visitor, lamp, way * radius)
+      > gray_beside(visitor, lamp, way * (radius + 0.04)) + 20
+  })
+
+  // A flame may stand beside the ring here and there.
+  expect on_ring >= 12
+}

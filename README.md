@@ -153,7 +153,8 @@ like those of any of your reflections in full view, except in the answer to a gu
 - Proved: of the game, what draws the lanterns and their rays is only told where the lamps are and
   which are lit.
 - Only tested: that lit lamps have rays and dark ones have shadows, read without color, in halls of
-  every size where a reflection stands on a dark lamp's wick.
+  every size where a reflection stands on a dark lamp's wick. That the light of one that catches
+  spreads from the lamp, and not from your flame.
 
 **Every lamp is placed where a path wide enough for the player connects it to the entrance.**
 - Proved: every hall that gets built has a route from the entrance to each lamp and to the exit,

@@ -1,6 +1,6 @@
 // Puts the picture together, from the floor up.
 import browser
-import ../rules/game { Game }
+import ../rules/game { Game, reach }
 import ../rules/ramp { ramp }
 import ../rules/scene { Scene }
 import ../rules/vector { Vector }
@@ -69,7 +69,9 @@ pub fn draw(brush: Brush, scene: Scene, chalked: Sketch, sprites: Sprites) {
 
 // A lamp that has just caught swells with light, and sends a ring out across the floor.
 fn draw_dazzle(brush: Brush, game: Game) {
-  (place, age) = (Vector.of(game.candle.position), game.seconds_in_phase)
+  lamp = game.hall.lamps().first_where(it => it.is_within(reach, game.candle.position))
+    else panic("only a lamp dazzles")
+  (place, age) = (Vector.of(lamp), game.seconds_in_phase)
   strength = ramp(age, 0.0, 0.4) * ramp(age, 2.1, 0.6)
   brush.on_floor()
   brush.glow(place, 2.0 + 3.0 * age, gold, 0.6 * strength)

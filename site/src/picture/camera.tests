@@ -83,3 +83,48 @@ test "the plan has its exit at the top on a short phone, and on the right on a w
   visitor.hold([], frames: 50)
   expect side_of_exit(visitor) == side
 }
+
+// These run through each of the page's layouts, and past the height at which the hall turns.
+fn screens() -> List<(Int, Int)> {
+  var sizes = List<(Int, Int)>()
+  for width in [320, 375, 430, 568, 720, 721, 844] {
+    for height in [width - 270, width + 90, width + 130, width + 180, width + 220, width + 300] {
+      if height >= (if width < 568 { 480 } else { 280 }) { sizes.push((width, height)) }
+    }
+  }
+
+  sizes
+}
+
+test "on any screen the plan lies as the hall did in play there, whole and clear of the rest" {
+  set_time_limit(8m)
+  is_lost = each(false, true)
+  var visitor = Visitor(level: if is_lost { :labyrinth } else { :vestibule }, is_on_phone: is_lost)
+  if is_lost {
+    visitor.click_flame(visitor.twin.game.candle.position)
+    chalk_a_line(visitor)
+    make_practice(visitor)
+  }
+
+  var in_play = List<Text>()
+  for (width, height) in screens() { in_play.push(side_of_exit_at(edit visitor, width, height)) }
+  expect in_play.has("top") and in_play.has("right") and not in_play.has("unclear")
+  if is_lost {
+    visitor.tab.resize(390, 700)
+    visitor.lose()
+  } else {
+    visitor.tab.resize(740, 480)
+    visitor.finish()
+  }
+
+  visitor.hold([], frames: 20)
+  var wrong = List<Text>()
+  for i, (width, height) in screens() {
+    if side_of_exit_at(edit visitor, width, height) != in_play[i] { wrong.push("{width}x{height}") }
+    plan = visitor.tab.bounding_box(css("canvas"))
+    expect not visitor.tab.bounding_boxes(css("header, .results")).any(box => box.overlaps(plan))
+    expect plan.x + plan.width <= F64(width) and plan.y + plan.height <= F64(height)
+  }
+
+  expect wrong.is_empty()
+}

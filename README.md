@@ -33,6 +33,11 @@ It's written in Stet, whose pages are experimental. It has only been tried in Ch
 There are four sizes of hall, and each game has a new plan. The browser keeps your best time for
 each size, and the ending has a link to the same hall, for a friend.
 
+**The plan lies as the hall did in play,** after an escape or a loss. The exit is at the top if the
+room for the hall in play is taller than it's wide, and otherwise on the right. If you turn or
+resize the screen, the plan lies as the hall would in play there. It shrinks to clear the words and
+buttons, which close up on a short phone.
+
 **A hall whose plan you've seen is practice.** A hall is its size and seed. Once this browser has
 shown its plan, after an escape or a loss, each later game there is practice, however you enter it.
 So is one that's still under way when another tab shows the plan. Practice plays like any other
@@ -172,7 +177,7 @@ and the answer to a guess show some glass on purpose.
   The plan is only drawn for a game that's over. What's been recorded of your path is never changed,
   except that steps of under a tenth of a tile are run together.
 - Only tested: that the recorded path is where the candle went, and that the ending shows every
-  mirror and every leg of it.
+  mirror and every leg of it. That the plan is whole, and lies as the hall did in play.
 
 **A best time only ever comes from a game that wasn't practice.**
 - Proved: a time is only saved after an escape that isn't marked as practice. Adding a hall to the
@@ -227,7 +232,7 @@ tag.** Limits has an exception, for two flames in almost the same place.
   lines.stet and tags.stet have the chalk's rules.
 - site/src/picture draws a scene on the canvas. flames.stet has the claims on how flames look, and
   sketch.stet draws the chalk.
-- site/src has the state, the controls and the views.
+- site/src has the state, the controls and the views. presses.stet says which presses only steer.
 - test/ has a script that resets a real Chromium's graphics, which a page test can't do.
 
 The page uses Stet's look, icons, dialog, shortcuts, toasts and tooltips. The steering keys don't go

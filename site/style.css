@@ -27,6 +27,10 @@ dt, .caption {
 }
 
 main {
+  /* The room that the dashboard takes from the hall. */
+  --dashboard-below: 4rem;
+  --dashboard-beside: 0rem;
+  position: relative;
   display: grid;
   grid-template: auto minmax(0, 1fr) auto / minmax(0, 1fr);
   height: 100dvh;
@@ -48,12 +52,14 @@ main > footer { grid-row: 3; }
 .floating .tools { border-radius: var(--radius); background: #07060dcc; }
 
 @media (max-width: 720px) {
+  main { --dashboard-below: 6.4rem; }
   main > header { grid-template-columns: 1fr auto; padding-inline: 1rem; }
   main > header dl { grid-area: 2 / 1 / 3 / 3; }
 }
 
 /* On a short screen the words go beside the hall, which needs all the height that it can get. */
 @media (max-height: 450px) and (orientation: landscape) {
+  main { --dashboard-below: 0rem; --dashboard-beside: 15rem; }
   main { grid-template: auto minmax(0, 1fr) / minmax(0, 1fr) auto; }
   main > header { grid-column: 1 / -1; grid-template-columns: auto 1fr auto; padding: 0.2rem 0.8rem 0; }
   main > header h1 { font-size: 1.05rem; }

@@ -1,6 +1,5 @@
 // Uses the chalk as a player does, and reads it back from the canvas. Places are in tiles.
 import test_tabs { TestColor, css }
-import ./picture/camera { Camera }
 import ./rules/point { Point }
 import ./rules/vector { Vector }
 import ./visitor { Visitor }
@@ -54,8 +53,7 @@ pub fn tap_flame(visitor: Visitor, place: Place) {
 
 // The color at a place that's measured from a flame's wick, right and down on the screen.
 pub fn color_beside(visitor: Visitor, wick: Point, x: F64, y: F64) -> TestColor {
-  box = visitor.tab.bounding_box(css("canvas"))
-  camera = Camera.fitting(visitor.twin.game.hall.level, box.width, box.height)
+  camera = visitor.camera()
   pixel = camera.pixel_of(Vector.of(wick)) + Vector { x, y } * camera.pixels_per_tile
   visitor.tab.color_at(css("canvas"), pixel.x, pixel.y)
 }

@@ -9,7 +9,7 @@
   align-items: center;
   gap: 0 min(2rem, 2vw);
   width: min(100%, 76rem);
-  height: 4rem;
+  height: var(--dashboard-below);
   margin: 0 auto;
   padding: 0 1.5rem 0.6rem;
 }
@@ -26,13 +26,13 @@
 @media (max-width: 720px) {
   .tally { justify-content: space-between; gap: 0.5rem; }
   .tally div { gap: 0.35rem; }
-  .dashboard { grid-template: 3.4rem auto / 1fr auto 1fr; gap: 0 1rem; height: 6.4rem; padding-inline: 1rem; }
+  .dashboard { grid-template: 3.4rem auto / 1fr auto 1fr; gap: 0 1rem; padding-inline: 1rem; }
   .dashboard p { grid-area: 1 / 1 / 2 / -1; font-size: 1rem; }
 }
 
 @media (max-height: 450px) and (orientation: landscape) {
   .tally { justify-content: center; gap: 0.8rem; }
-  .dashboard { grid-template: 1fr auto auto / 1fr 1fr; gap: 0 1rem; width: 15rem; height: auto; padding: 0 0.8rem 1rem; }
+  .dashboard { grid-template: 1fr auto auto / 1fr 1fr; gap: 0 1rem; width: var(--dashboard-beside); height: auto; padding: 0 0.8rem 1rem; }
   .dashboard p { grid-area: 1 / 1 / 2 / 3; font-size: 1rem; }
   .chalk { grid-area: 2 / 1 / 3 / 3; margin-bottom: 0.4rem; }
 }

@@ -49,3 +49,14 @@ h2 { margin: 0; color: var(--gold); font-size: 1.6rem; }
   .chalked dt { font-size: 0.62rem; letter-spacing: 0; }
   .chalked .figures dd { font-size: 0.9rem; }
 }
+
+/* On a short phone the plan stands on end, and needs all the height that the words can spare. */
+@media (max-width: 430px) and (max-height: 680px) and (orientation: portrait) {
+  .results { row-gap: 0.25rem; padding-bottom: 0.5rem; line-height: 1.2; }
+  h2 { font-size: 1.15rem; }
+  .practice { font-size: 0.85rem; }
+  .legend { column-gap: 0.5rem; font-size: 0.75rem; }
+  .row { --gap: 0.3rem; }
+  .row button { font-size: 0.82rem; }
+  .row button:not(.icon) { padding-inline: 0.5rem; }
+}

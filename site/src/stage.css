@@ -1,11 +1,20 @@
 .stage { position: relative; grid-row: 2; overflow: hidden; }
 
-/* The mask keeps a glow from ending in a hard line at the canvas's edge. */
+/* This is only there to be measured. It's where the stage would be beside the dashboard. */
+.room-in-play {
+  position: absolute;
+  grid-area: 2 / 1 / -1 / -1;
+  inset: 0 var(--dashboard-beside) var(--dashboard-below) 0;
+  pointer-events: none;
+}
+
+/* The mask keeps a glow from ending in a hard line at the canvas's edge. It never reaches a wall. */
 canvas {
+  --fade: min(14px, 3%);
   display: block;
   width: 100%;
   height: 100%;
-  mask: linear-gradient(transparent, black 14px, black calc(100% - 14px), transparent);
+  mask: linear-gradient(transparent, black var(--fade), black calc(100% - var(--fade)), transparent);
   touch-action: none;
   user-select: none;
   -webkit-tap-highlight-color: transparent;

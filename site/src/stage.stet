@@ -19,6 +19,7 @@ import ./rules/vector { Vector }
 const longest_frame_ms = 100.0
 
 pub view Stage() {
+  <div class="room-in-play"></div>
   <div class="stage">
     <canvas
       role="img"
@@ -41,9 +42,15 @@ pub view Stage() {
   </div>
 }
 
-fn camera_of(event: PointerEvent) -> Camera {
-  Camera.fitting(play.scene.game.hall.level, event.width, event.height)
+// The ending's words take more from the canvas than the dashboard does. So the hall is turned to
+// suit the room that it has in play, whatever the canvas's shape, and the plan lies the same way.
+fn camera_for(width: F64, height: F64) -> Camera {
+  room = page.rect(".room-in-play") else panic("the stage is always there")
+  is_turned = room.height.round() > room.width.round()
+  Camera.fitting(play.scene.game.hall.level, width, height, is_turned)
 }
+
+fn camera_of(event: PointerEvent) -> Camera { camera_for(event.width, event.height) }
 
 fn place_of(event: PointerEvent) -> Vector {
   camera_of(event).place_at(Vector { x: event.x, y: event.y })
@@ -92,7 +99,7 @@ pub fn release_space(event: KeyEvent) {
   if @is_space_taken or @can_chalk { event.prevent_default() }
   @is_space_taken = false
   box = page.rect("canvas") else panic("the stage is always there")
-  lift_chalk(:space, Camera.fitting(play.scene.game.hall.level, box.width, box.height))
+  lift_chalk(:space, camera_for(box.width, box.height))
 }
 
 fn lift_chalk(grip: Grip, camera: Camera) {
@@ -124,7 +131,7 @@ fn run(canvas: HTMLCanvasElement) {
       picture.draw(Brush { pen, camera, pixel_ratio, clock }, foyer.backdrop, Sketch {}, sprites)
     } else {
       level = play.scene.game.hall.level
-      camera = Camera.fitting(level, width, height)
+      camera = camera_for(width, height)
       if not help.is_open {
         play.advance(camera.direction_in_hall(controls.steering()), seconds)
       }

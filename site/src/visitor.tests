@@ -183,10 +183,14 @@ pub fn Visitor.gauge(self, label: Str) -> Int {
   value?.to_int() else panic("there's no {label} gauge")
 }
 
-pub fn Visitor.pixel_of(self, place: Point) -> Vector {
+// picture/camera.tests checks that the plan is turned as it should be.
+pub fn Visitor.camera(self) -> Camera {
   box = @tab.bounding_box(css("canvas"))
-  Camera.fitting(@twin.game.hall.level, box.width, box.height).pixel_of(Vector.of(place))
+  room = if @twin.game.is_over() { @tab.bounding_box(css(".room-in-play")) } else { box }
+  Camera.fitting(@twin.game.hall.level, box.width, box.height, is_turned: room.height > room.width)
 }
+
+pub fn Visitor.pixel_of(self, place: Point) -> Vector { @camera().pixel_of(Vector.of(place)) }
 
 pub fn Visitor.click_flame(edit self, place: Point) {
   pixel = @pixel_of(place)

@@ -14,21 +14,22 @@ pub data Camera {
   is_turned: Bool = false,
 }
 
-pub fn Camera.fitting(level: Level, width: F64, height: F64) -> Camera {
+pub fn Camera.fitting(level: Level, width: F64, height: F64, is_turned: Bool) -> Camera {
   size = level.size()
-  long_side = max(width, height) / (size.x + 2.0 * margin)
-  short_side = min(width, height) / (size.y + 2.0 * margin)
+  (along, across) = if is_turned { (height, width) } else { (width, height) }
+  long_side = along / (size.x + 2.0 * margin)
+  short_side = across / (size.y + 2.0 * margin)
   Camera {
     center: Vector { x: width, y: height } / 2.0,
     size,
     pixels_per_tile: max(min(long_side, short_side), 1.0),
-    is_turned: height > width,
+    is_turned,
   }
 }
 
 // Close enough that the floor fills the canvas, and the walls are out of sight.
 pub fn Camera.filling(level: Level, width: F64, height: F64) -> Camera {
-  camera = Camera.fitting(level, width, height)
+  camera = Camera.fitting(level, width, height, is_turned: height > width)
   cover = max(max(width, height) / camera.size.x, min(width, height) / camera.size.y)
   Camera { ..camera, pixels_per_tile: max(cover * 1.03, 1.0) }
 }
@@ -51,7 +52,7 @@ pub fn Camera.place_at(self, pixel: Vector) -> Vector {
 
 test "the whole hall is on the canvas, whichever way up that is" (level: Level) {
   (width, height) = each((1280.0, 600.0), (390.0, 700.0), (500.0, 500.0))
-  camera = Camera.fitting(level, width, height)
+  camera = Camera.fitting(level, width, height, is_turned: each(false, true))
   corner = each(Vector {}, camera.size)
   pixel = camera.pixel_of(corner)
   expect 0.0 < pixel.x < width and 0.0 < pixel.y < height
@@ -59,14 +60,16 @@ test "the whole hall is on the canvas, whichever way up that is" (level: Level) 
 }
 
 test "on a tall screen, up leads away from the entrance" {
-  camera = Camera.fitting(:vestibule, 390.0, 700.0)
+  camera = Camera.fitting(:vestibule, 390.0, 700.0, is_turned: true)
   expect camera.direction_in_hall(Vector { y: -1.0 }) == Vector { x: 1.0 }
 }
 
 // The page tests find things on the canvas by this camera, so its answers are worked out by hand.
 test "the plan is turned on a tall screen, and never flipped" {
-  (wide, tall) =
-    (Camera.fitting(:vestibule, 910.0, 700.0), Camera.fitting(:vestibule, 700.0, 910.0))
+  (wide, tall) = (
+    Camera.fitting(:vestibule, 910.0, 700.0, is_turned: false),
+    Camera.fitting(:vestibule, 700.0, 910.0, is_turned: true),
+  )
   place = Vector { x: 1.0, y: 2.0 }
   expect (wide.pixel_of(place) - Vector { x: 155.0, y: 300.0 }).length() < 0.000001
   expect (tall.pixel_of(place) - Vector { x: 300.0, y: 755.0 }).length() < 0.000001

@@ -4,12 +4,20 @@ import ../visitor { Visitor }
 
 with test_tabs
 
+fn canvas_pixels(visitor: Visitor, side: Str) -> F64 {
+  visitor.tab.attribute(css("canvas"), side)?.to_float() else panic("nothing has been drawn")
+}
+
 // Whether all four walls and both doors show, with the hall as large as fits the canvas that way
 // up. It's worked out without a Camera, so as not to share its mistakes.
 fn sees_whole_hall(visitor: Visitor, is_exit_on_top: Bool) -> Bool {
   (box, hall) = (visitor.tab.bounding_box(css("canvas")), visitor.twin.game.hall)
   (long, short) = (F64(hall.level.columns), F64(hall.level.rows))
-  (along, across) = if is_exit_on_top { (box.height, box.width) } else { (box.width, box.height) }
+
+  // In a page test the ending's figures can wrap differently as they're measured than they did in
+  // the frame. So this takes the picture's shape from the canvas's own pixels.
+  height = box.width * canvas_pixels(visitor, "height") / canvas_pixels(visitor, "width")
+  (along, across) = if is_exit_on_top { (height, box.width) } else { (box.width, height) }
   scale = min(along / (long + 1.1), across / (short + 1.1))
 
   // Each has a place, and how green it has to be. The doors are brighter than the walls.
@@ -29,7 +37,7 @@ fn sees_whole_hall(visitor: Visitor, is_exit_on_top: Bool) -> Bool {
       visitor.tab.color_at(
         css("canvas"),
         box.width / 2.0 + right + slip,
-        box.height / 2.0 + down + slip,
+        height / 2.0 + down + slip,
       ).g > green
     })
   })
@@ -120,7 +128,8 @@ test "on any screen the plan lies as the hall did in play there, whole and clear
   visitor.hold([], frames: 20)
   var wrong = List<Text>()
   for i, (width, height) in screens() {
-    if side_of_exit_at(edit visitor, width, height) != in_play[i] { wrong.push("{width}x{height}") }
+    side = side_of_exit_at(edit visitor, width, height)
+    if side != in_play[i] { wrong.push("{width}x{height}: {side}, not {in_play[i]}") }
     plan = visitor.tab.bounding_box(css("canvas"))
     expect not visitor.tab.bounding_boxes(css("header, .results")).any(box => box.overlaps(plan))
     expect plan.x + plan.width <= F64(width) and plan.y + plan.height <= F64(height)

@@ -110,6 +110,9 @@ runs along all of it. A wrong one is broken into dashes. "Chalked 3 of 5" counts
 - A reflection may outlast its light by up to a second while it fades. Otherwise flames would blink.
 - A rare Labyrinth is a few panes short of its fifty, since any more would seal off part of the
   floor.
+- With forced colors, as in Windows' contrast themes, the Flame and Pace gauges vanish.
+- The shortcuts go by letter, while steering goes by the key's place. So with a Russian layout you
+  can steer, but G and C do nothing.
 
 ## The rules that it keeps
 

@@ -103,7 +103,7 @@ pub fn Visitor.pass_time(edit self, steering: Vector, frames: Int) {
   wait(100ms * frames)
   for _ in 0..frames * 4 {
     (was_awake, before) = (@twin.game.phase == :gliding, @twin.game.candle.position)
-    _ = @twin.advance(steering, 0.025)
+    _ = @twin.advance(steering, player.frame)
     if was_awake {
       @tiles_walked += distance(before, @twin.game.candle.position)
       @ticks_awake += 1

@@ -4,7 +4,7 @@ import ../rules/game { Game }
 import ../rules/hall { Hall }
 import ../rules/level { Level }
 import ../rules/mirror { candle_radius }
-import ../rules/player
+import ../rules/player { Playable, flames_inside, just_woken }
 import ../rules/point { Point }
 import ../rules/scene { Flame, Scene }
 import ../rules/vector { Vector, distance }
@@ -15,8 +15,7 @@ test "each flame streams behind its own motion, as hard as the real one does" (
   seed: u32,
   angle: u8,
 ) {
-  var scene = Scene(Game(Hall(level, seed), seed))
-  _ = scene.advance(Vector {}, 2.0)
+  var scene = just_woken(level, seed)
   before = scene.flames()
   _ = scene.advance(Vector.at_angle(F64(angle)), 0.05)
   for i, look in looks_of(scene.flames(), scene.game) {
@@ -43,10 +42,7 @@ test "nothing shows on either side of a stray, and then the real flame comes up 
     }
 
     expect looks_of(scene.flames(), scene.game)[0].alpha == 1.0
-    var way = player.way_to(player.next_goal(scene.game), scene.game)
-    while scene.game.phase == :gliding {
-      _ = scene.advance(player.steer_along(edit way, scene.game), 0.025)
-    }
+    scene.walk_on()
   }
 }
 
@@ -128,8 +124,7 @@ test "the real flame is painted just like a reflection, at rest, moving or weak"
 
 // These are the flames that have to look alike: the real one first, and then its reflections.
 fn in_full_view(scene: Scene) -> List<Flame> {
-  scene.flames()
-    .filter(flame => flame.presence() == 1.0 and scene.game.hall.contains(flame.position))
+  flames_inside(scene).filter(flame => flame.presence() == 1.0)
 }
 
 // Where a point beside the candle appears beside this flame.

@@ -1,36 +1,23 @@
 import ../picture/flames
 import ./beam
-import ./game { Game }
-import ./hall { Hall }
 import ./level { Level }
 import ./mirror { Mirror }
+import ./player { Playable, flames_inside, just_woken }
 import ./point { Point }
 import ./scene { Scene }
 import ./vector { Vector, distance }
 
-const frame = 1.0 / 40.0
-
-fn steer(edit scene: Scene, steering: Vector, frames: Int) {
-  for _ in 0..frames { _ = scene.advance(steering, frame) }
-}
-
-fn just_woken(level: Level, seed: Int) -> Scene {
-  var scene = Scene(Game(Hall(level, seed), seed))
-  expect scene.advance(Vector {}, 2.0) == some(:woke(:entering))
-  scene
-}
-
 test "a tap while the hall is still dark costs nothing" {
   var scene = just_woken(:gallery, 3)
   expect flames.looks_of(scene.flames(), scene.game).all(look => look.alpha == 0.0)
-  decoy = scene.flames()[1..].first_where(flame => scene.game.hall.contains(flame.position))
+  decoy = flames_inside(scene).first_where(flame => not flame.is_mine())
   expect scene.guess(Vector.of(decoy?.position else panic("there's no reflection"))) is none
   expect scene.game.seconds == 0.0 and scene.can_guess()
 }
 
 test "a tap on the twin that's just beyond a wall isn't taken for the real flame" {
   var scene = just_woken(:vestibule, 3)
-  steer(edit scene, Vector { x: -0.6 }, frames: 200)
+  scene.steer(Vector { x: -0.6 }, frames: 200)
   candle = scene.game.candle.position
   twin = Point { ..candle, x: -candle.x }
   expect candle.x < 1_700 and scene.flames().any(flame => flame.position == twin)
@@ -44,7 +31,7 @@ test "a tap picks the flame that's seen there, and never one that can't be seen"
   frames: u8,
 ) {
   var scene = just_woken(level, seed)
-  steer(edit scene, Vector.at_angle(F64(angle)), frames: frames)
+  scene.steer(Vector.at_angle(F64(angle)), frames: frames)
   if scene.game.phase != :gliding { return }
   burning = scene.flames()
   looks = flames.looks_of(burning, scene.game)
@@ -82,11 +69,10 @@ fn error_in_ray(source: Point, bounces: [Vector], image: Point) -> F64 {
 
 test "the light that's shown for a wrong guess comes from where the moving candle is" {
   var scene = just_woken(:vestibule, 1)
-  steer(edit scene, Vector {}, frames: 30)
-  steer(edit scene, Vector { y: 1.0 }, frames: 19)
-  decoy = scene.flames().first_where(flame => {
-    flame.phantom?.reflection.mirrors.size == 3 and scene.game.hall.contains(flame.position)
-  }) else panic("there's no such reflection")
+  scene.rest(frames: 30)
+  scene.steer(Vector { y: 1.0 }, frames: 19)
+  decoy = flames_inside(scene).first_where(flame => flame.phantom?.reflection.mirrors.size == 3)
+    else panic("there's no such reflection")
 
   expect scene.guess(Vector.of(decoy.position)) == decoy and bounces_shown(scene).size == 3
   expect error_in_ray(scene.game.candle.position, bounces_shown(scene), decoy.position) < 0.000001
@@ -104,8 +90,8 @@ test "a wrong guess shows a true ray through the flame's mirrors, unless it has 
   frames: u8,
 ) {
   var scene = just_woken(level, seed)
-  steer(edit scene, Vector {}, frames: 30)
-  steer(edit scene, Vector.at_angle(F64(angle)) * 0.9, frames: frames)
+  scene.rest(frames: 30)
+  scene.steer(Vector.at_angle(F64(angle)) * 0.9, frames: frames)
   for flame in scene.flames() {
     var tried = copy scene
     picked = tried.guess(Vector.of(flame.position)) else continue

@@ -1,6 +1,6 @@
 import ./hall { Hall }
 import ./level { Level }
-import ./player
+import ./player { Playable }
 import ./point { Point }
 import ./vector { Vector }
 
@@ -66,9 +66,7 @@ test "with every stretch chalked, the right ones are the panes, and none is judg
   lines.toggle(stretches_of(level))
   while not game.is_over() {
     expect lines.verdicts(game).is_empty()
-    _ = game.advance(Vector {}, 3.0)
-    var way = player.way_to(player.next_goal(game), game)
-    while game.phase == :gliding { _ = game.advance(player.steer_along(edit way, game), 0.025) }
+    game.walk_on()
   }
 
   glazed = game.hall.panes().flat_map(pane => {

@@ -1,32 +1,27 @@
 import ./beam
-import ./game { Game, reach }
+import ./game { Event, Game, reach }
 import ./hall { Hall }
 import ./level { Level }
 import ./mirror { Mirror }
 import ./multitude { Multitude }
-import ./player
+import ./player { Playable, awake_in, flames_inside, frames_in_a_second, just_woken }
 import ./vector { Vector }
-
-const frame = 1.0 / 40.0
-
-fn rest(edit scene: Scene, seconds: Int) {
-  for _ in 0..seconds * 40 { _ = scene.advance(Vector {}, frame) }
-}
 
 // Steers to the next dark lamp. Returns how many frames had a false flame on top of a dark lamp.
 fn light_a_lamp(edit scene: Scene) -> Int {
-  rest(edit scene, 3)
-  var way = player.way_to(player.next_goal(scene.game), scene.game), near_misses = 0
+  var near_misses = 0
   lit_before = scene.game.is_lit
-  while scene.advance(player.steer_along(edit way, scene.game), frame) != some(:lamp_lit) {
-    expect scene.game.is_lit == lit_before
-    for i, lamp in scene.game.hall.lamps() {
+  scene.walk_to(player.next_goal(scene.game), after_frame: now => {
+    if now.game.phase == :blinded(:dazzled) { return }
+    expect now.game.is_lit == lit_before
+    for lamp in now.game.dark_lamps() {
       is_covered =
-        scene.flames().any(flame => not flame.is_mine() and flame.position.is_within(reach, lamp))
-      if is_covered and not lit_before[i] { near_misses += 1 }
+        now.flames().any(flame => not flame.is_mine() and flame.position.is_within(reach, lamp))
+      if is_covered { near_misses += 1 }
     }
-  }
+  })
 
+  expect scene.game.phase == :blinded(:dazzled)
   near_misses
 }
 
@@ -56,17 +51,14 @@ test "in every size of hall, each lit lamp's whole multitude comes into full vie
   (level, seed) = (each(Level.all), each(1..=4))
   var scene = Scene(Game(Hall(level, seed), seed))
   for lit in 0..=level.lamps {
-    rest(edit scene, 3)
+    scene.rest(frames: 3 * frames_in_a_second)
     expect scene.game.lamps_lit() == lit
     for i, is_lit in scene.game.is_lit {
       whole = Multitude(scene.game.hall.lamp(i), scene.game.hall, 28).phantoms.size
       expect whole > 0 and count_reflections(scene, :lamp(i)) == if is_lit { whole } else { 0 }
     }
 
-    var way = player.way_to(player.next_goal(scene.game), scene.game)
-    while scene.game.phase == :gliding {
-      _ = scene.advance(player.steer_along(edit way, scene.game), frame)
-    }
+    scene.walk_on()
   }
 }
 
@@ -78,30 +70,19 @@ test "a scene that's made of a game under way shows the lamps that are already l
 
 test "when the candle's bearer wakes, only the real flame is real, and none is dimmer" {
   var scene = Scene(Game(Hall(:gallery, 3), 3))
-  while scene.advance(Vector {}, frame) is none {}
+  scene.wake()
   expect scene.flames().count(flame => flame.is_mine()) == 1
   expect scene.flames().size >= 24 and scene.flames().all(flame => flame.presence() == 1.0)
 }
 
-// The flames beyond the walls are faint, and nobody could take one for their own.
 fn rivals_of_candle(scene: Scene) -> Int {
-  scene.flames().count(flame => {
-    flame.origin == :candle
-      and not flame.is_mine()
-      and flame.presence() == 1.0
-      and scene.game.hall.contains(flame.position)
-  })
-}
-
-fn reflections_on_waking(level: Level, seed: Int) -> Int {
-  var scene = Scene(Game(Hall(level, seed), seed))
-  expect scene.advance(Vector {}, 2.0) == some(:woke(:entering))
-  rivals_of_candle(scene)
+  flames_inside(scene)
+    .count(flame => flame.origin == :candle and not flame.is_mine() and flame.presence() == 1.0)
 }
 
 test "the candle's bearer wakes among dozens of reflections" {
   level = each(Level.all)
-  for seed in 1..=100 { expect reflections_on_waking(level, seed) >= 24 }
+  for seed in 1..=100 { expect rivals_of_candle(just_woken(level, seed)) >= 24 }
 }
 
 // Left to chance, these would have 16 or fewer.
@@ -113,27 +94,23 @@ test "a stray passes over the bare parts of a hall" {
     (:gallery, 251),
     (:gallery, 367),
   )
-  expect reflections_on_waking(level, seed) >= 24
+  expect rivals_of_candle(just_woken(level, seed)) >= 24
 }
 
-// Plays on until the bearer next comes out of the dark. A reckless one throws the candle from side
-// to side, and a careful one makes for a lamp.
+// Plays on until the bearer next comes out of the dark. It leaves the reflections out until then,
+// since tracing them takes most of the time.
 fn wake_again(edit scene: Scene, is_reckless: Bool) {
-  var game = copy scene.game, rush = Vector { y: 1.0 }
-  var way = player.way_to(player.next_goal(game), game)
-  while game.phase == :gliding {
-    event = game.advance(if is_reckless { rush } else { player.steer_along(edit way, game) }, frame)
-    if event is some(:knock(_)) or game.candle.velocity.length() < 0.01 { rush = rush * -1.0 }
-  }
-
+  var game = copy scene.game
+  if is_reckless { game.snuff() } else { game.walk_on() }
   scene = Scene(game)
   expect scene.advance(Vector {}, 3.0) is some(:woke(_))
 }
 
 test "on entering, after a lamp and after a match, the bearer wakes among dozens on the floor" {
   (level, seed) = (each(Level.all), each(1..=15))
-  var scene = Scene(Game(Hall(level, seed), seed))
-  for is_reckless in [false, true, false, false] {
+  var scene = just_woken(level, seed)
+  expect rivals_of_candle(scene) >= 24
+  for is_reckless in [true, false, false] {
     wake_again(edit scene, is_reckless)
     expect rivals_of_candle(scene) >= 24
   }
@@ -142,10 +119,9 @@ test "on entering, after a lamp and after a match, the bearer wakes among dozens
 }
 
 test "a flame moves the way that `turn` says" {
-  var scene = Scene(Game(Hall(:gallery, 3), 3))
-  rest(edit scene, 2)
+  var scene = awake_in(:gallery, 3)
   before = scene.flames()
-  _ = scene.advance(Vector { x: 0.8, y: 0.3 }, frame)
+  scene.steer(Vector { x: 0.8, y: 0.3 }, frames: 1)
   after = scene.flames()
   step = Vector.of(after[0].position.minus(before[0].position))
   expect step.length() > 0.0
@@ -157,7 +133,7 @@ test "a flame moves the way that `turn` says" {
 test "there's one guess for each waking, and only a wrong one costs time" {
   var scene = Scene(Game(Hall(:gallery, 3), 3))
   expect scene.guess(Vector.of(scene.game.candle.position)) is none
-  rest(edit scene, 2)
+  scene.rest(frames: 2 * frames_in_a_second)
   started = scene.game.seconds
   expect scene.guess(Vector { x: -5.0 }) is none and scene.can_guess()
   expect scene.guess(Vector.of(scene.game.candle.position))?.is_mine() == true
@@ -165,15 +141,14 @@ test "there's one guess for each waking, and only a wrong one costs time" {
   expect scene.game.seconds == started
 
   _ = light_a_lamp(edit scene)
-  rest(edit scene, 3)
+  scene.rest(frames: 3 * frames_in_a_second)
   before = scene.game.seconds
   expect scene.guess(Vector.of(scene.game.hall.lamp(0)))?.origin == :lamp(0)
   expect scene.game.seconds == before + 20.0
 }
 
 test "pointing beyond the walls is no guess" {
-  var scene = Scene(Game(Hall(:gallery, 3), 3))
-  rest(edit scene, 2)
+  var scene = awake_in(:gallery, 3)
   outside = scene.flames()
       .first_where(flame => scene.game.hall.level.distance_outside(flame.position) > 3_500)
     else panic("there's no flame outside")
@@ -191,15 +166,13 @@ type Watch {
   shown_without: Int = 0,
 }
 
-fn Watch.new(level: Level, seed: Int) -> Watch {
-  var scene = Scene(Game(Hall(level, seed), seed))
-  rest(edit scene, 2)
-  Watch { scene }
-}
+fn Watch.new(level: Level, seed: Int) -> Watch { Watch { scene: awake_in(level, seed) } }
 
-fn Watch.steer(edit self, steering: Vector, frames: Int = 1) {
-  for _ in 0..frames {
-    _ = @scene.advance(steering, frame)
+Watch is Playable {
+  fn game_so_far(self) -> read Game { @scene.game }
+
+  fn play_frame(edit self, steering: Vector) -> Event? {
+    event = @scene.play_frame(steering)
     var without_ray = Map<(Origin, List<Mirror>), Int>()
     for flame in @scene.flames() {
       reflection = flame.phantom?.reflection else continue
@@ -213,10 +186,9 @@ fn Watch.steer(edit self, steering: Vector, frames: Int = 1) {
     }
 
     @without_ray = without_ray
+    event
   }
 }
-
-const frames_in_a_second = 40
 
 // Short pushes leave the candle near to where its light was last traced, and gentle ones creep.
 type Push { x: i8, y: i8, frames: u8 }
@@ -245,7 +217,7 @@ test "a candle that's come to rest has only reflections that light makes" {
   var watch = Watch(each(Level.all), each(1..=3))
   for turn in 0..6 {
     watch.steer(Vector.at_angle(F64(turn)), frames: 6)
-    watch.steer(Vector {}, frames: 140)
+    watch.rest(frames: 140)
     expect watch.without_ray.is_empty() and watch.longest_without <= frames_in_a_second
   }
 }
@@ -255,12 +227,7 @@ test "on walks to a lamp, at a creep or a stroll, light makes nine in ten of the
   var shown = 0, shown_without = 0
   for seed in 1..=4 {
     var watch = Watch(level, seed)
-    var way = player.way_to(player.next_goal(watch.scene.game), watch.scene.game)
-    for _ in 0..400 {
-      if watch.scene.game.phase != :gliding { break }
-      watch.steer(player.steer_along(edit way, watch.scene.game) * effort)
-    }
-
+    watch.walk_to(player.next_goal(watch.scene.game), effort: effort, most_frames: 400)
     expect watch.longest_without <= frames_in_a_second
     shown += watch.shown
     shown_without += watch.shown_without

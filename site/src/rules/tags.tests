@@ -1,76 +1,76 @@
-import ./hall { Hall }
+import ./game { Event }
 import ./level { Level }
-import ./player
+import ./player { Playable, awake_in }
 import ./scene { Scene }
 import ./vector { distance }
 
-const frame = 1.0 / 40.0
+// A scene with its tags, which are looked after in each frame as the page does it.
+data Tagged { scene: Scene, tags: Tags = Tags() }
 
-fn play(edit scene: Scene, edit tags: Tags, steering: Vector, frames: Int) {
-  for _ in 0..frames {
-    _ = scene.advance(steering, frame)
-    tags.drop_lost(scene.flames(), scene.game)
+fn Tagged.new(level: Level, seed: Int) -> Tagged { Tagged { scene: awake_in(level, seed) } }
+
+Tagged is Playable {
+  fn game_so_far(self) -> read Game { @scene.game }
+
+  fn play_frame(edit self, steering: Vector) -> Event? {
+    event = @scene.play_frame(steering)
+    @tags.drop_lost(@scene.flames(), @scene.game)
+    event
   }
 }
 
-fn awake_in(level: Level, seed: Int) -> Scene {
-  var scene = Scene(Game(Hall(level, seed), seed))
-  _ = scene.advance(Vector {}, 2.0)
-  _ = scene.advance(Vector {}, 1.0)
-  scene
+fn Tagged.tap_at(edit self, x: F64, y: F64) {
+  @tags.tap(Vector { x, y }, @scene.flames(), @scene.game)
 }
 
-fn Tags.tap_at(edit self, x: F64, y: F64, scene: Scene) {
-  @tap(Vector { x, y }, scene.flames(), scene.game)
-}
+fn Tagged.shown(self) -> List<ShownTag> { @tags.shown_on(@scene.flames(), @scene.game) }
 
 // Such as "maybe 3.58 1.31".
-fn Tags.described(self, scene: Scene) -> List<Text> {
-  @shown_on(scene.flames(), scene.game).map(shown => {
+fn Tagged.described(self) -> List<Text> {
+  @shown().map(shown => {
     place = Vector.of(shown.at)
     "{shown.tag.name} {place.x.to_fixed(2)} {place.y.to_fixed(2)}"
   })
 }
 
 test "taps go from maybe to not mine to nothing, and one that's near no flame does nothing" {
-  var scene = awake_in(:gallery, 11), tags = Tags()
+  var play = Tagged(:gallery, 11)
   for expected in ["maybe 1.34 1.44", "not_mine 1.34 1.44", ""] {
-    tags.tap_at(1.37, 1.51, scene)
-    tags.tap_at(4.0, 20.0, scene)
-    expect tags.described(scene).join(", ") == expected
+    play.tap_at(1.37, 1.51)
+    play.tap_at(4.0, 20.0)
+    expect play.described().join(", ") == expected
   }
 
-  expect scene.guess(Vector { x: 1.37, y: 1.51 })?.is_mine() == true
+  expect play.scene.guess(Vector { x: 1.37, y: 1.51 })?.is_mine() == true
 }
 
 test "tags follow their flames, and one that has faded out stays gone when its flame is back" {
-  var scene = awake_in(:vestibule, 1), tags = Tags()
-  for (x, y) in [(3.58, 1.31), (6.42, 0.69), (6.42, 1.31), (6.42, 1.31)] {
-    tags.tap_at(x, y, scene)
-  }
+  var play = Tagged(:vestibule, 1)
+  for (x, y) in [(3.58, 1.31), (6.42, 0.69), (6.42, 1.31), (6.42, 1.31)] { play.tap_at(x, y) }
 
-  fading = tags.by_flame.keys()[1]
-  play(edit scene, edit tags, Vector { x: 1.0 }, frames: 20)
-  play(edit scene, edit tags, Vector {}, frames: 120)
-  expect tags.described(scene) == ["maybe 4.07 1.31", "not_mine 5.93 1.31"]
-  play(edit scene, edit tags, Vector { x: -1.0 }, frames: 20)
-  play(edit scene, edit tags, Vector {}, frames: 120)
-  expect tags.described(scene) == ["maybe 3.58 1.31", "not_mine 6.42 1.31"]
+  fading = play.tags.by_flame.keys()[1]
+  play.steer(Vector { x: 1.0 }, frames: 20)
+  play.rest(frames: 120)
+  expect play.described() == ["maybe 4.07 1.31", "not_mine 5.93 1.31"]
+  play.steer(Vector { x: -1.0 }, frames: 20)
+  play.rest(frames: 120)
+  expect play.described() == ["maybe 3.58 1.31", "not_mine 6.42 1.31"]
 
   // It takes a little more than going back for that flame to win its place in the crowd again.
-  play(edit scene, edit tags, Vector { x: -1.0 }, frames: 8)
-  play(edit scene, edit tags, Vector {}, frames: 120)
-  expect scene.flames().any(flame => flame.id() == fading)
-  expect tags.by_flame.size == 2 and not tags.by_flame.has(fading)
+  play.steer(Vector { x: -1.0 }, frames: 8)
+  play.rest(frames: 120)
+  expect play.scene.flames().any(flame => flame.id() == fading)
+  expect play.tags.by_flame.size == 2 and not play.tags.by_flame.has(fading)
 }
 
 test "a tap on the twin that's just beyond a wall tags the nearest flame inside" {
-  var scene = awake_in(:vestibule, 3), tags = Tags()
-  play(edit scene, edit tags, Vector { x: -0.6 }, frames: 200)
-  candle = Vector.of(scene.game.candle.position)
-  expect scene.flames().any(flame => Vector.of(flame.position) == Vector { ..candle, x: -candle.x })
-  tags.tap_at(-candle.x, candle.y, scene)
-  expect tags.by_flame.keys() == [scene.flames()[0].id()]
+  var play = Tagged(:vestibule, 3)
+  play.steer(Vector { x: -0.6 }, frames: 200)
+  candle = Vector.of(play.scene.game.candle.position)
+  expect play.scene.flames()
+    .any(flame => Vector.of(flame.position) == Vector { ..candle, x: -candle.x })
+  play.tap_at(-candle.x, candle.y)
+  expect play.tags.by_flame.keys() == [play.scene.flames()[0].id()]
 }
 
 test "a tie goes the same way whichever of the two is real, or comes first" {
@@ -127,8 +127,8 @@ fn tag_the_rest(edit tags: Tags, edit followed: List<Followed>, scene: Scene) {
 }
 
 // A flame that stands still keeps its tag. One that moves has it for as long as it shows.
-fn expect_on_their_flames(tags: Tags, edit followed: List<Followed>, scene: Scene) {
-  (flames, game) = (scene.flames(), scene.game)
+fn expect_on_their_flames(play: Tagged, edit followed: List<Followed>) {
+  (flames, game) = (play.scene.flames(), play.scene.game)
   followed.retain(one => {
     one.first.turn(Vector { x: 1.0 }) == Vector {}
       or (one.find(flames, game) is some(flame) and visibility(flame, game) > 0.0)
@@ -139,80 +139,69 @@ fn expect_on_their_flames(tags: Tags, edit followed: List<Followed>, scene: Scen
     ShownTag { tag: one.tag, at: flame.position, alpha: visibility(flame, game) }
   })
 
-  expect tags.shown_on(flames, game) == expected
+  expect play.tags.shown_on(flames, game) == expected
 }
 
 test "on any walk, each tag stays on its own flame, and the lamps' tags last through the dark" {
   set_time_limit(2m)
-  var scene = awake_in(each(Level.all), each(1..=5)), tags = Tags(), followed = List<Followed>()
+  var play = Tagged(each(Level.all), each(1..=5)), followed = List<Followed>()
   for lamps_lit in 0..2 {
-    tag_the_rest(edit tags, edit followed, scene)
+    tag_the_rest(edit play.tags, edit followed, play.scene)
     still = followed.count(one => one.first.origin != :candle)
     expect followed.size - still >= 12 and (still > 0) == (lamps_lit > 0)
-    var way = player.way_to(player.next_goal(scene.game), scene.game)
-    while scene.game.phase == :gliding {
-      expect_on_their_flames(tags, edit followed, scene)
-      play(edit scene, edit tags, player.steer_along(edit way, scene.game), frames: 1)
-    }
+    expect_on_their_flames(play, edit followed)
+    play.walk_to(
+      player.next_goal(play.scene.game),
+      after_frame: now => expect_on_their_flames(now, edit followed),
+    )
 
     for _ in 0..150 {
-      expect_on_their_flames(tags, edit followed, scene)
-      play(edit scene, edit tags, Vector {}, frames: 1)
+      play.rest(frames: 1)
+      expect_on_their_flames(play, edit followed)
     }
 
-    expect tags.by_flame.size == still
+    expect play.tags.by_flame.size == still
   }
-}
-
-fn light_lamp(edit scene: Scene, edit tags: Tags, lamp: Point) {
-  var way = player.way_to(lamp, scene.game)
-  while scene.game.phase == :gliding {
-    play(edit scene, edit tags, player.steer_along(edit way, scene.game), frames: 1)
-  }
-
-  play(edit scene, edit tags, Vector {}, frames: 150)
 }
 
 test "a tag doesn't pass to another flame that comes out of the dark almost in the same place" {
-  var scene = awake_in(:labyrinth, 7), tags = Tags()
-  first =
-    scene.game.dark_lamps().first_where(lamp => lamp.is_within(100, Point { x: 43_400, y: 34_300 }))
-  light_lamp(edit scene, edit tags, first else panic("there's no such lamp"))
-  for _ in 0..2 { tags.tap_at(5.66, 6.57, scene) }
-  for lamp in scene.game.dark_lamps() {
-    light_lamp(edit scene, edit tags, lamp)
-    expect tags.described(scene) == ["not_mine 5.66 6.57"]
+  var play = Tagged(:labyrinth, 7)
+  first = play.scene.game.dark_lamps()
+    .first_where(lamp => lamp.is_within(100, Point { x: 43_400, y: 34_300 }))
+  play.walk_to(first else panic("there's no such lamp"))
+  play.rest(frames: 150)
+  for _ in 0..2 { play.tap_at(5.66, 6.57) }
+  for lamp in play.scene.game.dark_lamps() {
+    play.walk_to(lamp)
+    play.rest(frames: 150)
+    expect play.described() == ["not_mine 5.66 6.57"]
   }
 
-  near =
-    scene.flames().filter(flame => flame.position.is_within(400, Point { x: 56_600, y: 65_700 }))
-  expect scene.game.is_exit_open() and near.size == 2 and near[0].origin == :candle
+  near = play.scene.flames()
+    .filter(flame => flame.position.is_within(400, Point { x: 56_600, y: 65_700 }))
+  expect play.scene.game.is_exit_open() and near.size == 2 and near[0].origin == :candle
 }
 
 // Were it otherwise, the tags would say something about where the candle had gone.
 test "the same tags come back in the same places, wherever the candle strays, until the ending" {
   set_time_limit(2m)
-  var scene = awake_in(each(Level.all), each(1..=2)), tags = Tags()
-  while not scene.game.is_over() {
-    flames = scene.flames()
+  var play = Tagged(each(Level.all), each(1..=2))
+  while not play.scene.game.is_over() {
+    flames = play.scene.flames()
     for flame in flames {
-      if tags.by_flame.has(flame.id()) { continue }
-      tags.tap(Vector.of(flame.position), flames, scene.game)
+      if play.tags.by_flame.has(flame.id()) { continue }
+      play.tags.tap(Vector.of(flame.position), flames, play.scene.game)
     }
 
-    tagged = tags.described(scene)
-    var way = player.way_to(player.next_goal(scene.game), scene.game)
-    while scene.game.phase == :gliding {
-      play(edit scene, edit tags, player.steer_along(edit way, scene.game), frames: 1)
-    }
-
-    if scene.game.is_over() { break }
-    unmoved = tags.described(scene).filter(tag => tagged.has(tag))
-    play(edit scene, edit tags, Vector {}, frames: 88)
-    expect tags.shown_on(scene.flames(), scene.game).all(shown => shown.alpha == 0.0)
-    play(edit scene, edit tags, Vector {}, frames: 60)
-    expect tags.described(scene) == unmoved
+    tagged = play.described()
+    play.walk_on()
+    if play.scene.game.is_over() { break }
+    unmoved = play.described().filter(tag => tagged.has(tag))
+    play.rest(frames: 88)
+    expect play.shown().all(shown => shown.alpha == 0.0)
+    play.rest(frames: 60)
+    expect play.described() == unmoved
   }
 
-  expect scene.game.phase == :escaped and tags.by_flame.size == 0
+  expect play.scene.game.phase == :escaped and play.tags.by_flame.size == 0
 }

@@ -1,9 +1,9 @@
 import ../picture/flames
 import ./beam
 import ./level { Level }
-import ./mirror { Mirror }
 import ./player { Playable, flames_inside, just_woken }
 import ./point { Point }
+import ./rays { expect_true_ray }
 import ./scene { Scene }
 import ./vector { Vector, distance }
 
@@ -55,18 +55,6 @@ test "a tap picks the flame that's seen there, and never one that can't be seen"
 // The places where the answer to the last guess shows the light bouncing.
 fn bounces_shown(scene: Scene) -> List<Vector> { scene.guesses.last()?.bounces() else [] }
 
-// Looking back along a ray, you see its source straight ahead, as far off as the light has come.
-// That only works out if every bounce obeyed the law of reflection.
-fn error_in_ray(source: Point, bounces: [Vector], image: Point) -> F64 {
-  var at = Vector.of(source), traveled = 0.0
-  for bounce in bounces {
-    traveled += (bounce - at).length()
-    at = bounce
-  }
-
-  ((Vector.of(image) - at).length() - traveled).abs()
-}
-
 test "the light that's shown for a wrong guess comes from where the moving candle is" {
   var scene = just_woken(:vestibule, 1)
   scene.rest(frames: 30)
@@ -75,12 +63,8 @@ test "the light that's shown for a wrong guess comes from where the moving candl
     else panic("there's no such reflection")
 
   expect scene.guess(Vector.of(decoy.position)) == decoy and bounces_shown(scene).size == 3
-  expect error_in_ray(scene.game.candle.position, bounces_shown(scene), decoy.position) < 0.000001
-}
-
-fn is_on_pane(place: Vector, mirror: Mirror) -> Bool {
-  detour = (place - Vector.of(mirror.from)).length() + (place - Vector.of(mirror.to)).length()
-  detour.is_near(distance(mirror.from, mirror.to), 0.000001)
+  mirrors = decoy.phantom?.reflection.mirrors else panic("it's a reflection")
+  expect_true_ray(scene.game.candle.position, bounces_shown(scene), mirrors, decoy.position)
 }
 
 test "a wrong guess shows a true ray through the flame's mirrors, unless it has lost its light" (
@@ -98,8 +82,6 @@ test "a wrong guess shows a true ray through the flame's mirrors, unless it has 
     reflection = picked.phantom?.reflection else continue
     bounces = bounces_shown(tried)
     if bounces.is_empty() and not beam.has_ray(reflection.source, reflection.mirrors) { continue }
-    expect bounces.size == reflection.mirrors.size
-    for i, bounce in bounces { expect is_on_pane(bounce, reflection.mirrors[i]) }
-    expect error_in_ray(reflection.source, bounces, picked.position) < 0.000001
+    expect_true_ray(reflection.source, bounces, reflection.mirrors, picked.position)
   }
 }

@@ -1,21 +1,14 @@
 import ./hall { Hall }
 import ./level { Level }
 import ./light
-import ./mirror { Mirror }
 import ./point { Point }
-import ./vector { Vector, distance }
+import ./rays { expect_true_ray }
+import ./vector { Vector }
 
 fn shown(hall: Hall, source: Point) -> List<Phantom> {
   Multitude(source, hall, hall.level.crowd).phantoms.values()
 }
 
-fn is_on_pane(place: Vector, mirror: Mirror) -> Bool {
-  detour = (place - Vector.of(mirror.from)).length() + (place - Vector.of(mirror.to)).length()
-  detour.is_near(distance(mirror.from, mirror.to), 0.000001)
-}
-
-// Looking back along a ray, you see its source straight ahead, as far off as the light has come.
-// That only works out if every bounce obeyed the law of reflection.
 test "a reflection is where a ray that really meets its mirrors seems to come from" (
   level: Level,
   seed: u32,
@@ -23,16 +16,9 @@ test "a reflection is where a ray that really meets its mirrors seems to come fr
   hall = Hall(level, seed)
   source = hall.lamp(0)
   for phantom in shown(hall, source) {
-    var at = Vector.of(source), traveled = 0.0
-    ray = light.ray_along(source, phantom.reflection.mirrors) else panic("no light makes it")
-    for i, bounce in ray {
-      expect is_on_pane(bounce, phantom.reflection.mirrors[i])
-      traveled += (bounce - at).length()
-      at = bounce
-    }
-
-    expect ray.size == phantom.reflection.mirrors.size
-    expect (Vector.of(phantom.reflection.position) - at).length().is_near(traveled, 0.000001)
+    reflection = phantom.reflection
+    ray = light.ray_along(source, reflection.mirrors) else panic("no light makes it")
+    expect_true_ray(source, ray, reflection.mirrors, reflection.position)
   }
 }
 

@@ -1,6 +1,7 @@
 import test_tabs
+import ./rules/player { moves_like_candle }
 import ./rules/point { Point }
-import ./rules/vector { Vector, distance }
+import ./rules/vector { distance }
 import ./visitor { Visitor }
 
 with test_tabs
@@ -73,8 +74,7 @@ test "following the wrong flame into a lamp leaves it dark, and the narrator say
   set_time_limit(2m)
   var visitor = Visitor(seed: 34)
   (start, lamp) = (visitor.twin.game.candle.position, visitor.twin.game.hall.lamp(0))
-  askew = Vector { x: 1.0, y: 2.0 }
-  followers = visitor.twin.flames().filter(flame => flame.turn(askew) == askew)
+  followers = visitor.twin.flames().filter(moves_like_candle)
   decoy = followers.min_by(flame => distance(flame.position, lamp)) else panic("nothing follows")
   expect not decoy.is_mine()
 

@@ -4,7 +4,7 @@ import ../rules/game { Game }
 import ../rules/hall { Hall }
 import ../rules/level { Level }
 import ../rules/mirror { candle_radius }
-import ../rules/player { Playable, flames_inside, just_woken }
+import ../rules/player { Playable, flames_inside, just_woken, moves_like_candle }
 import ../rules/point { Point }
 import ../rules/scene { Flame, Scene }
 import ../rules/vector { Vector, distance }
@@ -65,11 +65,10 @@ fn stands_alone(flame: Flame, scene: Scene) -> Bool {
 }
 
 fn lone_followers(scene: Scene) -> List<Flame> {
-  askew = Vector { x: 1.0, y: 2.0 }
   scene.flames().filter(flame => {
     not flame.is_mine()
       and flame.presence() == 1.0
-      and flame.turn(askew) == askew
+      and moves_like_candle(flame)
       and stands_alone(flame, scene)
   })
 }

@@ -87,6 +87,15 @@ pub fn flames_inside(scene: Scene) -> List<Flame> {
   scene.flames().filter(flame => scene.game.hall.contains(flame.position))
 }
 
+// Which way a flame goes when the candle goes right, and when it goes down.
+pub fn motion_of(flame: Flame) -> (Vector, Vector) {
+  (flame.turn(Vector { x: 1.0 }), flame.turn(Vector { y: 1.0 }))
+}
+
+pub fn moves_like_candle(flame: Flame) -> Bool {
+  motion_of(flame) == (Vector { x: 1.0 }, Vector { y: 1.0 })
+}
+
 // The first lamp that's still dark, or else the exit.
 pub fn next_goal(game: Game) -> Point {
   game.hall.lamp(game.is_lit.find(false) else return game.hall.exit())

@@ -48,6 +48,12 @@ pub fn Reflection.turn(self, direction: Vector) -> Vector {
   Vector.of(reflect_through(@mirrors, @source.plus(direction.to_point())).minus(@position))
 }
 
+// Mirrors can turn or flip a motion in eight ways. This direction runs along no pane, so each of
+// the eight sends it somewhere different, and that one try tells how a flame moves every way.
+pub const askew = Vector { x: 2.0, y: 1.0 }
+
+pub fn Reflection.moves_like_source(self) -> Bool { @turn(askew) == askew }
+
 fn reflect_through(mirrors: [Mirror], source: Point) -> Point {
   claim result == seen_through(mirrors, source)
 

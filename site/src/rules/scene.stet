@@ -153,13 +153,12 @@ pub fn Scene.guess(edit self, place: Vector) -> Flame? {
 // Whether a reflection that moves just as the candle does has come to a dark lamp, which is the
 // moment when someone who's been following it finds out.
 pub fn Scene.is_decoy_at_lamp(self) -> Bool {
-  askew = Vector { x: 1.0, y: 2.0 }
   lamps = @game.dark_lamps()
   @of_candle.phantoms.any((_, phantom) => {
     reflection = phantom.reflection
     phantom.presence == 1.0
       and lamps.any(lamp => reflection.position.is_within(reach / 2, lamp))
-      and reflection.turn(askew) == askew
+      and reflection.moves_like_source()
   })
 }
 

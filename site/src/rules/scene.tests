@@ -5,6 +5,7 @@ import ./level { Level }
 import ./mirror { Mirror }
 import ./multitude { Multitude }
 import ./player { Playable, awake_in, flames_inside, frames_in_a_second, just_woken }
+import ./reflection { askew }
 import ./vector { Vector }
 
 // Steers to the next dark lamp. Returns how many frames had a false flame on top of a dark lamp.
@@ -127,6 +128,14 @@ test "a flame moves the way that `turn` says" {
   expect step.length() > 0.0
   for i, flame in before {
     expect after[i].position == flame.position.plus(flame.turn(step).to_point())
+  }
+}
+
+test "one askew direction tells apart all eight ways that a reflection can move" {
+  flames = just_woken(:labyrinth, 7).flames()
+  expect Set.of(flames.map(flame => flame.turn(askew).to_point())).size == 8
+  for flame in flames[1..] {
+    expect flame.phantom?.reflection.moves_like_source() == player.moves_like_candle(flame)
   }
 }
 

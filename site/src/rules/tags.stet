@@ -2,6 +2,7 @@
 import ./game { Game }
 import ./guess { is_in_reach }
 import ./point { Point, squared_distance }
+import ./reflection { askew }
 import ./scene { Flame, FlameId }
 import ./sight { visibility }
 import ./vector { Vector }
@@ -37,7 +38,7 @@ fn flame_to_tag(place: Vector, flames: [Flame], game: Game) -> Flame? {
 // The nearest comes first. The real flame heads the list, so a tie can't be left to the list's
 // order. It's settled by what anyone can see: where the flames stand, and then how they move.
 fn rank(flame: Flame, tap: Point) -> (Int, Int, Int, Int, Int) {
-  (gap, motion) = (flame.position.minus(tap), flame.turn(Vector { x: 2.0, y: 1.0 }).to_point())
+  (gap, motion) = (flame.position.minus(tap), flame.turn(askew).to_point())
   (gap.x * gap.x + gap.y * gap.y, gap.x, gap.y, motion.x, motion.y)
 }
 

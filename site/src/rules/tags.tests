@@ -1,6 +1,6 @@
 import ./game { Event }
 import ./level { Level }
-import ./player { Playable, awake_in }
+import ./player { Playable, awake_in, motion_of, moves_like_candle }
 import ./scene { Scene }
 import ./vector { distance }
 
@@ -88,7 +88,7 @@ test "a tie goes the same way whichever of the two is real, or comes first" {
   // The real flame doesn't win by heading the list when another stands in the very same place.
   for other in scene.flames()[1..] {
     flames = [mine, Flame { ..other, position: mine.position }]
-    if other.turn(Vector { x: 1.0, y: 2.0 }) == Vector { x: 1.0, y: 2.0 } { continue }
+    if moves_like_candle(other) { continue }
     expect flame_to_tag(Vector.of(mine.position), flames, scene.game)?.id() == other.id()
   }
 }
@@ -103,11 +103,10 @@ fn Followed.find(self, flames: [Flame], game: Game) -> Flame? {
     for mirror in phantom.reflection.mirrors { place = mirror.reflect(place) }
   }
 
-  askew = Vector { x: 1.0, y: 2.0 }
   try flames.first_where(flame => {
     flame.origin == @first.origin
       and flame.position == place
-      and flame.turn(askew) == @first.turn(askew)
+      and motion_of(flame) == motion_of(@first)
   })
 }
 

@@ -1,10 +1,7 @@
 import test_tabs { css, open_tab, role }
-import ./chalker {
-  Place, color_beside, colors_along, drag, let_go, lines_seen, move_to, point_of, press_at,
-  sees_chalk, tag_seen, tags_seen, tap, tap_flame,
-}
+import ./chalker { colors_along, lines_seen, sees_chalk, tag_seen, tags_seen }
 import ./rules/point { Point }
-import ./visitor { Visitor }
+import ./visitor { Visitor, at }
 
 with test_tabs
 
@@ -17,21 +14,21 @@ fn with_chalk_out(level: Level = :vestibule, seed: Int = 1, is_on_phone: Bool = 
 test "drags chalk straight runs and rub them out, by mouse or touch, and move no flame" {
   set_time_limit(5m)
   var visitor = with_chalk_out(is_on_phone: each(false, true))
-  drag(visitor, (1.1, 0.9), (3.8, 1.2))
+  visitor.drag(at(1.1, 0.9), at(3.8, 1.2))
   expect lines_seen(edit visitor) == ["1,1-2,1", "2,1-3,1", "3,1-4,1"]
   visitor.hold([], frames: 10)
   hall = visitor.twin.game.hall
   flames = visitor.twin.flames().filter(flame => hall.contains(flame.position))
   expect flames.all(flame => visitor.sees_flame_at(flame.position)) and visitor.tally()[2] == "0:02"
 
-  drag(visitor, (3.0, 1.0), (5.0, 1.0))
+  visitor.drag(at(3.0, 1.0), at(5.0, 1.0))
   expect lines_seen(edit visitor) == ["1,1-2,1", "2,1-3,1", "3,1-4,1", "4,1-5,1"]
-  drag(visitor, (3.0, 1.0), (5.0, 1.0))
-  drag(visitor, (1.0, 1.0), (3.0, 2.0))
-  wall = colors_along(visitor, (0.0, 0.0), (1.0, 0.0))
-  drag(visitor, (0.0, 0.0), (3.0, 0.0))
+  visitor.drag(at(3.0, 1.0), at(5.0, 1.0))
+  visitor.drag(at(1.0, 1.0), at(3.0, 2.0))
+  wall = colors_along(visitor, at(0.0, 0.0), at(1.0, 0.0))
+  visitor.drag(at(0.0, 0.0), at(3.0, 0.0))
   visitor.hold([])
-  expect colors_along(visitor, (0.0, 0.0), (1.0, 0.0)) == wall
+  expect colors_along(visitor, at(0.0, 0.0), at(1.0, 0.0)) == wall
   if visitor.is_on_phone { visitor.tab.resize(700, 390) }
   expect lines_seen(edit visitor) == ["1,1-2,1", "2,1-3,1"]
 }
@@ -41,13 +38,15 @@ test "chalk is the same on glass as on bare floor" {
   set_time_limit(2m)
   var visitor = with_chalk_out()
   visitor.tab.resize(546, 620)
-  drag(visitor, (1.0, 1.0), (4.0, 1.0))
+  visitor.drag(at(1.0, 1.0), at(4.0, 1.0))
 
   // The sheen on the glass comes and goes in about ten seconds.
   for _ in 0..4 {
     visitor.hold([], frames: 25)
-    (on_glass, on_floor) =
-      (colors_along(visitor, (1.0, 1.0), (2.0, 1.0)), colors_along(visitor, (2.0, 1.0), (3.0, 1.0)))
+    (on_glass, on_floor) = (
+      colors_along(visitor, at(1.0, 1.0), at(2.0, 1.0)),
+      colors_along(visitor, at(2.0, 1.0), at(3.0, 1.0)),
+    )
 
     // A lamp's glow falls on the first half of the bare one.
     for i in 3..6 { expect on_glass[i].b > 75 and on_glass[i].b == on_floor[i].b }
@@ -55,39 +54,39 @@ test "chalk is the same on glass as on bare floor" {
 }
 
 fn brightness(visitor: Visitor, column: F64) -> Int {
-  colors_along(visitor, (column, 2.0), (column + 1.0, 2.0)).sum(color => color.b) / 6
+  colors_along(visitor, at(column, 2.0), at(column + 1.0, 2.0)).sum(color => color.b) / 6
 }
 
 test "a drag shows what letting go would do" {
   set_time_limit(2m)
   var visitor = with_chalk_out()
-  drag(visitor, (2.0, 2.0), (3.0, 2.0))
-  press_at(visitor, (2.0, 2.0))
-  move_to(visitor, (3.1, 2.2))
+  visitor.drag(at(2.0, 2.0), at(3.0, 2.0))
+  visitor.press_at(at(2.0, 2.0))
+  visitor.move_to(at(3.1, 2.2))
   visitor.hold([])
   expect brightness(visitor, 2.0) < 80
 
-  move_to(visitor, (3.9, 2.2))
+  visitor.move_to(at(3.9, 2.2))
   visitor.hold([])
   expect brightness(visitor, 2.0) > 180 and brightness(visitor, 3.0) > 180
 
-  move_to(visitor, (3.9, 2.6))
+  visitor.move_to(at(3.9, 2.6))
   visitor.hold([])
   expect 100 < brightness(visitor, 2.0) < 170 and brightness(visitor, 3.0) < 80
-  let_go(visitor)
+  visitor.let_go()
   expect lines_seen(edit visitor) == ["2,2-3,2"]
 }
 
 test "a half-drawn line is dropped by a pause, the help, or putting the chalk away" {
   set_time_limit(3m)
   var visitor = with_chalk_out()
-  drag(visitor, (2.0, 2.0), (3.0, 2.0))
+  visitor.drag(at(2.0, 2.0), at(3.0, 2.0))
   for keys in [["p", "p"], ["?", "escape"], ["c", "c"], ["escape", "c"], ["g", "c"]] {
-    press_at(visitor, (4.0, 2.0))
-    move_to(visitor, (5.0, 2.0))
+    visitor.press_at(at(4.0, 2.0))
+    visitor.move_to(at(5.0, 2.0))
     for key in keys { visitor.tab.press(key) }
-    move_to(visitor, (6.0, 2.0))
-    let_go(visitor)
+    visitor.move_to(at(6.0, 2.0))
+    visitor.let_go()
     expect visitor.has_chalk_out()
   }
 
@@ -98,25 +97,25 @@ test "a second finger draws nothing, a canceled touch is dropped, and a drag may
   set_time_limit(2m)
   var visitor = with_chalk_out(is_on_phone: true)
   (tab, canvas) = (visitor.tab, css("canvas"))
-  press_at(visitor, (4.0, 2.0))
-  move_to(visitor, (5.0, 2.0))
+  visitor.press_at(at(4.0, 2.0))
+  visitor.move_to(at(5.0, 2.0))
   tab.cancel_touch()
 
-  press_at(visitor, (1.0, 2.0))
+  visitor.press_at(at(1.0, 2.0))
   tab.finger_down(canvas, 200.0, 100.0, finger: 2)
-  move_to(visitor, (-0.52, 2.0))
+  visitor.move_to(at(-0.52, 2.0))
   tab.finger_move(canvas, 200.0, 300.0, finger: 2)
   tab.finger_up(finger: 2)
-  let_go(visitor)
+  visitor.let_go()
   expect lines_seen(edit visitor) == ["0,2-1,2"]
 }
 
 test "tags go with their flames, and the candle crosses a line as if it weren't there" {
   set_time_limit(5m)
   var visitor = with_chalk_out(is_on_phone: each(false, true))
-  drag(visitor, (2.0, 1.0), (2.0, 2.0))
-  for place in [(3.58, 1.31), (6.42, 0.69), (6.42, 1.31), (6.42, 1.31)] {
-    tap_flame(visitor, place)
+  visitor.drag(at(2.0, 1.0), at(2.0, 2.0))
+  for place in [at(3.58, 1.31), at(6.42, 0.69), at(6.42, 1.31), at(6.42, 1.31)] {
+    visitor.tap_flame(place)
   }
 
   expect tags_seen(edit visitor) == ["maybe 3.58 1.31", "maybe 6.42 0.69", "not mine 6.42 1.31"]
@@ -124,15 +123,15 @@ test "tags go with their flames, and the candle crosses a line as if it weren't 
   visitor.tab.press("c")
   visitor.hold(["right"], frames: 5)
   visitor.hold([], frames: 30)
-  expect visitor.sees_flame_at(point_of((2.07, 1.31))) and visitor.gauge("Flame") == 100
+  expect visitor.sees_flame_at(at(2.07, 1.31)) and visitor.gauge("Flame") == 100
   expect tags_seen(edit visitor) == ["maybe 4.07 1.31", "not mine 5.93 1.31"]
 
   // This is far enough back for the flame that faded out to show again.
   visitor.hold(["left"], frames: 7)
   visitor.hold([], frames: 30)
-  expect visitor.sees_flame_at(point_of((6.61, 0.69)))
+  expect visitor.sees_flame_at(at(6.61, 0.69))
   expect tags_seen(edit visitor) == ["maybe 3.39 1.31", "not mine 6.61 1.31"]
-  visitor.click_flame(visitor.twin.game.candle.position)
+  visitor.tap_flame(visitor.twin.game.candle.position)
   expect visitor.narration().starts_with("Yes, that one is yours!")
 }
 
@@ -140,26 +139,26 @@ test "a tap that would be a right guess tags the nearer reflection, and changes 
   set_time_limit(3m)
   var visitor = with_chalk_out(level: :gallery, seed: 11)
   visitor.tab.resize(1280, 800)
-  tap(visitor, (1.37, 1.41))
+  visitor.tap(at(1.37, 1.41))
   expect tags_seen(edit visitor) == ["maybe 1.34 1.44"]
   visitor.tab.press("c")
-  tap(visitor, (1.37, 1.41))
+  visitor.tap(at(1.37, 1.41))
   expect visitor.narration().starts_with("Yes, that one is yours!")
   visitor.tab.press("c")
-  tap(visitor, (1.37, 1.41))
+  visitor.tap(at(1.37, 1.41))
 
   // The ring for a right guess would be in the way.
   visitor.hold([], frames: 60)
   expect tags_seen(edit visitor) == ["not mine 1.34 1.44"]
-  tap(visitor, (1.37, 1.41))
+  visitor.tap(at(1.37, 1.41))
   expect tags_seen(edit visitor).is_empty()
 }
 
 test "the dark takes the tags on my flame and its reflections, and leaves the lines" {
   set_time_limit(5m)
   var visitor = with_chalk_out()
-  drag(visitor, (4.0, 2.0), (5.0, 2.0))
-  for place in [(1.58, 1.31), (3.58, 1.31)] { tap_flame(visitor, place) }
+  visitor.drag(at(4.0, 2.0), at(5.0, 2.0))
+  for place in [at(1.58, 1.31), at(3.58, 1.31)] { visitor.tap_flame(place) }
   expect tags_seen(edit visitor) == ["maybe 1.58 1.31", "maybe 3.58 1.31"]
   visitor.tab.press("c")
   is_dazzled = each(true, false)
@@ -169,7 +168,7 @@ test "the dark takes the tags on my flame and its reflections, and leaves the li
   visitor.tab.press("c")
   expect tags_seen(edit visitor).is_empty() != is_dazzled and not visitor.has_chalk_out()
   expect visitor.twin.game.phase is :blinded(_) and visitor.twin.game.seconds_in_phase < 0.5
-  expect sees_chalk(visitor, (4.0, 2.0), (5.0, 2.0))
+  expect sees_chalk(visitor, at(4.0, 2.0), at(5.0, 2.0))
   visitor.wait_to_wake()
   expect tags_seen(edit visitor).is_empty() and lines_seen(edit visitor) == ["4,2-5,2"]
 }
@@ -177,15 +176,15 @@ test "the dark takes the tags on my flame and its reflections, and leaves the li
 test "a game that's kept keeps its chalk and marks, and one that's given up doesn't" {
   set_time_limit(5m)
   var visitor = with_chalk_out(level: :gallery, seed: 42)
-  (tab, candle) = (visitor.tab, Vector.of(visitor.twin.game.candle.position))
-  drag(visitor, (4.0, 2.0), (5.0, 2.0))
-  tap_flame(visitor, (candle.x, candle.y))
+  tab = visitor.tab
+  visitor.drag(at(4.0, 2.0), at(5.0, 2.0))
+  visitor.tap_flame(visitor.twin.game.candle.position)
   tagged = tags_seen(edit visitor)
   expect tagged.size == 1
-  press_at(visitor, (4.0, 3.0))
-  move_to(visitor, (6.0, 3.0))
+  visitor.press_at(at(4.0, 3.0))
+  visitor.move_to(at(6.0, 3.0))
   tab.press("p")
-  let_go(visitor)
+  visitor.let_go()
   for button in ["Enter The Ballroom", "Keep it", "Back to your candle"] { tab.click(button) }
   expect visitor.has_chalk_out()
   expect tags_seen(edit visitor) == tagged and lines_seen(edit visitor) == ["4,2-5,2"]
@@ -198,9 +197,9 @@ test "a tag is painted on my flame just as on a reflection" {
   set_time_limit(3m)
   var visitor = with_chalk_out()
   visitor.tab.resize(546, 620)
-  (mine, other) = (point_of((1.58, 1.31)), point_of((3.58, 1.31)))
+  (mine, other) = (at(1.58, 1.31), at(3.58, 1.31))
   for name in ["maybe", "not mine"] {
-    for place in [(1.58, 1.31), (3.58, 1.31)] { tap_flame(visitor, place) }
+    for place in [at(1.58, 1.31), at(3.58, 1.31)] { visitor.tap_flame(place) }
     visitor.hold([])
     expect tag_seen(visitor, mine) == name and tag_seen(visitor, other) == name
     spots = if name == "maybe" {
@@ -210,7 +209,7 @@ test "a tag is painted on my flame just as on a reflection" {
     }
 
     for (x, y) in spots {
-      expect color_beside(visitor, mine, x, y) == color_beside(visitor, other, x, y)
+      expect visitor.color_beside(mine, x, y) == visitor.color_beside(other, x, y)
     }
   }
 }
@@ -223,8 +222,8 @@ test "the keys alone chalk a line and tag a flame, and Space leaves the button a
   tab.press("g")
   tab.click("Chalk")
   visitor.hold([])
-  expect tab.is_focused("Chalk") and visitor.color_at(point_of((4.0, 2.5))).b > 230
-  expect color_beside(visitor, point_of((4.0, 2.5)), -0.36, -0.1).b < 100
+  expect tab.is_focused("Chalk") and visitor.color_at(at(4.0, 2.5)).b > 230
+  expect visitor.color_beside(at(4.0, 2.5), -0.36, -0.1).b < 100
   visitor.move_ring("up", frames: 2)
   tab.key_down("space")
   visitor.move_ring("right", frames: 4)
@@ -244,23 +243,24 @@ test "the keys alone chalk a line and tag a flame, and Space leaves the button a
 }
 
 // Whether the tip's point shows at this place in the next frame.
-fn sees_tip(edit visitor: Visitor, place: Place) -> Bool {
+fn sees_tip(edit visitor: Visitor, place: Point) -> Bool {
   visitor.hold([])
-  visitor.color_at(point_of(place)).b > 230
+  visitor.color_at(place).b > 230
 }
 
 test "a drag hides the tip where it is, until it's steered or the chalk is taken out afresh" {
   set_time_limit(3m)
   var visitor = with_chalk_out(is_on_phone: each(false, true))
-  expect sees_tip(edit visitor, (4.0, 2.5))
-  drag(visitor, (1.0, 1.0), (2.0, 1.0))
-  expect not sees_tip(edit visitor, (4.0, 2.5)) and sees_chalk(visitor, (1.0, 1.0), (2.0, 1.0))
+  expect sees_tip(edit visitor, at(4.0, 2.5))
+  visitor.drag(at(1.0, 1.0), at(2.0, 1.0))
+  expect not sees_tip(edit visitor, at(4.0, 2.5))
+    and sees_chalk(visitor, at(1.0, 1.0), at(2.0, 1.0))
   visitor.move_ring("right", frames: 4)
-  expect sees_tip(edit visitor, (5.0, 2.5))
-  drag(visitor, (1.0, 1.0), (2.0, 1.0))
-  expect not sees_tip(edit visitor, (5.0, 2.5))
+  expect sees_tip(edit visitor, at(5.0, 2.5))
+  visitor.drag(at(1.0, 1.0), at(2.0, 1.0))
+  expect not sees_tip(edit visitor, at(5.0, 2.5))
   for _ in 0..2 { visitor.tab.press("c") }
-  expect sees_tip(edit visitor, (4.0, 2.5))
+  expect sees_tip(edit visitor, at(4.0, 2.5))
 }
 
 test "the tip hides as the press begins, and only a fresh steering key or Space shows it again" {
@@ -269,21 +269,21 @@ test "the tip hides as the press begins, and only a fresh steering key or Space 
   tab = visitor.tab
   visitor.move_ring("right", frames: 4)
   for key in ["space", "left", "w"] {
-    press_at(visitor, (1.0, 3.0))
-    expect not sees_tip(edit visitor, (5.0, 2.5))
-    let_go(visitor)
+    visitor.press_at(at(1.0, 3.0))
+    expect not sees_tip(edit visitor, at(5.0, 2.5))
+    visitor.let_go()
     for other in ["m", "ctrl+left", "p", "left", "p", "?", "left", "escape"] { tab.press(other) }
-    expect not sees_tip(edit visitor, (5.0, 2.5)) and visitor.has_chalk_out()
+    expect not sees_tip(edit visitor, at(5.0, 2.5)) and visitor.has_chalk_out()
 
     // It's let go before the next frame, so the tip doesn't move.
     tab.press(key)
-    expect sees_tip(edit visitor, (5.0, 2.5))
+    expect sees_tip(edit visitor, at(5.0, 2.5))
   }
 
   for key in ["left", "right"] { tab.key_down(key) }
-  tap(visitor, (1.0, 3.0))
+  visitor.tap(at(1.0, 3.0))
   tab.key_repeat("right")
-  expect not sees_tip(edit visitor, (5.0, 2.5))
+  expect not sees_tip(edit visitor, at(5.0, 2.5))
 }
 
 test "a Space that's held as the chalk goes away draws nothing and presses nothing" {
@@ -334,12 +334,12 @@ test "the help explains chalk and how long a tag lasts, and lists its key" {
 
 // Rows and columns go in one drag each, and so does each whole diagonal.
 fn chalk_everything(visitor: Visitor) {
-  for y in 1..7 { drag(visitor, (0.0, F64(y)), (12.0, F64(y))) }
-  for x in 1..12 { drag(visitor, (F64(x), 0.0), (F64(x), 7.0)) }
+  for y in 1..7 { visitor.drag(at(0.0, F64(y)), at(12.0, F64(y))) }
+  for x in 1..12 { visitor.drag(at(F64(x), 0.0), at(F64(x), 7.0)) }
   for x in -6..12 {
     (left, right) = (F64(max(x, 0)), F64(min(x + 7, 12)))
-    drag(visitor, (left, left - F64(x)), (right, right - F64(x)))
-    drag(visitor, (left, 7.0 - left + F64(x)), (right, 7.0 - right + F64(x)))
+    visitor.drag(at(left, left - F64(x)), at(right, right - F64(x)))
+    visitor.drag(at(left, 7.0 - left + F64(x)), at(right, 7.0 - right + F64(x)))
   }
 }
 
@@ -352,8 +352,7 @@ test "a phone's Labyrinth can still be read with every stretch chalked and every
   chalk_everything(visitor)
   flames = visitor.twin.flames().filter(flame => hall.contains(flame.position))
   for i, flame in flames {
-    place = Vector.of(flame.position)
-    for _ in 0..=i % 2 { tap_flame(visitor, (place.x, place.y)) }
+    for _ in 0..=i % 2 { visitor.tap_flame(flame.position) }
   }
 
   visitor.hold([])
@@ -366,7 +365,7 @@ test "a phone's Labyrinth can still be read with every stretch chalked and every
   }
 
   // A lantern's foot and the doors are brighter than any chalk.
-  for lamp in hall.lamps() { expect color_beside(visitor, lamp, 0.1, 0.18).b > 200 }
+  for lamp in hall.lamps() { expect visitor.color_beside(lamp, 0.1, 0.18).b > 200 }
   expect visitor.color_at(Point { x: 120_000, y: hall.exit().y + 2_000 }).b > 170
   expect visitor.color_at(Point { x: 0, y: hall.entrance.y + 2_000 }).r > 170
 
@@ -393,10 +392,10 @@ test "a tag fades as its flame does" {
   set_time_limit(3m)
   var visitor = with_chalk_out()
   visitor.tab.resize(1280, 800)
-  tap_flame(visitor, (6.42, 0.69))
+  visitor.tap_flame(at(6.42, 0.69))
   visitor.tab.press("c")
   tagged = visitor.twin.flames()
-      .first_where(flame => { flame.position.is_within(100, point_of((6.42, 0.69))) })
+      .first_where(flame => { flame.position.is_within(100, at(6.42, 0.69)) })
     else panic("there's no such flame")
 
   var faded_frames = 0
@@ -405,7 +404,7 @@ test "a tag fades as its flame does" {
     flame = visitor.twin.flames().first_where(other => other.id() == tagged.id()) else break
 
     // The floor's own green is under 90, and the tag's is 225.
-    green = F64(color_beside(visitor, flame.position, 0.22, 0.14).g)
+    green = F64(visitor.color_beside(flame.position, 0.22, 0.14).g)
     expect 225.0 * flame.presence() - 2.0 <= green <= 90.0 + 135.0 * flame.presence()
     if flame.presence() < 0.5 { faded_frames += 1 }
   }

@@ -1,22 +1,16 @@
 // What becomes of the tags when the player loses sight of their flame.
 import test_tabs { wait }
-import ./chalker { Place, color_beside, point_of, tags_seen, tap_flame }
+import ./chalker { tag_flames, tags_seen }
+import ./rules/point { Point }
 import ./rules/sight { visibility }
-import ./visitor { Visitor }
+import ./visitor { Visitor, at }
 
 with test_tabs
 
-fn walk_to_lamp(edit visitor: Visitor, place: Place) {
-  lamp = visitor.twin.game.dark_lamps().first_where(lamp => lamp.is_within(100, point_of(place)))
+fn walk_to_lamp(edit visitor: Visitor, place: Point) {
+  lamp = visitor.twin.game.dark_lamps().first_where(lamp => lamp.is_within(100, place))
   visitor.walk_to(lamp else panic("there's no dark lamp there"))
   expect visitor.twin.game.phase == :blinded(:dazzled)
-}
-
-// Takes the chalk out for these taps, and puts it away again.
-fn tap_flames(visitor: Visitor, places: [Place]) {
-  visitor.tab.press("c")
-  for place in places { tap_flame(visitor, place) }
-  visitor.tab.press("c")
 }
 
 const three_tags: List<Text> = ["maybe 0.40 2.34", "not mine 2.34 0.40", "not mine 4.34 0.40"]
@@ -24,11 +18,13 @@ const three_tags: List<Text> = ["maybe 0.40 2.34", "not mine 2.34 0.40", "not mi
 // It ends as the second lamp catches.
 fn tag_three_between_lamps() -> Visitor {
   var visitor = Visitor()
-  walk_to_lamp(edit visitor, (2.34, 0.40))
+  walk_to_lamp(edit visitor, at(2.34, 0.40))
   visitor.wait_to_wake()
-  tap_flames(visitor, [(2.34, 0.40), (2.34, 0.40), (4.34, 0.40), (4.34, 0.40), (0.40, 2.34)])
+  tag_flames(visitor, [
+    at(2.34, 0.40), at(2.34, 0.40), at(4.34, 0.40), at(4.34, 0.40), at(0.40, 2.34),
+  ])
   expect tags_seen(edit visitor) == three_tags
-  walk_to_lamp(edit visitor, (3.31, 3.58))
+  walk_to_lamp(edit visitor, at(3.31, 3.58))
   visitor
 }
 
@@ -42,7 +38,7 @@ test "tags come back after a lamp, a tap goes on from there, and cleared ones st
   visitor.wait_to_wake()
   expect tags_seen(edit visitor) == three_tags and not visitor.has_chalk_out()
 
-  tap_flames(visitor, [(2.34, 0.40), (4.34, 0.40), (0.40, 2.34)])
+  tag_flames(visitor, [at(2.34, 0.40), at(4.34, 0.40), at(0.40, 2.34)])
   expect tags_seen(edit visitor) == ["not mine 0.40 2.34"]
   visitor.snuff()
   visitor.wait_to_wake()
@@ -52,13 +48,12 @@ test "tags come back after a lamp, a tap goes on from there, and cleared ones st
 test "a tag fades with its flame as the dark comes, and comes back with it" {
   set_time_limit(4m)
   var visitor = Visitor()
-  walk_to_lamp(edit visitor, (2.34, 0.40))
+  walk_to_lamp(edit visitor, at(2.34, 0.40))
   visitor.wait_to_wake()
-  tap_flames(visitor, [(4.34, 0.40)])
+  tag_flames(visitor, [at(4.34, 0.40)])
   visitor.snuff()
   visitor.tab.resize(1280, 800)
-  flame = visitor.twin.flames()
-      .first_where(flame => flame.position.is_within(100, point_of((4.34, 0.40))))
+  flame = visitor.twin.flames().first_where(flame => flame.position.is_within(100, at(4.34, 0.40)))
     else panic("there's no such flame")
 
   var shares = List<F64>()
@@ -68,7 +63,7 @@ test "a tag fades with its flame as the dark comes, and comes back with it" {
     shares.push(share)
 
     // The floor's own green is under 30 in the dark and 90 in the light, and the tag's is 225.
-    green = F64(color_beside(visitor, flame.position, 0.22, 0.14).g)
+    green = F64(visitor.color_beside(flame.position, 0.22, 0.14).g)
     floor = 30.0 + 60.0 * share
     expect 225.0 * share - 2.0 <= green <= floor + (225.0 - floor) * share
   }
@@ -85,18 +80,18 @@ test "tags that lasted through the dark aren't in the ending, or in the next gam
   visitor.finish()
   expect visitor.twin.game.phase == :escaped and tags_seen(edit visitor).is_empty()
   visitor.play_again(1)
-  walk_to_lamp(edit visitor, (2.34, 0.40))
+  walk_to_lamp(edit visitor, at(2.34, 0.40))
   visitor.wait_to_wake()
-  expect visitor.sees_flame_at(point_of((4.34, 0.40))) and tags_seen(edit visitor).is_empty()
+  expect visitor.sees_flame_at(at(4.34, 0.40)) and tags_seen(edit visitor).is_empty()
 }
 
 test "a pause, Keep it and the help, all in the dark, leave a tag as it was" {
   set_time_limit(8m)
   var visitor = Visitor(level: :gallery, seed: 42)
   tab = visitor.tab
-  walk_to_lamp(edit visitor, (5.44, 5.29))
+  walk_to_lamp(edit visitor, at(5.44, 5.29))
   visitor.wait_to_wake()
-  tap_flames(visitor, [(5.44, 2.71), (5.44, 2.71)])
+  tag_flames(visitor, [at(5.44, 2.71), at(5.44, 2.71)])
   visitor.snuff()
   visitor.hold([], frames: 14)
   expect tags_seen(edit visitor).is_empty() and visitor.twin.game.phase == :blinded(:snuffed)
@@ -109,7 +104,7 @@ test "a pause, Keep it and the help, all in the dark, leave a tag as it was" {
   expect visitor.narration().starts_with("The flame is out.")
   visitor.wait_to_wake()
   expect tags_seen(edit visitor) == ["not mine 5.44 2.71"]
-  walk_to_lamp(edit visitor, (2.43, 1.67))
+  walk_to_lamp(edit visitor, at(2.43, 1.67))
   visitor.wait_to_wake()
   expect visitor.tally()[0] == "2 of 3" and tags_seen(edit visitor) == ["not mine 5.44 2.71"]
 }
@@ -117,9 +112,9 @@ test "a pause, Keep it and the help, all in the dark, leave a tag as it was" {
 test "in a phone's Labyrinth, one tag is still the only one after each of four more lamps" {
   set_time_limit(15m)
   var visitor = Visitor(level: :labyrinth, seed: 7, is_on_phone: true)
-  walk_to_lamp(edit visitor, (4.34, 3.43))
+  walk_to_lamp(edit visitor, at(4.34, 3.43))
   visitor.wait_to_wake()
-  tap_flames(visitor, [(5.66, 6.57), (5.66, 6.57)])
+  tag_flames(visitor, [at(5.66, 6.57), at(5.66, 6.57)])
   for i, lamp in visitor.twin.game.dark_lamps() {
     visitor.walk_to(lamp)
     visitor.wait_to_wake()

@@ -152,7 +152,7 @@ test "with the chalk out the candle coasts to rest, whatever is held, and the cl
 test "the chalk comes out after the guess is spent, and stays out when G is refused" {
   set_time_limit(2m)
   var visitor = Visitor()
-  visitor.click_flame(visitor.twin.game.candle.position)
+  visitor.tap_flame(visitor.twin.game.candle.position)
   visitor.tab.press("c")
   expect visitor.narration().starts_with("Drag to chalk a line.")
   visitor.tab.press("g")

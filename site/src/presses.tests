@@ -1,8 +1,8 @@
 // Which presses on the hall make a guess, a tag or a line, and which only steer.
 import test_tabs { css, role, wait }
-import ./chalker { let_go, move_to, point_of, press_at, sees_chalk, tag_seen, tags_seen, tap }
+import ./chalker { sees_chalk, tag_seen, tags_seen }
 import ./rules/vector { Vector }
-import ./visitor { Visitor }
+import ./visitor { Visitor, at }
 
 with test_tabs
 
@@ -17,24 +17,16 @@ fn middle_of(visitor: Visitor, target: Str) -> Vector {
   Vector { x: box.x + box.width / 2.0, y: box.y + box.height / 2.0 }
 }
 
-// Clicks or taps a pixel of the window, where `target` has to be.
-fn click_at(visitor: Visitor, spot: Vector, target: Str) {
-  (tab, pixel) = (visitor.tab, spot - corner_of(visitor, target))
-  if visitor.is_on_phone {
-    tab.finger_down(target, pixel.x, pixel.y)
-    tab.finger_up()
-  } else {
-    tab.point_at(target, pixel.x, pixel.y)
-    tab.pointer_down()
-    tab.pointer_up()
-  }
+// Taps a pixel of the window, where `target` has to be.
+fn tap_spot(visitor: Visitor, spot: Vector, target: Str) {
+  visitor.tap_on(target, spot - corner_of(visitor, target))
 }
 
-// The first click is on `target`, and the second lands on the hall that it uncovers.
-fn double_click_at(visitor: Visitor, spot: Vector, target: Str) {
-  click_at(visitor, spot, target)
+// The first tap is on `target`, and the second lands on the hall that it uncovers.
+fn double_tap_spot(visitor: Visitor, spot: Vector, target: Str) {
+  tap_spot(visitor, spot, target)
   wait(150ms)
-  click_at(visitor, spot, css("canvas"))
+  tap_spot(visitor, spot, css("canvas"))
 }
 
 const back = "Back to your candle"
@@ -51,17 +43,17 @@ test "a double click on going back is no guess, though a click there a second la
   set_time_limit(2m)
   visitor = paused_in_gallery([])
   spot = middle_of(visitor, back)
-  double_click_at(visitor, spot, back)
+  double_tap_spot(visitor, spot, back)
   expect visitor.tally()[2] == "0:01"
   wait(1s)
-  click_at(visitor, spot, css("canvas"))
+  tap_spot(visitor, spot, css("canvas"))
   expect visitor.narration().starts_with("No, that’s your reflection in 3 mirrors.")
 }
 
 test "a double click on going back leaves the chalk out, and tags nothing" {
   set_time_limit(3m)
   var visitor = paused_in_gallery(["c"])
-  double_click_at(visitor, middle_of(visitor, back), back)
+  double_tap_spot(visitor, middle_of(visitor, back), back)
   expect visitor.has_chalk_out() and tags_seen(edit visitor).is_empty()
 }
 
@@ -77,7 +69,7 @@ test "a double tap on the help's Close is no guess" {
   visitor.tab.resize(820, 1180)
   visitor.tab.tap("How to play")
   wait(1s)
-  double_click_at(visitor, middle_of(visitor, "Close"), "Close")
+  double_tap_spot(visitor, middle_of(visitor, "Close"), "Close")
   expect_guess_unspent(visitor)
 }
 
@@ -85,10 +77,10 @@ test "a double click beside the help is no guess" {
   set_time_limit(2m)
   visitor = Visitor()
   visitor.tab.resize(1280, 800)
-  spot = corner_of(visitor, css("canvas")) + visitor.pixel_of(point_of((0.42, 1.31)))
+  spot = corner_of(visitor, css("canvas")) + visitor.pixel_of(at(0.42, 1.31))
   visitor.tab.click("How to play")
   wait(1s)
-  double_click_at(visitor, spot, role(:dialog))
+  double_tap_spot(visitor, spot, role(:dialog))
   expect_guess_unspent(visitor)
 }
 
@@ -109,13 +101,13 @@ test "a drag that begins just after going back steers" {
 }
 
 // A reflection stands here as the player wakes in Vestibule 1.
-const flame = (3.58, 1.31)
+const flame = at(3.58, 1.31)
 
 // Once the guess is spent, the page refuses each press that it takes for another. So one game can
 // try any number of presses.
 fn with_guess_spent(is_on_phone: Bool) -> Visitor {
   var visitor = Visitor(is_on_phone: is_on_phone)
-  visitor.click_flame(visitor.twin.game.candle.position)
+  visitor.tap_flame(visitor.twin.game.candle.position)
   visitor
 }
 
@@ -141,9 +133,9 @@ fn leave_and_return(visitor: Visitor, way: WayBack) {
   tab = visitor.tab
   tab.press(way.away_key)
   match way {
-    :click_back => click_at(visitor, middle_of(visitor, back), back)
+    :click_back => tap_spot(visitor, middle_of(visitor, back), back)
     :click_close => if visitor.is_on_phone { tab.tap("Close") } else { tab.click("Close") }
-    :click_beside_help => click_at(visitor, Vector { x: 3.0, y: 200.0 }, role(:dialog))
+    :click_beside_help => tap_spot(visitor, Vector { x: 3.0, y: 200.0 }, role(:dialog))
     :press_p => tab.press("p")
     :enter_on_back => tab.press_in(back, "enter")
     :escape => {
@@ -159,20 +151,20 @@ type Deed = guess | tag | line
 
 // The press is held until the half second is over, since it's the start that counts.
 fn press_achieves(edit visitor: Visitor, deed: Deed, way: WayBack, delay: Duration) -> Bool {
-  from = (4.0, 2.0)
-  to = (5.0, 2.0)
-  (old_tag, had_line) = (tag_seen(visitor, point_of(flame)), sees_chalk(visitor, from, to))
+  from = at(4.0, 2.0)
+  to = at(5.0, 2.0)
+  (old_tag, had_line) = (tag_seen(visitor, flame), sees_chalk(visitor, from, to))
   if visitor.has_chalk_out() == (deed == :guess) { visitor.tab.press("c") }
   leave_and_return(visitor, way)
   wait(delay)
-  press_at(visitor, if deed == :line { from } else { flame })
+  visitor.press_at(if deed == :line { from } else { flame })
   wait(600ms - delay)
-  if deed == :line { move_to(visitor, to) }
-  let_go(visitor)
+  if deed == :line { visitor.move_to(to) }
+  visitor.let_go()
   visitor.hold([])
   match deed {
     :guess => was_taken_for_guess(visitor)
-    :tag => tag_seen(visitor, point_of(flame)) != old_tag
+    :tag => tag_seen(visitor, flame) != old_tag
     :line => sees_chalk(visitor, from, to) != had_line
   }
 }
@@ -199,7 +191,7 @@ fn pressing_since_the_dark(is_on_phone: Bool) -> Visitor {
   // A whole second has gone by, so the press can't be taken for part of a double click.
   var visitor = Visitor(is_on_phone: is_on_phone, frames: 10)
   expect visitor.narration().starts_with("You shield the candle")
-  press_at(visitor, flame)
+  visitor.press_at(flame)
   visitor.hold([], frames: 30)
   visitor
 }
@@ -207,9 +199,9 @@ fn pressing_since_the_dark(is_on_phone: Bool) -> Visitor {
 test "a press that began in the dark is no guess, though a tap there afterward is" {
   set_time_limit(2m)
   visitor = pressing_since_the_dark(is_on_phone: each(true, false))
-  let_go(visitor)
+  visitor.let_go()
   expect visitor.tally()[2] == "0:02" and visitor.narration().starts_with("Which flame is yours?")
-  tap(visitor, flame)
+  visitor.tap(flame)
   expect visitor.narration().starts_with("No, that’s your reflection in 2 mirrors.")
 }
 
@@ -217,7 +209,7 @@ test "a press that began in the dark steers after waking" {
   set_time_limit(2m)
   visitor = pressing_since_the_dark(is_on_phone: each(true, false))
   expect visitor.gauge("Pace") == 0
-  move_to(visitor, (3.58, 2.5))
+  visitor.move_to(at(3.58, 2.5))
   wait(300ms)
   expect visitor.gauge("Pace") > 20
 }
@@ -255,20 +247,20 @@ test "a press is only a guess if the player could see the hall and steer all thr
 
   // A lit lamp's flame stays under the press, wherever the candle strays.
   var visitor = Visitor(is_on_phone: each(false, true))
-  lamp = (2.34, 0.40)
-  visitor.walk_to(point_of(lamp))
+  lamp = at(2.34, 0.40)
+  visitor.walk_to(lamp)
   visitor.wait_to_wake()
 
-  if not begins_during { press_at(visitor, lamp) }
+  if not begins_during { visitor.press_at(lamp) }
   interrupt(edit visitor, interruption)
-  if begins_during { press_at(visitor, lamp) }
+  if begins_during { visitor.press_at(lamp) }
   go_on_after(edit visitor, interruption)
   visitor.hold([], frames: 10)
-  let_go(visitor)
+  visitor.let_go()
   expect not visitor.narration().starts_with("No, that’s")
 
-  press_at(visitor, lamp)
+  visitor.press_at(lamp)
   visitor.hold([], frames: 10)
-  let_go(visitor)
+  visitor.let_go()
   expect visitor.narration().starts_with("No, that’s")
 }

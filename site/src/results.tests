@@ -1,8 +1,8 @@
 import test_tabs { css }
-import ./chalker { Place, drag, is_green, is_pink, lines_seen, point_of }
+import ./chalker { chalk_lines, is_green, is_pink, lines_seen }
 import ./rules/point { Point }
 import ./rules/vector { Vector, distance }
-import ./visitor { Visitor }
+import ./visitor { Visitor, at }
 
 with test_tabs
 
@@ -87,7 +87,7 @@ test "the exit shows the true floor plan, the path and the figures, and leads to
   var visitor = Visitor()
   tab = visitor.tab
   expect middles_of_panes(visitor).count(place => visitor.color_at(place).b < 90) >= 12
-  visitor.click_flame(visitor.twin.game.candle.position)
+  visitor.tap_flame(visitor.twin.game.candle.position)
   visitor.hold([], frames: 3)
   visitor.hold(["up"], frames: 5)
   visitor.finish()
@@ -192,7 +192,7 @@ test "on any screen the hall is large and the rest is in sight, in play and at t
   var visitor = Visitor()
   expect_to_fit_every_screen(visitor, [".tools", ".tally", ".dashboard p", "[aria-label=Pace]"])
   visitor.tab.resize(740, 480)
-  visitor.click_flame(visitor.twin.game.candle.position)
+  visitor.tap_flame(visitor.twin.game.candle.position)
   visitor.finish()
   expect_to_fit_every_screen(visitor, [".tools", "h2", ".legend", ".figures", ".results .row"])
 }
@@ -204,14 +204,13 @@ test "on any screen practice is named in play and at the end, with the rest stil
   expect visitor.sees_practice()
   expect_to_fit_every_screen(visitor, ["header p", ".tools", ".tally", ".dashboard p"])
   visitor.tab.resize(740, 480)
-  visitor.click_flame(visitor.twin.game.candle.position)
+  visitor.tap_flame(visitor.twin.game.candle.position)
   visitor.finish()
   expect_to_fit_every_screen(visitor, [".practice", "h2", ".legend", ".figures", ".results .row"])
 }
 
 // A right stretch has green on both sides of its pane, and a wrong one is pink with gaps.
-fn verdict_seen(visitor: Visitor, from: Place, to: Place) -> Str {
-  (start, end) = (point_of(from), point_of(to))
+fn verdict_seen(visitor: Visitor, start: Point, end: Point) -> Str {
   along = Vector.of(end.minus(start)) / distance(start, end)
   places = List.filled_by(20, i => between(start, end, (F64(i) + 0.5) / 20.0))
   greens = [-0.08, 0.08].map(side => {
@@ -229,11 +228,9 @@ test "the ending tells right chalk from wrong, and the next game has a clean flo
   set_time_limit(8m)
   var visitor = Visitor()
   tab = visitor.tab
-  tab.press("c")
-  drag(visitor, (1.0, 1.0), (4.0, 1.0))
-  drag(visitor, (2.0, 2.0), (3.0, 3.0))
-  drag(visitor, (2.0, 3.0), (3.0, 2.0))
-  tab.press("c")
+  chalk_lines(visitor, [
+    (at(1.0, 1.0), at(4.0, 1.0)), (at(2.0, 2.0), at(3.0, 3.0)), (at(2.0, 3.0), at(3.0, 2.0)),
+  ])
   visitor.finish()
   visitor.hold([], frames: 50)
   time = "0:{visitor.ticks_awake / 40}"
@@ -243,12 +240,12 @@ test "the ending tells right chalk from wrong, and the next game has a clean flo
 
   tab.resize(1280, 800)
   visitor.hold([])
-  expect verdict_seen(visitor, (1.0, 1.0), (2.0, 1.0)) == "right"
-  expect verdict_seen(visitor, (2.0, 1.0), (3.0, 1.0)) == "wrong"
-  expect verdict_seen(visitor, (3.0, 1.0), (4.0, 1.0)) == "right"
-  expect verdict_seen(visitor, (2.0, 2.0), (3.0, 3.0)) == "right"
-  expect verdict_seen(visitor, (2.0, 3.0), (3.0, 2.0)) == "wrong"
-  expect verdict_seen(visitor, (4.0, 1.0), (5.0, 1.0)) == "neither"
+  expect verdict_seen(visitor, at(1.0, 1.0), at(2.0, 1.0)) == "right"
+  expect verdict_seen(visitor, at(2.0, 1.0), at(3.0, 1.0)) == "wrong"
+  expect verdict_seen(visitor, at(3.0, 1.0), at(4.0, 1.0)) == "right"
+  expect verdict_seen(visitor, at(2.0, 2.0), at(3.0, 3.0)) == "right"
+  expect verdict_seen(visitor, at(2.0, 3.0), at(3.0, 2.0)) == "wrong"
+  expect verdict_seen(visitor, at(4.0, 1.0), at(5.0, 1.0)) == "neither"
   expect_all_glass(visitor)
   expect_whole_path(visitor)
 
@@ -266,10 +263,10 @@ test "on any screen the chalk's button and advice are in sight, and so is the fu
   var visitor = Visitor()
   tab = visitor.tab
   tab.store(:local, "which-flame.seen", `{"halls":[{"level":"vestibule","seed":1}]}`)
-  visitor.click_flame(visitor.twin.game.candle.position)
+  visitor.tap_flame(visitor.twin.game.candle.position)
   tab.press("c")
-  drag(visitor, (0.0, 1.0), (8.0, 1.0))
-  drag(visitor, (0.0, 2.0), (8.0, 2.0))
+  visitor.drag(at(0.0, 1.0), at(8.0, 1.0))
+  visitor.drag(at(0.0, 2.0), at(8.0, 2.0))
   expect_to_fit_every_screen(visitor, ["button.chalk", ".dashboard p", "[aria-label=Pace]"])
   for (width, height) in screens {
     tab.resize(width, height)

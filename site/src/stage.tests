@@ -1,6 +1,7 @@
-import test_tabs { css }
+import test_tabs
 import ./rules/point { Point }
 import ./rules/scene { Flame }
+import ./rules/vector { Vector }
 import ./visitor { Visitor }
 
 with test_tabs
@@ -18,12 +19,12 @@ test "clicking the real flame rings it for a while, and a second guess is refuse
   candle = visitor.twin.game.candle.position
   on_ring = candle.plus(Point { x: 3_400 })
   expect visitor.color_at(on_ring).r < 180
-  visitor.click_flame(candle)
+  visitor.tap_flame(candle)
   visitor.hold([], frames: 8)
   expect visitor.narration().starts_with("Yes, that one is yours!")
   expect visitor.color_at(on_ring).r > 220
 
-  visitor.click_flame(reflection_in(visitor, 1).position)
+  visitor.tap_flame(reflection_in(visitor, 1).position)
   expect visitor.narration() == "You get one guess each time that you come out of the dark."
   visitor.hold([], frames: 55)
   expect visitor.color_at(on_ring).r < 180 and visitor.tally()[2] == "0:07"
@@ -33,7 +34,8 @@ test "clicking a reflection costs twenty seconds, and shows the mirrors that mad
   set_time_limit(2m)
   var visitor = Visitor(is_on_phone: each(false, true))
   flame = reflection_in(visitor, 3)
-  visitor.click_flame(flame.position)
+  visitor.tap_flame(flame.position)
+  _ = visitor.twin.guess(Vector.of(flame.position))
   visitor.hold([], frames: 15)
   expect visitor.narration()
     == "No, that’s your reflection in 3 mirrors. The mistake costs 20 seconds."
@@ -45,23 +47,20 @@ test "clicking a reflection costs twenty seconds, and shows the mirrors that mad
 
 test "a drag that starts and ends on a flame isn't a guess" {
   visitor = Visitor()
-  (tab, pixel) = (visitor.tab, visitor.pixel_of(reflection_in(visitor, 2).position))
-  tab.point_at(css("canvas"), pixel.x, pixel.y)
-  tab.pointer_down()
-  tab.point_at(css("canvas"), pixel.x + 20.0, pixel.y)
-  tab.point_at(css("canvas"), pixel.x, pixel.y)
-  tab.pointer_up()
+  place = reflection_in(visitor, 2).position
+  visitor.press_at(place)
+  visitor.move_to_pixel(visitor.pixel_of(place) + Vector { x: 20.0 })
+  visitor.move_to(place)
+  visitor.let_go()
   expect visitor.narration().starts_with("Which flame is yours?") and visitor.tally()[2] == "0:01"
 }
 
 test "a press that's only released after pausing isn't a guess" {
   visitor = Visitor()
-  (tab, pixel) = (visitor.tab, visitor.pixel_of(reflection_in(visitor, 2).position))
-  tab.point_at(css("canvas"), pixel.x, pixel.y)
-  tab.pointer_down()
-  tab.press("p")
-  tab.pointer_up()
-  tab.press("p")
+  visitor.press_at(reflection_in(visitor, 2).position)
+  visitor.tab.press("p")
+  visitor.let_go()
+  visitor.tab.press("p")
   expect visitor.narration().starts_with("Which flame is yours?") and visitor.tally()[2] == "0:01"
 }
 
@@ -96,7 +95,7 @@ test "the keys get the same answer as a click, and leave the candle where it was
   by_keys.tab.close()
 
   var by_mouse = Visitor(is_on_phone: is_on_phone)
-  by_mouse.click_flame(place)
+  by_mouse.tap_flame(place)
   expect by_mouse.narration() == answer
 }
 

@@ -1,5 +1,6 @@
-// Plays the page through its keys. The page never says where the real candle is, so a twin of its
-// scene is given the same steering, and the tests ask that.
+// Plays the page through its keys and its pointer, and reads back its words and pixels. The page
+// never says where the real candle is, so a twin of its scene is given the same steering, and the
+// tests ask that. The twin isn't told of taps, since they move no flame.
 import test_tabs { BrowserTab, TestColor, css, open_blank_tab, role, wait }
 import ./picture/camera { Camera }
 import ./rules/game { Game }
@@ -10,6 +11,9 @@ import ./rules/player
 import ./rules/point { Point }
 import ./rules/scene { Scene }
 import ./rules/vector { Vector, distance }
+
+// A place in tiles, right and down from the hall's top left corner on a wide screen.
+pub fn at(x: F64, y: F64) -> Point { Vector { x, y }.to_point() }
 
 pub data Visitor {
   tab: BrowserTab,
@@ -169,6 +173,48 @@ fn clear_run(game: Game, key: Text) -> Int {
   ends.count(end => is_clear(game.hall.mirrors, from, end))
 }
 
+// A phone is touched, and a wide screen has a mouse. `pixel` is from the target's top left corner.
+pub fn Visitor.press_on(self, target: Str, pixel: Vector) {
+  if @is_on_phone {
+    @tab.finger_down(target, pixel.x, pixel.y)
+  } else {
+    @tab.point_at(target, pixel.x, pixel.y)
+    @tab.pointer_down()
+  }
+}
+
+pub fn Visitor.move_to_pixel(self, pixel: Vector) {
+  if @is_on_phone {
+    @tab.finger_move(css("canvas"), pixel.x, pixel.y)
+  } else {
+    @tab.point_at(css("canvas"), pixel.x, pixel.y)
+  }
+}
+
+pub fn Visitor.let_go(self) {
+  if @is_on_phone { @tab.finger_up() } else { @tab.pointer_up() }
+}
+
+pub fn Visitor.tap_on(self, target: Str, pixel: Vector) {
+  @press_on(target, pixel)
+  @let_go()
+}
+
+pub fn Visitor.press_at(self, place: Point) { @press_on(css("canvas"), @pixel_of(place)) }
+pub fn Visitor.move_to(self, place: Point) { @move_to_pixel(@pixel_of(place)) }
+pub fn Visitor.tap(self, place: Point) { @tap_on(css("canvas"), @pixel_of(place)) }
+
+// Taps the body of the flame that stands here.
+pub fn Visitor.tap_flame(self, wick: Point) {
+  @tap_on(css("canvas"), @pixel_beside(wick, 0.0, -0.1))
+}
+
+pub fn Visitor.drag(self, from: Point, to: Point) {
+  @press_at(from)
+  @move_to(to)
+  @let_go()
+}
+
 pub fn Visitor.narration(self) -> Text { @tab.texts(css(".dashboard p")).join("") }
 
 pub fn Visitor.sees_practice(self) -> Bool { @tab.is_visible(css("header p", text: "Practice")) }
@@ -192,23 +238,25 @@ pub fn Visitor.camera(self) -> Camera {
 
 pub fn Visitor.pixel_of(self, place: Point) -> Vector { @camera().pixel_of(Vector.of(place)) }
 
-pub fn Visitor.click_flame(edit self, place: Point) {
-  pixel = @pixel_of(place)
-  @tab.point_at(css("canvas"), pixel.x, pixel.y - 5.0)
-  @tab.pointer_down()
-  @tab.pointer_up()
-  _ = @twin.guess(Vector.of(place))
+// `x` and `y` are tiles from a flame's wick, right and down on the screen however the hall lies.
+pub fn Visitor.pixel_beside(self, wick: Point, x: F64, y: F64) -> Vector {
+  camera = @camera()
+  camera.pixel_of(Vector.of(wick)) + Vector { x, y } * camera.pixels_per_tile
 }
 
-pub fn Visitor.color_at(self, place: Point) -> TestColor {
-  pixel = @pixel_of(place)
+pub fn Visitor.color_of(self, pixel: Vector) -> TestColor {
   @tab.color_at(css("canvas"), pixel.x, pixel.y)
+}
+
+pub fn Visitor.color_at(self, place: Point) -> TestColor { @color_of(@pixel_of(place)) }
+
+pub fn Visitor.color_beside(self, wick: Point, x: F64, y: F64) -> TestColor {
+  @color_of(@pixel_beside(wick, x, y))
 }
 
 // Nothing else is as bright as the heart of a flame, which is just above its wick.
 pub fn Visitor.sees_flame_at(self, place: Point) -> Bool {
-  pixel = @pixel_of(place)
-  color = @tab.color_at(css("canvas"), pixel.x, pixel.y - 2.0)
+  color = @color_of(@pixel_of(place) - Vector { y: 2.0 })
   color.r > 245 and color.g > 215
 }
 
@@ -216,10 +264,10 @@ pub fn Visitor.sees_flame_at(self, place: Point) -> Bool {
 pub fn Visitor.colors_across(self, pane: Mirror, share: F64, pixels: Int) -> List<TestColor> {
   (from, to) = (@pixel_of(pane.from), @pixel_of(pane.to))
   across = Vector { x: from.y - to.y, y: to.x - from.x } / (to - from).length()
-  List.filled_by(2 * pixels + 1, i => {
-    pixel = from + (to - from) * share + across * F64(i - pixels)
-    @tab.color_at(css("canvas"), pixel.x, pixel.y)
-  })
+  List.filled_by(
+    2 * pixels + 1,
+    i => @color_of(from + (to - from) * share + across * F64(i - pixels)),
+  )
 }
 
 // How much bluer the panes are than the floor beside them, wherever no flame, lamp or door is in

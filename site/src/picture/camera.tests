@@ -1,6 +1,6 @@
 import test_tabs { css }
-import ../chalker { drag }
-import ../visitor { Visitor }
+import ../chalker { chalk_lines }
+import ../visitor { Visitor, at }
 
 with test_tabs
 
@@ -69,11 +69,7 @@ fn make_practice(visitor: Visitor) {
   )
 }
 
-fn chalk_a_line(visitor: Visitor) {
-  visitor.tab.press("c")
-  drag(visitor, (1.0, 1.0), (4.0, 1.0))
-  visitor.tab.press("c")
-}
+fn chalk_a_line(visitor: Visitor) { chalk_lines(visitor, [(at(1.0, 1.0), at(4.0, 1.0))]) }
 
 test "the plan has its exit at the top on a short phone, and on the right on a wide screen" {
   set_time_limit(5m)
@@ -109,7 +105,7 @@ test "on any screen the plan lies as the hall did in play there, whole and clear
   is_lost = each(false, true)
   var visitor = Visitor(level: if is_lost { :labyrinth } else { :vestibule }, is_on_phone: is_lost)
   if is_lost {
-    visitor.click_flame(visitor.twin.game.candle.position)
+    visitor.tap_flame(visitor.twin.game.candle.position)
     chalk_a_line(visitor)
     make_practice(visitor)
   }

@@ -1,10 +1,10 @@
 import math { tau }
 import test_tabs
-import ../chalker { color_beside, point_of, tag_seen, tap_flame }
+import ../chalker { tag_flames, tag_seen }
 import ../rules/level { Level }
 import ../rules/multitude { Multitude }
 import ../rules/point { Point }
-import ../visitor { Visitor }
+import ../visitor { Visitor, at }
 
 with test_tabs
 
@@ -17,7 +17,7 @@ test "the glass is nearly invisible in every size of hall, on a wide screen or a
 
 // How bright a place beside a lamp is to someone who sees no color, from 0 to 255.
 fn gray_beside(visitor: Visitor, lamp: Point, offset: Vector) -> Int {
-  color = color_beside(visitor, lamp, offset.x, offset.y)
+  color = visitor.color_beside(lamp, offset.x, offset.y)
   (3 * color.r + 6 * color.g + color.b) / 10
 }
 
@@ -43,19 +43,17 @@ fn expect_lit_lamps_to_outshine_dark_ones(visitor: Visitor) {
 test "a dark lamp with a reflection on its wick is dimmer than a lit one, until it's lit" {
   set_time_limit(5m)
   var visitor = Visitor(level: :labyrinth, seed: 7, is_on_phone: each(false, true))
-  visitor.walk_to(point_of((4.34, 3.43)))
+  visitor.walk_to(at(4.34, 3.43))
   if not visitor.is_on_phone { visitor.tab.resize(1280, 800) }
   visitor.wait_to_wake()
   expect visitor.tally()[0] == "1 of 5"
   expect_lit_lamps_to_outshine_dark_ones(visitor)
 
-  lamp = point_of((7.44, 0.32))
+  lamp = at(7.44, 0.32)
   on_wick = visitor.twin.flames().first_where(flame => flame.position.is_within(300, lamp))
   flame = on_wick?.position else panic("there's no flame on the wick")
   expect visitor.sees_flame_at(flame)
-  visitor.tab.press("c")
-  tap_flame(visitor, (Vector.of(flame).x, Vector.of(flame).y))
-  visitor.tab.press("c")
+  tag_flames(visitor, [flame])
   visitor.hold([])
   expect tag_seen(visitor, flame) == "maybe"
 

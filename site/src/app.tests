@@ -6,11 +6,8 @@ with test_tabs
 
 test "each flame in the hall is drawn where the rules put it, on a wide screen or a phone" {
   visitor = Visitor(is_on_phone: each(false, true))
-  game = visitor.twin.game
-  flames = visitor.twin.flames().filter(flame => game.hall.contains(flame.position))
-  expect flames.size >= 24
-  for flame in flames { expect visitor.sees_flame_at(flame.position) }
-  for lamp in game.hall.lamps() { expect not visitor.sees_flame_at(lamp) }
+  expect visitor.flames_inside().size >= 24 and visitor.sees_every_flame()
+  for lamp in visitor.twin.game.hall.lamps() { expect not visitor.sees_flame_at(lamp) }
 }
 
 test "the dark lamps and the exit are drawn in silver where they are, and the entrance in gold" {

@@ -17,9 +17,7 @@ test "drags chalk straight runs and rub them out, by mouse or touch, and move no
   visitor.drag(at(1.1, 0.9), at(3.8, 1.2))
   expect lines_seen(edit visitor) == ["1,1-2,1", "2,1-3,1", "3,1-4,1"]
   visitor.hold([], frames: 10)
-  hall = visitor.twin.game.hall
-  flames = visitor.twin.flames().filter(flame => hall.contains(flame.position))
-  expect flames.all(flame => visitor.sees_flame_at(flame.position)) and visitor.tally()[2] == "0:02"
+  expect visitor.sees_every_flame() and visitor.tally()[2] == "0:02"
 
   visitor.drag(at(3.0, 1.0), at(5.0, 1.0))
   expect lines_seen(edit visitor) == ["1,1-2,1", "2,1-3,1", "3,1-4,1", "4,1-5,1"]
@@ -224,16 +222,16 @@ test "the keys alone chalk a line and tag a flame, and Space leaves the button a
   visitor.hold([])
   expect tab.is_focused("Chalk") and visitor.color_at(at(4.0, 2.5)).b > 230
   expect visitor.color_beside(at(4.0, 2.5), -0.36, -0.1).b < 100
-  visitor.move_ring("up", frames: 2)
+  visitor.move_aim("up", frames: 2)
   tab.key_down("space")
-  visitor.move_ring("right", frames: 4)
+  visitor.move_aim("right", frames: 4)
   tab.key_repeat("space")
-  visitor.move_ring("right", frames: 4)
+  visitor.move_aim("right", frames: 4)
   tab.key_up("space")
   expect lines_seen(edit visitor) == ["4,2-5,2", "5,2-6,2"] and visitor.has_chalk_out()
 
-  visitor.move_ring("left", frames: 2)
-  visitor.move_ring("up", frames: 3)
+  visitor.move_aim("left", frames: 2)
+  visitor.move_aim("up", frames: 3)
   tab.press("space")
   expect visitor.has_chalk_out()
   tab.press("g")
@@ -255,7 +253,7 @@ test "a drag hides the tip where it is, until it's steered or the chalk is taken
   visitor.drag(at(1.0, 1.0), at(2.0, 1.0))
   expect not sees_tip(edit visitor, at(4.0, 2.5))
     and sees_chalk(visitor, at(1.0, 1.0), at(2.0, 1.0))
-  visitor.move_ring("right", frames: 4)
+  visitor.move_aim("right", frames: 4)
   expect sees_tip(edit visitor, at(5.0, 2.5))
   visitor.drag(at(1.0, 1.0), at(2.0, 1.0))
   expect not sees_tip(edit visitor, at(5.0, 2.5))
@@ -267,7 +265,7 @@ test "the tip hides as the press begins, and only a fresh steering key or Space 
   set_time_limit(3m)
   var visitor = with_chalk_out()
   tab = visitor.tab
-  visitor.move_ring("right", frames: 4)
+  visitor.move_aim("right", frames: 4)
   for key in ["space", "left", "w"] {
     visitor.press_at(at(1.0, 3.0))
     expect not sees_tip(edit visitor, at(5.0, 2.5))
@@ -294,7 +292,7 @@ test "a Space that's held as the chalk goes away draws nothing and presses nothi
   tab.press("space")
   expect visitor.has_chalk_out()
   tab.key_down("space")
-  visitor.move_ring("right", frames: 8)
+  visitor.move_aim("right", frames: 8)
   tab.press("escape")
   tab.key_repeat("space")
   tab.key_up("space")
@@ -302,7 +300,7 @@ test "a Space that's held as the chalk goes away draws nothing and presses nothi
 
   tab.press("c")
   tab.key_down("space")
-  visitor.move_ring("right", frames: 8)
+  visitor.move_aim("right", frames: 8)
   tab.press("p")
   tab.key_repeat("space")
   tab.key_up("space")
@@ -347,16 +345,16 @@ test "a phone's Labyrinth can still be read with every stretch chalked and every
   set_time_limit(8m)
   var visitor = with_chalk_out(level: :labyrinth, seed: 7, is_on_phone: true)
   (tab, hall) = (visitor.tab, visitor.twin.game.hall)
-  tab.store(:local, "which-flame.seen", `{"halls":[{"level":"labyrinth","seed":7}]}`)
+  visitor.make_practice()
   tab.resize(390, 700, pixel_ratio: 2.0)
   chalk_everything(visitor)
-  flames = visitor.twin.flames().filter(flame => hall.contains(flame.position))
+  flames = visitor.flames_inside()
   for i, flame in flames {
     for _ in 0..=i % 2 { visitor.tap_flame(flame.position) }
   }
 
   visitor.hold([])
-  expect flames.all(flame => visitor.sees_flame_at(flame.position))
+  expect visitor.sees_every_flame()
   for i, flame in flames {
     // Where flames crowd together, one's tag lies over another's.
     if flames.count(other => other.position.is_within(5_000, flame.position)) > 1 { continue }
@@ -394,9 +392,7 @@ test "a tag fades as its flame does" {
   visitor.tab.resize(1280, 800)
   visitor.tap_flame(at(6.42, 0.69))
   visitor.tab.press("c")
-  tagged = visitor.twin.flames()
-      .first_where(flame => { flame.position.is_within(100, at(6.42, 0.69)) })
-    else panic("there's no such flame")
+  tagged = visitor.flame_at(at(6.42, 0.69))
 
   var faded_frames = 0
   for i in 0..20 {

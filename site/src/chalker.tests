@@ -34,8 +34,7 @@ pub fn is_pink(color: TestColor) -> Bool { color.r > color.b + 15 and color.b > 
 // Every tag that shows on a flame in the next frame, as in "maybe 3.58 1.31".
 pub fn tags_seen(edit visitor: Visitor) -> List<Text> {
   visitor.hold([])
-  flames = visitor.twin.flames().filter(flame => visitor.twin.game.hall.contains(flame.position))
-  flames
+  visitor.flames_inside()
     .filter_map(flame => {
       place = Vector.of(flame.position)
       "{try tag_seen(visitor, flame.position)} {place.x.to_fixed(2)} {place.y.to_fixed(2)}"

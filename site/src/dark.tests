@@ -1,30 +1,23 @@
 // What becomes of the tags when the player loses sight of their flame.
 import test_tabs { wait }
 import ./chalker { tag_flames, tags_seen }
-import ./rules/point { Point }
 import ./rules/sight { visibility }
 import ./visitor { Visitor, at }
 
 with test_tabs
-
-fn walk_to_lamp(edit visitor: Visitor, place: Point) {
-  lamp = visitor.twin.game.dark_lamps().first_where(lamp => lamp.is_within(100, place))
-  visitor.walk_to(lamp else panic("there's no dark lamp there"))
-  expect visitor.twin.game.phase == :blinded(:dazzled)
-}
 
 const three_tags: List<Text> = ["maybe 0.40 2.34", "not mine 2.34 0.40", "not mine 4.34 0.40"]
 
 // It ends as the second lamp catches.
 fn tag_three_between_lamps() -> Visitor {
   var visitor = Visitor()
-  walk_to_lamp(edit visitor, at(2.34, 0.40))
+  visitor.walk_to_lamp(at(2.34, 0.40))
   visitor.wait_to_wake()
   tag_flames(visitor, [
     at(2.34, 0.40), at(2.34, 0.40), at(4.34, 0.40), at(4.34, 0.40), at(0.40, 2.34),
   ])
   expect tags_seen(edit visitor) == three_tags
-  walk_to_lamp(edit visitor, at(3.31, 3.58))
+  visitor.walk_to_lamp(at(3.31, 3.58))
   visitor
 }
 
@@ -33,8 +26,7 @@ test "tags come back after a lamp, a tap goes on from there, and cleared ones st
   var visitor = tag_three_between_lamps()
   while visitor.twin.game.seconds_in_phase < 2.1 { visitor.hold([]) }
   expect tags_seen(edit visitor).is_empty() and visitor.twin.game.phase is :blinded(_)
-  flames = visitor.twin.flames().filter(flame => visitor.twin.game.hall.contains(flame.position))
-  expect not flames.any(flame => visitor.sees_flame_at(flame.position))
+  expect not visitor.flames_inside().any(flame => visitor.sees_flame_at(flame.position))
   visitor.wait_to_wake()
   expect tags_seen(edit visitor) == three_tags and not visitor.has_chalk_out()
 
@@ -48,13 +40,12 @@ test "tags come back after a lamp, a tap goes on from there, and cleared ones st
 test "a tag fades with its flame as the dark comes, and comes back with it" {
   set_time_limit(4m)
   var visitor = Visitor()
-  walk_to_lamp(edit visitor, at(2.34, 0.40))
+  visitor.walk_to_lamp(at(2.34, 0.40))
   visitor.wait_to_wake()
   tag_flames(visitor, [at(4.34, 0.40)])
   visitor.snuff()
   visitor.tab.resize(1280, 800)
-  flame = visitor.twin.flames().first_where(flame => flame.position.is_within(100, at(4.34, 0.40)))
-    else panic("there's no such flame")
+  flame = visitor.flame_at(at(4.34, 0.40))
 
   var shares = List<F64>()
   for _ in 0..26 {
@@ -79,8 +70,8 @@ test "tags that lasted through the dark aren't in the ending, or in the next gam
   expect tags_seen(edit visitor) == three_tags
   visitor.finish()
   expect visitor.twin.game.phase == :escaped and tags_seen(edit visitor).is_empty()
-  visitor.play_again(1)
-  walk_to_lamp(edit visitor, at(2.34, 0.40))
+  visitor.play_again()
+  visitor.walk_to_lamp(at(2.34, 0.40))
   visitor.wait_to_wake()
   expect visitor.sees_flame_at(at(4.34, 0.40)) and tags_seen(edit visitor).is_empty()
 }
@@ -89,7 +80,7 @@ test "a pause, Keep it and the help, all in the dark, leave a tag as it was" {
   set_time_limit(8m)
   var visitor = Visitor(level: :gallery, seed: 42)
   tab = visitor.tab
-  walk_to_lamp(edit visitor, at(5.44, 5.29))
+  visitor.walk_to_lamp(at(5.44, 5.29))
   visitor.wait_to_wake()
   tag_flames(visitor, [at(5.44, 2.71), at(5.44, 2.71)])
   visitor.snuff()
@@ -104,7 +95,7 @@ test "a pause, Keep it and the help, all in the dark, leave a tag as it was" {
   expect visitor.narration().starts_with("The flame is out.")
   visitor.wait_to_wake()
   expect tags_seen(edit visitor) == ["not mine 5.44 2.71"]
-  walk_to_lamp(edit visitor, at(2.43, 1.67))
+  visitor.walk_to_lamp(at(2.43, 1.67))
   visitor.wait_to_wake()
   expect visitor.tally()[0] == "2 of 3" and tags_seen(edit visitor) == ["not mine 5.44 2.71"]
 }
@@ -112,7 +103,7 @@ test "a pause, Keep it and the help, all in the dark, leave a tag as it was" {
 test "in a phone's Labyrinth, one tag is still the only one after each of four more lamps" {
   set_time_limit(15m)
   var visitor = Visitor(level: :labyrinth, seed: 7, is_on_phone: true)
-  walk_to_lamp(edit visitor, at(4.34, 3.43))
+  visitor.walk_to_lamp(at(4.34, 3.43))
   visitor.wait_to_wake()
   tag_flames(visitor, [at(5.66, 6.57), at(5.66, 6.57)])
   for i, lamp in visitor.twin.game.dark_lamps() {

@@ -19,9 +19,7 @@ test "lighting a lamp is counted, dazzles the player, and adds the lamp's reflec
   visitor.wait_to_wake()
   expect visitor.narration()
     == "Find your flame, and carry it to the next lamp. The lamps’ flames never move."
-  hall = visitor.twin.game.hall
-  added = visitor.twin.flames()
-    .filter(flame => flame.origin == :lamp(0) and hall.contains(flame.position))
+  added = visitor.flames_inside().filter(flame => flame.origin == :lamp(0))
   expect added.size > 12 and added.all(flame => visitor.sees_flame_at(flame.position))
 
   // All that light doesn't show up the glass.

@@ -36,9 +36,7 @@ test "a game stands still behind the question, and is kept just as it was, or gi
   tab.click("Back to your candle")
   expect visitor.tally() == tally and visitor.narration().starts_with("Find your flame")
   visitor.hold([])
-  hall = visitor.twin.game.hall
-  flames = visitor.twin.flames().filter(flame => hall.contains(flame.position))
-  expect flames.size > 36 and flames.all(flame => visitor.sees_flame_at(flame.position))
+  expect visitor.flames_inside().size > 36 and visitor.sees_every_flame()
 
   tab.click("Pause")
   tab.click("Enter The Ballroom")
@@ -139,7 +137,7 @@ test "with the chalk out the candle coasts to rest, whatever is held, and the cl
   tab.finger_move(canvas, 128.0, 400.0)
   visitor.pass_time(Vector { y: 0.5 }, 8)
   tab.press("c")
-  visitor.move_ring("right", frames: 25)
+  visitor.move_aim("right", frames: 25)
   expect visitor.gauge("Pace") == 0 and visitor.tally()[2] == "0:04"
   expect visitor.sees_flame_at(visitor.twin.game.candle.position)
 

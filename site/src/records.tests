@@ -1,10 +1,8 @@
 import test_tabs { css, open_blank_tab, role }
 import ./invitation { Invitation }
-import ./visitor { Visitor }
+import ./visitor { Visitor, seen_key, seen_only }
 
-const seen_key = "which-flame.seen"
 const records_key = "which-flame.records"
-const seen_first_vestibule = `{"halls":[{"level":"vestibule","seed":1}]}`
 const disclaimer = "That was practice, so the time doesn’t count."
 
 fn captions(visitor: Visitor) -> List<Text> { visitor.tab.texts(css(".doorway small")) }
@@ -32,7 +30,7 @@ test "a second game in a hall is practice, and leaves the best time alone" with 
   visitor.finish()
   expect tab.texts(css(".figures dd"))[0] == "0:48" and never_says_practice(visitor)
 
-  visitor.play_again(seed: 1)
+  visitor.play_again()
   expect visitor.sees_practice()
   visitor.finish()
   expect tab.texts(css(".figures dd"))[0] == "0:17" and tab.is_visible(disclaimer)
@@ -57,8 +55,8 @@ test "a loss shows the plan too, so an escape after it sets no best time" with t
   var visitor = Visitor()
   visitor.lose()
   expect never_says_practice(visitor)
-    and visitor.tab.stored(:local, seen_key) == seen_first_vestibule
-  visitor.play_again(seed: 1)
+    and visitor.tab.stored(:local, seen_key) == seen_only(:vestibule, 1)
+  visitor.play_again()
   expect visitor.sees_practice()
   visitor.finish()
   expect visitor.tab.is_visible("You found the way out") and visitor.tab.is_visible(disclaimer)
@@ -93,7 +91,7 @@ test "a browser that keeps nothing still remembers each plan while the page is o
   visitor.tab.set_storage_full(false)
   visitor.tab.store(:local, seen_key, `{"halls":[]}`)
   visitor.tab.set_storage_full(true)
-  visitor.play_again(seed: 1)
+  visitor.play_again()
   expect visitor.sees_practice()
   visitor.lose()
   expect visitor.tab.is_visible("Your last flame is out") and visitor.tab.is_visible(disclaimer)
@@ -114,7 +112,7 @@ test "a game becomes practice when another tab shows its plan" with test_tabs {
 test "a tab that never heard of a plan's showing sets no best time either" with test_tabs {
   set_time_limit(5m)
   var visitor = Visitor()
-  visitor.tab.store(:local, seen_key, seen_first_vestibule, is_heard: false)
+  visitor.make_practice(is_heard: false)
   visitor.finish()
   expect visitor.tab.is_visible(disclaimer) and visitor.tab.stored(:local, records_key) is none
 }

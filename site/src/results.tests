@@ -158,8 +158,7 @@ test "losing the last flame ends the game, and the same hall can be tried again"
   visitor.tab.click("Copy a link to this hall")
   expect (visitor.tab.copied() else "").ends_with("/?hall=vestibule&seed=1")
 
-  visitor.tab.click("Same hall again")
-  visitor.start_twin(:vestibule, 1)
+  visitor.play_again()
   expect visitor.tally()[..2] == ["0 of 2", "2"]
   expect visitor.sees_flame_at(visitor.twin.game.candle.position)
 }
@@ -200,7 +199,7 @@ test "on any screen the hall is large and the rest is in sight, in play and at t
 test "on any screen practice is named in play and at the end, with the rest still in sight" {
   set_time_limit(5m)
   var visitor = Visitor()
-  visitor.tab.store(:local, "which-flame.seen", `{"halls":[{"level":"vestibule","seed":1}]}`)
+  visitor.make_practice()
   expect visitor.sees_practice()
   expect_to_fit_every_screen(visitor, ["header p", ".tools", ".tally", ".dashboard p"])
   visitor.tab.resize(740, 480)
@@ -250,7 +249,7 @@ test "the ending tells right chalk from wrong, and the next game has a clean flo
   expect_whole_path(visitor)
 
   tab.resize(740, 480)
-  visitor.play_again(seed: 1)
+  visitor.play_again()
   expect lines_seen(edit visitor).is_empty()
   visitor.finish()
   expect not tab.screen().lower_ascii().contains("chalk")
@@ -262,7 +261,7 @@ test "on any screen the chalk's button and advice are in sight, and so is the fu
   set_time_limit(5m)
   var visitor = Visitor()
   tab = visitor.tab
-  tab.store(:local, "which-flame.seen", `{"halls":[{"level":"vestibule","seed":1}]}`)
+  visitor.make_practice()
   visitor.tap_flame(visitor.twin.game.candle.position)
   tab.press("c")
   visitor.drag(at(0.0, 1.0), at(8.0, 1.0))

@@ -7,10 +7,8 @@ import ./visitor { Visitor }
 with test_tabs
 
 fn reflection_in(visitor: Visitor, mirrors: Int) -> Flame {
-  hall = visitor.twin.game.hall
-  visitor.twin.flames().first_where(flame => {
-    flame.phantom?.reflection.mirrors.size == mirrors and hall.contains(flame.position)
-  }) else panic("there's no such reflection")
+  visitor.flames_inside().first_where(flame => flame.phantom?.reflection.mirrors.size == mirrors)
+    else panic("there's no such reflection")
 }
 
 test "clicking the real flame rings it for a while, and a second guess is refused" {
@@ -69,8 +67,8 @@ fn guess_by_keys(edit visitor: Visitor, place: Point) {
   level = visitor.twin.game.hall.level
   gap = place.minus(Point { x: level.columns * 5_000, y: level.rows * 5_000 })
   visitor.tab.press("g")
-  visitor.move_ring(if gap.x < 0 { "left" } else { "right" }, (gap.x.abs() + 1_250) / 2_500)
-  visitor.move_ring(if gap.y < 0 { "up" } else { "down" }, (gap.y.abs() + 1_250) / 2_500)
+  visitor.move_aim(if gap.x < 0 { "left" } else { "right" }, (gap.x.abs() + 1_250) / 2_500)
+  visitor.move_aim(if gap.y < 0 { "up" } else { "down" }, (gap.y.abs() + 1_250) / 2_500)
   visitor.tab.press("g")
 }
 
@@ -105,7 +103,7 @@ test "the ring stays in the hall, and Escape or a new hall gives the keys back t
   (tab, on_ring) = (visitor.tab, Point { x: 43_600, y: 49_000 })
   expect visitor.color_at(on_ring).b < 150
   tab.press("g")
-  visitor.move_ring("down", frames: 15)
+  visitor.move_aim("down", frames: 15)
   expect visitor.color_at(on_ring).b > 200 and visitor.gauge("Pace") == 0
 
   // There's no flame in it, so this costs nothing.

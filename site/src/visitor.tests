@@ -9,15 +9,23 @@ import ./rules/level { Level }
 import ./rules/mirror { Mirror, is_clear }
 import ./rules/player
 import ./rules/point { Point }
-import ./rules/scene { Scene }
+import ./rules/scene { Flame, Scene }
 import ./rules/vector { Vector, distance }
 
 // A place in tiles, right and down from the hall's top left corner on a wide screen.
 pub fn at(x: F64, y: F64) -> Point { Vector { x, y }.to_point() }
 
+pub const seen_key = "which-flame.seen"
+
+// What the browser keeps once it has shown the plan of this one hall.
+pub fn seen_only(level: Level, seed: Int) -> Text {
+  "\{\"halls\":[\{\"level\":\"{level.name}\",\"seed\":{seed}}]}"
+}
+
 pub data Visitor {
   tab: BrowserTab,
   twin: Scene,
+  seed: Int,
   is_on_phone: Bool,
   held: Set<Text> = Set(),
   // These are counted here, to check the page's own figures.
@@ -43,14 +51,15 @@ pub fn Visitor.new(
 
   tab.visit("/?hall={level.name}&seed={seed}")
   tab.click("Enter the hall you were sent")
-  var visitor = Visitor { tab, twin: Scene(Game(Hall(level, seed), seed)), is_on_phone }
+  var visitor = Visitor { tab, twin: Scene(Game(Hall(level, seed), seed)), seed, is_on_phone }
   visitor.hold([], frames: frames)
   visitor
 }
 
 // Call this when the page has just entered a hall. It waits until the player can steer.
-pub fn Visitor.start_twin(edit self, level: Level, seed: Int) {
+fn Visitor.start_twin(edit self, level: Level, seed: Int) {
   @twin = Scene(Game(Hall(level, seed), seed))
+  @seed = seed
   @wait_to_wake()
 }
 
@@ -61,9 +70,14 @@ pub fn Visitor.follow_link(edit self, level: Level, seed: Int) {
   @start_twin(level, seed)
 }
 
-pub fn Visitor.play_again(edit self, seed: Int) {
+pub fn Visitor.play_again(edit self) {
   @tab.click("Same hall again")
-  @start_twin(@twin.game.hall.level, seed)
+  @start_twin(@twin.game.hall.level, @seed)
+}
+
+// It's as if another tab had just shown this hall's plan.
+pub fn Visitor.make_practice(self, is_heard: Bool = true) {
+  @tab.store(:local, seen_key, seen_only(@twin.game.hall.level, @seed), is_heard: is_heard)
 }
 
 // A phone's hall has had a quarter turn, so that its entrance is at the bottom.
@@ -86,8 +100,8 @@ pub fn Visitor.hold(edit self, keys: [Text], frames: Int = 1) {
   @pass_time(steering_of(keys), frames)
 }
 
-// Holds down an arrow key that isn't meant to steer the candle.
-pub fn Visitor.move_ring(edit self, key: Text, frames: Int) {
+// Holds down an arrow key that moves the ring or the chalk's tip, and so not the candle.
+pub fn Visitor.move_aim(edit self, key: Text, frames: Int) {
   pressed = if @is_on_phone { key_on_phone(key) } else { key }
   @tab.key_down(pressed)
   @pass_time(Vector {}, frames)
@@ -135,6 +149,13 @@ pub fn Visitor.walk_to(edit self, goal: Point, within: Int = 2_000) {
   @hold([])
 }
 
+// It ends as the lamp catches.
+pub fn Visitor.walk_to_lamp(edit self, place: Point) {
+  lamp = @twin.game.dark_lamps().first_where(lamp => lamp.is_within(100, place))
+  @walk_to(lamp else panic("there's no dark lamp there"))
+  expect @twin.game.phase == :blinded(:dazzled)
+}
+
 pub fn Visitor.wait_to_wake(edit self) {
   while @twin.game.phase is :blinded(_) { @hold([]) }
   @hold([], frames: 8)
@@ -171,6 +192,13 @@ fn clear_run(game: Game, key: Text) -> Int {
   (from, way) = (game.candle.position, steering_of([key]))
   ends = List.filled_by(20, i => from.plus((way * (F64(i) / 2.0)).to_point()))
   ends.count(end => is_clear(game.hall.mirrors, from, end))
+}
+
+pub fn Visitor.flames_inside(self) -> List<Flame> { player.flames_inside(@twin) }
+
+pub fn Visitor.flame_at(self, place: Point) -> Flame {
+  @twin.flames().first_where(flame => flame.position.is_within(100, place))
+    else panic("there's no flame there")
 }
 
 // A phone is touched, and a wide screen has a mouse. `pixel` is from the target's top left corner.
@@ -258,6 +286,10 @@ pub fn Visitor.color_beside(self, wick: Point, x: F64, y: F64) -> TestColor {
 pub fn Visitor.sees_flame_at(self, place: Point) -> Bool {
   color = @color_of(@pixel_of(place) - Vector { y: 2.0 })
   color.r > 245 and color.g > 215
+}
+
+pub fn Visitor.sees_every_flame(self) -> Bool {
+  @flames_inside().all(flame => @sees_flame_at(flame.position))
 }
 
 // The pixels on a short line across a pane, at `share` of the way along it.

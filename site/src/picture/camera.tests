@@ -60,15 +60,6 @@ fn side_of_exit_at(edit visitor: Visitor, width: Int, height: Int) -> Text {
   side_of_exit(visitor)
 }
 
-fn make_practice(visitor: Visitor) {
-  name = visitor.twin.game.hall.level.name
-  visitor.tab.store(
-    :local,
-    "which-flame.seen",
-    `{"halls":[{"level":"NAME","seed":1}]}`.replace("NAME", name),
-  )
-}
-
 fn chalk_a_line(visitor: Visitor) { chalk_lines(visitor, [(at(1.0, 1.0), at(4.0, 1.0))]) }
 
 test "the plan has its exit at the top on a short phone, and on the right on a wide screen" {
@@ -77,7 +68,7 @@ test "the plan has its exit at the top on a short phone, and on the right on a w
   side = if width == 1280 { "right" } else { "top" }
   var visitor = Visitor(is_on_phone: width < 1280)
   if width == 360 { chalk_a_line(visitor) }
-  if width == 390 { make_practice(visitor) }
+  if width == 390 { visitor.make_practice() }
   visitor.tab.resize(width, height)
   visitor.hold([])
   expect side_of_exit(visitor) == side
@@ -107,7 +98,7 @@ test "on any screen the plan lies as the hall did in play there, whole and clear
   if is_lost {
     visitor.tap_flame(visitor.twin.game.candle.position)
     chalk_a_line(visitor)
-    make_practice(visitor)
+    visitor.make_practice()
   }
 
   var in_play = List<Text>()

@@ -6,47 +6,37 @@ import ./visitor { Visitor, at }
 
 with test_tabs
 
-const three_tags: List<Text> = ["maybe 0.40 2.34", "not mine 2.34 0.40", "not mine 4.34 0.40"]
+// In Vestibule 1, these are the first lamp and two of its reflections.
+const lamp = at(2.34, 0.40)
+const beside = at(4.34, 0.40)
+const below = at(0.40, 2.34)
 
-// It ends as the second lamp catches.
-fn tag_three_between_lamps() -> Visitor {
-  var visitor = Visitor()
-  visitor.walk_to_lamp(at(2.34, 0.40))
-  visitor.wait_to_wake()
-  tag_flames(visitor, [
-    at(2.34, 0.40), at(2.34, 0.40), at(4.34, 0.40), at(4.34, 0.40), at(0.40, 2.34),
-  ])
+fn expect_tags_back_after_lamp(edit visitor: Visitor) {
+  three_tags: List<Text> = ["maybe 0.40 2.34", "not mine 2.34 0.40", "not mine 4.34 0.40"]
+  tag_flames(visitor, [lamp, lamp, beside, beside, below])
   expect tags_seen(edit visitor) == three_tags
   visitor.walk_to_lamp(at(3.31, 3.58))
-  visitor
-}
-
-test "tags come back after a lamp, a tap goes on from there, and cleared ones stay cleared" {
-  set_time_limit(8m)
-  var visitor = tag_three_between_lamps()
   while visitor.twin.game.seconds_in_phase < 2.1 { visitor.hold([]) }
   expect tags_seen(edit visitor).is_empty() and visitor.twin.game.phase is :blinded(_)
   expect not visitor.flames_inside().any(flame => visitor.sees_flame_at(flame.position))
   visitor.wait_to_wake()
   expect tags_seen(edit visitor) == three_tags and not visitor.has_chalk_out()
+}
 
-  tag_flames(visitor, [at(2.34, 0.40), at(4.34, 0.40), at(0.40, 2.34)])
+// A tap goes on from the tag that came back.
+fn expect_cleared_tags_to_stay_cleared(edit visitor: Visitor) {
+  tag_flames(visitor, [lamp, beside, below])
   expect tags_seen(edit visitor) == ["not mine 0.40 2.34"]
   visitor.snuff()
   visitor.wait_to_wake()
   expect visitor.twin.game.matches == 1 and tags_seen(edit visitor) == ["not mine 0.40 2.34"]
 }
 
-test "a tag fades with its flame as the dark comes, and comes back with it" {
-  set_time_limit(4m)
-  var visitor = Visitor()
-  visitor.walk_to_lamp(at(2.34, 0.40))
-  visitor.wait_to_wake()
-  tag_flames(visitor, [at(4.34, 0.40)])
+fn expect_tag_to_fade_and_return_with_flame(edit visitor: Visitor) {
+  tag_flames(visitor, [lamp, lamp, beside])
   visitor.snuff()
   visitor.tab.resize(1280, 800)
-  flame = visitor.flame_at(at(4.34, 0.40))
-
+  flame = visitor.flame_at(beside)
   var shares = List<F64>()
   for _ in 0..26 {
     visitor.hold([])
@@ -61,19 +51,29 @@ test "a tag fades with its flame as the dark comes, and comes back with it" {
 
   expect shares[0] == 1.0 and shares.has(0.0) and shares[25] == 1.0
   expect shares.count(share => 0.1 < share < 0.9) >= 6
+  visitor.tab.resize(740, 480)
 }
 
-test "tags that lasted through the dark aren't in the ending, or in the next game" {
-  set_time_limit(8m)
-  var visitor = tag_three_between_lamps()
-  visitor.wait_to_wake()
-  expect tags_seen(edit visitor) == three_tags
+fn expect_no_tags_in_ending_or_next_game(edit visitor: Visitor) {
+  expect tags_seen(edit visitor) == ["maybe 4.34 0.40", "not mine 0.40 2.34", "not mine 2.34 0.40"]
   visitor.finish()
   expect visitor.twin.game.phase == :escaped and tags_seen(edit visitor).is_empty()
   visitor.play_again()
-  visitor.walk_to_lamp(at(2.34, 0.40))
+  visitor.walk_to_lamp(lamp)
   visitor.wait_to_wake()
-  expect visitor.sees_flame_at(at(4.34, 0.40)) and tags_seen(edit visitor).is_empty()
+  expect visitor.sees_flame_at(beside) and tags_seen(edit visitor).is_empty()
+}
+
+// Walking is slow, so each step goes on from where the last one left the game.
+test "tags on a lamp's flames fade and come back as they were with each dark, until the ending" {
+  set_time_limit(10m)
+  var visitor = Visitor()
+  visitor.walk_to_lamp(lamp)
+  visitor.wait_to_wake()
+  expect_tags_back_after_lamp(edit visitor)
+  expect_cleared_tags_to_stay_cleared(edit visitor)
+  expect_tag_to_fade_and_return_with_flame(edit visitor)
+  expect_no_tags_in_ending_or_next_game(edit visitor)
 }
 
 test "a pause, Keep it and the help, all in the dark, leave a tag as it was" {
@@ -106,8 +106,8 @@ test "in a phone's Labyrinth, one tag is still the only one after each of four m
   visitor.walk_to_lamp(at(4.34, 3.43))
   visitor.wait_to_wake()
   tag_flames(visitor, [at(5.66, 6.57), at(5.66, 6.57)])
-  for i, lamp in visitor.twin.game.dark_lamps() {
-    visitor.walk_to(lamp)
+  for i, next in visitor.twin.game.dark_lamps() {
+    visitor.walk_to(next)
     visitor.wait_to_wake()
     expect visitor.tally()[0] == "{i + 2} of 5"
 

@@ -6,7 +6,7 @@ import ./visitor { Visitor }
 
 with test_tabs
 
-test "lighting a lamp is counted, dazzles the player, and adds the lamp's reflections" {
+test "lighting a lamp is counted, hides every flame for a moment, and adds the lamp's reflections" {
   set_time_limit(2m)
   var visitor = Visitor()
   expect visitor.tally() == ["0 of 2", "2", "0:01"]
@@ -15,6 +15,10 @@ test "lighting a lamp is counted, dazzles the player, and adds the lamp's reflec
   visitor.walk_to(lamp)
   expect visitor.tally()[0] == "1 of 2"
   expect visitor.narration() == "The lamp catches! Dazzled, you stray a few steps…"
+
+  // No flame can be seen at the moment when the candle strays.
+  while visitor.twin.game.seconds_in_phase < 2.2 { visitor.hold([]) }
+  expect not visitor.twin.flames().any(flame => visitor.sees_flame_at(flame.position))
 
   visitor.wait_to_wake()
   expect visitor.narration()
@@ -25,14 +29,6 @@ test "lighting a lamp is counted, dazzles the player, and adds the lamp's reflec
   // All that light doesn't show up the glass.
   contrasts = visitor.contrasts_of_glass()
   expect contrasts.size >= 8 and contrasts.all(contrast => contrast < 40)
-}
-
-test "no flame can be seen at the moment when the candle strays" {
-  set_time_limit(2m)
-  var visitor = Visitor()
-  visitor.walk_to(visitor.twin.game.hall.lamp(0))
-  while visitor.twin.game.seconds_in_phase < 2.2 { visitor.hold([]) }
-  expect not visitor.twin.flames().any(flame => visitor.sees_flame_at(flame.position))
 }
 
 test "a knock is explained for a few seconds, and weakens the flame until it recovers" {

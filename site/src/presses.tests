@@ -112,11 +112,11 @@ fn with_guess_spent(is_on_phone: Bool) -> Visitor {
 }
 
 fn was_taken_for_guess(visitor: Visitor) -> Bool {
-  was_refused = visitor.narration().starts_with("You get one guess")
+  words = visitor.narration()
 
-  // Taking the chalk out clears the refusal.
+  // Taking the chalk out clears the answer or the refusal.
   for _ in 0..2 { visitor.tab.press("c") }
-  was_refused
+  words.starts_with("No, that’s") or words.starts_with("You get one guess")
 }
 
 table WayBack       | away_key: Str | is_click: Bool {
@@ -216,7 +216,14 @@ test "a press that began in the dark steers after waking" {
 
 // Each way that the page has of keeping the player from seeing the hall or from steering. A reset
 // of the graphics is in test/graphics_reset.py.
-type Interruption = pause | help | chalk | hidden_tab | lamp | snuffing
+table Interruption | leaves_hall_to_press: Bool {
+  lamp             | true
+  snuffing         | true
+  chalk            | true
+  pause            | false
+  help             | false
+  hidden_tab       | false
+}
 
 fn interrupt(edit visitor: Visitor, interruption: Interruption) {
   match interruption {
@@ -224,7 +231,7 @@ fn interrupt(edit visitor: Visitor, interruption: Interruption) {
     :help => visitor.tab.press("?")
     :chalk => visitor.tab.press("c")
     :hidden_tab => visitor.tab.hide()
-    :lamp => visitor.walk_to(visitor.twin.game.hall.lamp(1))
+    :lamp => visitor.walk_to(visitor.twin.game.dark_lamps()[0])
     :snuffing => visitor.snuff()
   }
 }
@@ -238,29 +245,33 @@ fn go_on_after(edit visitor: Visitor, interruption: Interruption) {
   }
 }
 
+// One game has just the lamps and the matches for this.
 test "a press is only a guess if the player could see the hall and steer all through it" {
-  set_time_limit(4m)
-  interruption = each(Interruption.all)
-
-  // Only these leave the hall there to be pressed.
-  begins_during = interruption is :chalk | :lamp | :snuffing and each(false, true)
-
-  // A lit lamp's flame stays under the press, wherever the candle strays.
+  set_time_limit(8m)
   var visitor = Visitor(is_on_phone: each(false, true))
-  lamp = at(2.34, 0.40)
-  visitor.walk_to(lamp)
-  visitor.wait_to_wake()
 
-  if not begins_during { visitor.press_at(lamp) }
-  interrupt(edit visitor, interruption)
-  if begins_during { visitor.press_at(lamp) }
-  go_on_after(edit visitor, interruption)
-  visitor.hold([], frames: 10)
-  visitor.let_go()
-  expect not visitor.narration().starts_with("No, that’s")
+  // The first interruption lights it, and then its flame stays put, wherever the candle strays.
+  lamp = visitor.twin.game.hall.lamp(0)
+  var wrong = List<Text>()
+  for interruption in Interruption.all {
+    for begins_during in [false, true] {
+      if begins_during and not interruption.leaves_hall_to_press { continue }
+      if not begins_during { visitor.press_at(lamp) }
+      interrupt(edit visitor, interruption)
+      if begins_during { visitor.press_at(lamp) }
+      go_on_after(edit visitor, interruption)
+      visitor.hold([], frames: 10)
+      visitor.let_go()
+      if was_taken_for_guess(visitor) {
+        wrong.push("{if begins_during { "during" } else { "before" }} {interruption.name}")
+      }
 
-  visitor.press_at(lamp)
-  visitor.hold([], frames: 10)
-  visitor.let_go()
-  expect visitor.narration().starts_with("No, that’s")
+      visitor.press_at(lamp)
+      visitor.hold([], frames: 10)
+      visitor.let_go()
+      if not was_taken_for_guess(visitor) { wrong.push("after {interruption.name}") }
+    }
+  }
+
+  expect wrong.is_empty() and visitor.tally()[..2] == ["2 of 2", "0"]
 }

@@ -163,51 +163,6 @@ test "losing the last flame ends the game, and the same hall can be tried again"
   expect visitor.sees_flame_at(visitor.twin.game.candle.position)
 }
 
-// The length of the hall's short side on the screen.
-fn hall_pixels(visitor: Visitor) -> F64 {
-  level = visitor.twin.game.hall.level
-  (visitor.pixel_of(Point { y: level.rows * 10_000 }) - visitor.pixel_of(Point {})).length()
-}
-
-const screens = [
-  (320, 500), (390, 700), (568, 280), (667, 331), (683, 320), (844, 340), (768, 1024), (1280, 720),
-]
-
-fn expect_to_fit_every_screen(visitor: Visitor, parts: [Str]) {
-  for (width, height) in screens {
-    visitor.tab.resize(width, height)
-    expect hall_pixels(visitor) >= 0.45 * F64(min(width, height))
-    expect not visitor.tab.overflows_horizontally(css("html"))
-    for part in parts {
-      box = visitor.tab.bounding_box(css(part))
-      expect 0.0 <= box.x and box.x + box.width <= F64(width)
-      expect 0.0 <= box.y and box.y + box.height <= F64(height)
-    }
-  }
-}
-
-test "on any screen the hall is large and the rest is in sight, in play and at the end" {
-  set_time_limit(5m)
-  var visitor = Visitor()
-  expect_to_fit_every_screen(visitor, [".tools", ".tally", ".dashboard p", "[aria-label=Pace]"])
-  visitor.tab.resize(740, 480)
-  visitor.tap_flame(visitor.twin.game.candle.position)
-  visitor.finish()
-  expect_to_fit_every_screen(visitor, [".tools", "h2", ".legend", ".figures", ".results .row"])
-}
-
-test "on any screen practice is named in play and at the end, with the rest still in sight" {
-  set_time_limit(5m)
-  var visitor = Visitor()
-  visitor.make_practice()
-  expect visitor.sees_practice()
-  expect_to_fit_every_screen(visitor, ["header p", ".tools", ".tally", ".dashboard p"])
-  visitor.tab.resize(740, 480)
-  visitor.tap_flame(visitor.twin.game.candle.position)
-  visitor.finish()
-  expect_to_fit_every_screen(visitor, [".practice", "h2", ".legend", ".figures", ".results .row"])
-}
-
 // A right stretch has green on both sides of its pane, and a wrong one is pink with gaps.
 fn verdict_seen(visitor: Visitor, start: Point, end: Point) -> Str {
   along = Vector.of(end.minus(start)) / distance(start, end)
@@ -255,30 +210,4 @@ test "the ending tells right chalk from wrong, and the next game has a clean flo
   expect not tab.screen().lower_ascii().contains("chalk")
   tab.click("Choose a hall")
   expect tab.texts(css(".doorway small"))[0] == "2 lamps · best {time}"
-}
-
-test "on any screen the chalk's button and advice are in sight, and so is the fullest ending" {
-  set_time_limit(5m)
-  var visitor = Visitor()
-  tab = visitor.tab
-  visitor.make_practice()
-  visitor.tap_flame(visitor.twin.game.candle.position)
-  tab.press("c")
-  visitor.drag(at(0.0, 1.0), at(8.0, 1.0))
-  visitor.drag(at(0.0, 2.0), at(8.0, 2.0))
-  expect_to_fit_every_screen(visitor, ["button.chalk", ".dashboard p", "[aria-label=Pace]"])
-  for (width, height) in screens {
-    tab.resize(width, height)
-    (button, advice) = (tab.bounding_box("Chalk"), tab.bounding_box(css(".dashboard p")))
-    others = tab.bounding_boxes(css("canvas, main > header, .gauge"))
-    expect not button.overlaps(advice)
-    expect not others.any(box => box.overlaps(button) or box.overlaps(advice))
-  }
-
-  tab.resize(740, 480)
-  tab.press("c")
-  visitor.finish()
-  parts = [".practice", "h2", ".legend", ".figures > :last-child", ".results .row"]
-  expect tab.count(css(".figures dd")) == 5
-  expect_to_fit_every_screen(visitor, parts)
 }

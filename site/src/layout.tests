@@ -1,8 +1,101 @@
+// Where the hall and the words go on each screen, and which way the hall lies, in play and at the
+// end.
 import test_tabs { css }
-import ../chalker { chalk_lines }
-import ../visitor { Visitor, at }
+import ./chalker { chalk_lines }
+import ./rules/point { Point }
+import ./rules/vector { Vector }
+import ./visitor { Visitor, at }
 
 with test_tabs
+
+const devices: List<(Int, Int)> = [
+  (320, 500), (390, 700), (568, 280), (667, 331), (683, 320), (844, 340), (768, 1024), (1280, 720),
+]
+
+// The sizes after the devices run through each of the page's layouts, and past the height at which
+// the hall turns.
+fn screens() -> List<(Int, Int)> {
+  var sizes = copy devices
+  for width in [320, 375, 430, 568, 720, 721, 844] {
+    for height in [width - 270, width + 90, width + 130, width + 180, width + 220, width + 300] {
+      if height >= (if width < 568 { 480 } else { 280 }) { sizes.push((width, height)) }
+    }
+  }
+
+  sizes
+}
+
+// The length of the hall's short side on the screen.
+fn hall_pixels(visitor: Visitor) -> F64 {
+  level = visitor.twin.game.hall.level
+  (visitor.pixel_of(Point { y: level.rows * 10_000 }) - visitor.pixel_of(Point {})).length()
+}
+
+fn expect_to_fit_every_screen(visitor: Visitor, parts: [Str]) {
+  for (width, height) in screens() {
+    visitor.tab.resize(width, height)
+
+    // In a window that's only just too big for a closer layout, the fullest ending leaves less.
+    if devices.has((width, height)) {
+      expect hall_pixels(visitor) >= 0.45 * F64(min(width, height))
+    }
+
+    expect not visitor.tab.overflows_horizontally(css("html"))
+    for part in parts {
+      box = visitor.tab.bounding_box(css(part))
+      expect 0.0 <= box.x and box.x + box.width <= F64(width)
+      expect 0.0 <= box.y and box.y + box.height <= F64(height)
+    }
+  }
+}
+
+test "on any screen the hall is large and the rest is in sight, in play and at the end" {
+  set_time_limit(5m)
+  var visitor = Visitor()
+  expect_to_fit_every_screen(visitor, [".tools", ".tally", ".dashboard p", "[aria-label=Pace]"])
+  visitor.tab.resize(740, 480)
+  visitor.tap_flame(visitor.twin.game.candle.position)
+  visitor.finish()
+  expect_to_fit_every_screen(visitor, [".tools", "h2", ".legend", ".figures", ".results .row"])
+}
+
+test "on any screen practice is named in play and at the end, with the rest still in sight" {
+  set_time_limit(5m)
+  var visitor = Visitor()
+  visitor.make_practice()
+  expect visitor.sees_practice()
+  expect_to_fit_every_screen(visitor, ["header p", ".tools", ".tally", ".dashboard p"])
+  visitor.tab.resize(740, 480)
+  visitor.tap_flame(visitor.twin.game.candle.position)
+  visitor.finish()
+  expect_to_fit_every_screen(visitor, [".practice", "h2", ".legend", ".figures", ".results .row"])
+}
+
+test "on any screen the chalk's button and advice are in sight, and so is the fullest ending" {
+  set_time_limit(5m)
+  var visitor = Visitor()
+  tab = visitor.tab
+  visitor.make_practice()
+  visitor.tap_flame(visitor.twin.game.candle.position)
+  tab.press("c")
+  visitor.drag(at(0.0, 1.0), at(8.0, 1.0))
+  visitor.drag(at(0.0, 2.0), at(8.0, 2.0))
+  expect_to_fit_every_screen(visitor, ["button.chalk", ".dashboard p", "[aria-label=Pace]"])
+  for (width, height) in screens() {
+    tab.resize(width, height)
+    (button, advice) = (tab.bounding_box("Chalk"), tab.bounding_box(css(".dashboard p")))
+    others = tab.bounding_boxes(css("canvas, main > header, .gauge"))
+    expect not button.overlaps(advice)
+    expect not others.any(box => box.overlaps(button) or box.overlaps(advice))
+  }
+
+  tab.resize(740, 480)
+  tab.press("c")
+  visitor.finish()
+  parts = [".practice", "h2", ".legend", ".figures > :last-child", ".results .row"]
+  expect tab.count(css(".figures dd")) == 5
+  expect_to_fit_every_screen(visitor, parts)
+}
 
 fn canvas_pixels(visitor: Visitor, side: Str) -> F64 {
   visitor.tab.attribute(css("canvas"), side)?.to_float() else panic("nothing has been drawn")
@@ -77,18 +170,6 @@ test "the plan has its exit at the top on a short phone, and on the right on a w
   expect visitor.tab.texts(css("h2")) == ["You found the way out"] and side_of_exit(visitor) == side
   visitor.hold([], frames: 50)
   expect side_of_exit(visitor) == side
-}
-
-// These run through each of the page's layouts, and past the height at which the hall turns.
-fn screens() -> List<(Int, Int)> {
-  var sizes = List<(Int, Int)>()
-  for width in [320, 375, 430, 568, 720, 721, 844] {
-    for height in [width - 270, width + 90, width + 130, width + 180, width + 220, width + 300] {
-      if height >= (if width < 568 { 480 } else { 280 }) { sizes.push((width, height)) }
-    }
-  }
-
-  sizes
 }
 
 test "on any screen the plan lies as the hall did in play there, whole and clear of the rest" {

@@ -1,5 +1,5 @@
 import test_tabs { css, open_tab, role }
-import ./chalker { colors_along, lines_seen, sees_chalk, tag_seen, tags_seen }
+import ./chalker { colors_along, lines_seen, sees_chalk, sees_tip, tag_seen, tags_seen }
 import ./rules/point { Point }
 import ./visitor { Visitor, at }
 
@@ -238,12 +238,6 @@ test "the keys alone chalk a line and tag a flame, and Space leaves the button a
   expect not visitor.has_chalk_out() and visitor.narration().starts_with("Steer the ring")
   expect tags_seen(edit visitor) == ["maybe 5.58 1.31"]
   expect lines_seen(edit visitor) == ["4,2-5,2", "5,2-6,2"]
-}
-
-// Whether the tip's point shows at this place in the next frame.
-fn sees_tip(edit visitor: Visitor, place: Point) -> Bool {
-  visitor.hold([])
-  visitor.color_at(place).b > 230
 }
 
 test "a drag hides the tip where it is, until it's steered or the chalk is taken out afresh" {

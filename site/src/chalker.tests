@@ -74,3 +74,9 @@ pub fn lines_seen(edit visitor: Visitor) -> List<Text> {
 
   seen
 }
+
+// Whether the tip's point shows at this place in the next frame.
+pub fn sees_tip(edit visitor: Visitor, place: Point) -> Bool {
+  visitor.hold([])
+  visitor.color_at(place).b > 230
+}

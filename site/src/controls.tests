@@ -57,6 +57,19 @@ test "on a phone, a drag steers the way that it goes on the screen, and a second
   expect visitor.sees_flame_at(visitor.twin.game.candle.position)
 }
 
+test "a long drag tows the joystick along, so that turning back takes effect at once" {
+  set_time_limit(2m)
+  visitor = Visitor()
+  visitor.tab.resize(1280, 800)
+  visitor.press_on(css("canvas"), Vector { x: 400.0, y: 300.0 })
+  for x in [700.0, 644.0] { visitor.move_to_pixel(Vector { x, y: 300.0 }) }
+  wait(1s)
+  expect visitor.gauge("Pace") == 0
+  visitor.move_to_pixel(Vector { x: 588.0, y: 300.0 })
+  wait(300ms)
+  expect visitor.gauge("Pace") > 20
+}
+
 test "a drag that the browser cancels stops steering" {
   visitor = Visitor(is_on_phone: true)
   visitor.tab.finger_down(css("canvas"), 100.0, 400.0)

@@ -1,5 +1,5 @@
 // What becomes of the tags when the player loses sight of their flame.
-import test_tabs { wait }
+import test_tabs { css, wait }
 import ./chalker { tag_flames, tags_seen }
 import ./rules/sight { visibility }
 import ./visitor { Visitor, at }
@@ -100,7 +100,7 @@ test "a pause, Keep it and the help, all in the dark, leave a tag as it was" {
   expect visitor.tally()[0] == "2 of 3" and tags_seen(edit visitor) == ["not mine 5.44 2.71"]
 }
 
-test "in a phone's Labyrinth, one tag is still the only one after each of four more lamps" {
+test "in a phone's Labyrinth, one tag outlasts four more lamps, and the exit leads to another" {
   set_time_limit(15m)
   var visitor = Visitor(level: :labyrinth, seed: 7, is_on_phone: true)
   visitor.walk_to_lamp(at(4.34, 3.43))
@@ -116,4 +116,11 @@ test "in a phone's Labyrinth, one tag is still the only one after each of four m
     overlaid: List<Text> = if i == 3 { ["not mine 5.66 6.59"] } else { [] }
     expect tags_seen(edit visitor) == ["not mine 5.66 6.57"] + overlaid
   }
+
+  // No other test walks the whole of a Labyrinth, so its ending is tried here.
+  visitor.finish()
+  expect visitor.tab.texts(css(".results button"))[0] == "Another labyrinth"
+  visitor.tab.click("Another labyrinth")
+  expect visitor.tab.texts(css("h1")) == ["The Labyrinth"] and not visitor.sees_practice()
+  expect visitor.tally() == ["0 of 5", "2", "0:00"]
 }

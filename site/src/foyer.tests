@@ -15,6 +15,18 @@ test "a newcomer starts in the first hall, and can choose any other" {
   expect tab.texts(css(".tally dd")) == ["0 of 5", "2", "0:00"]
 }
 
+test "the first button enters the first hall that has no best time, or else the last" {
+  (times, title) = each(
+    (`"vestibule":65,"ballroom":70`, "The Gallery"),
+    (`"vestibule":65,"gallery":80,"ballroom":70,"labyrinth":99`, "The Labyrinth"),
+  )
+  tab = open_blank_tab()
+  tab.store(:local, "which-flame.records", `{"best_seconds":{` + times + "}}")
+  tab.visit("/")
+  tab.click("Light the candle")
+  expect tab.texts(css("h1")) == [title]
+}
+
 test "a link that makes no sense is ignored, and any whole number is a seed" {
   tab = open_tab("/?hall=attic&seed=3")
   expect tab.is_visible("Light the candle")

@@ -1,6 +1,6 @@
 // Which presses on the hall make a guess, a tag or a line, and which only steer.
 import test_tabs { css, role, wait }
-import ./chalker { sees_chalk, tag_seen, tags_seen }
+import ./chalker { lines_seen, sees_chalk, sees_tip, tag_seen, tags_seen }
 import ./rules/vector { Vector }
 import ./visitor { Visitor, at }
 
@@ -102,6 +102,45 @@ test "a drag that begins just after going back steers" {
 
 // A reflection stands here as the player wakes in Vestibule 1.
 const flame = at(3.58, 1.31)
+
+fn press_flame_and_slip(visitor: Visitor, pixels: F64) {
+  visitor.press_at(flame)
+  visitor.move_to_pixel(visitor.pixel_of(flame) + Vector { x: pixels })
+  visitor.let_go()
+}
+
+test "a press that slips by 7 pixels is still a guess, and one that slips by 9 isn't" {
+  set_time_limit(2m)
+  visitor = Visitor()
+  visitor.tab.resize(1280, 800)
+  press_flame_and_slip(visitor, 9.0)
+  expect visitor.narration().starts_with("Which flame is yours?") and visitor.tally()[2] == "0:01"
+  press_flame_and_slip(visitor, 7.0)
+  expect visitor.narration().starts_with("No, that’s your reflection in 2 mirrors.")
+}
+
+test "with the chalk out, a slip of 7 pixels still tags, and one of 9 makes no tag or line" {
+  set_time_limit(2m)
+  var visitor = Visitor()
+  visitor.tab.resize(1280, 800)
+  visitor.tab.press("c")
+  press_flame_and_slip(visitor, 9.0)
+  expect tags_seen(edit visitor).is_empty() and lines_seen(edit visitor).is_empty()
+  press_flame_and_slip(visitor, 7.0)
+  expect tags_seen(edit visitor) == ["maybe 3.58 1.31"]
+}
+
+test "a click that comes too soon after going back tags nothing, but does hide the tip" {
+  set_time_limit(2m)
+  var visitor = Visitor()
+  visitor.tab.press("c")
+  for button in ["Pause", back] { visitor.tab.click(button) }
+
+  // Looking takes a tenth of a second.
+  expect sees_tip(edit visitor, at(4.0, 2.5))
+  visitor.tap_flame(flame)
+  expect not sees_tip(edit visitor, at(4.0, 2.5)) and tags_seen(edit visitor).is_empty()
+}
 
 // Once the guess is spent, the page refuses each press that it takes for another. So one game can
 // try any number of presses.

@@ -2,7 +2,7 @@ import test_tabs
 import ./rules/point { Point }
 import ./rules/scene { Flame }
 import ./rules/vector { Vector }
-import ./visitor { Visitor }
+import ./visitor { Visitor, at }
 
 with test_tabs
 
@@ -41,6 +41,22 @@ test "clicking a reflection costs twenty seconds, and shows the mirrors that mad
   bounces = visitor.twin.guesses[0].bounces()
   expect bounces.size == 3
   for bounce in bounces { expect visitor.color_at(bounce.to_point()).b > 150 }
+}
+
+test "a wrong guess at a lamp, or at a lamp's reflection, is told so" {
+  set_time_limit(4m)
+  var visitor = Visitor()
+  visitor.walk_to_lamp(at(2.34, 0.40))
+  visitor.wait_to_wake()
+  visitor.tap_flame(at(2.34, 0.40))
+  expect visitor.narration() == "No, that’s a lamp. The mistake costs 20 seconds."
+  visitor.walk_to_lamp(at(3.31, 3.58))
+  visitor.wait_to_wake()
+  expect visitor.narration()
+    == "Every lamp is lit. Find your flame, and carry it to the bright door."
+  visitor.tap_flame(at(4.34, 0.40))
+  expect visitor.narration()
+    == "No, that’s a lamp’s reflection in 2 mirrors. The mistake costs 20 seconds."
 }
 
 test "a drag that starts and ends on a flame isn't a guess" {
@@ -95,6 +111,24 @@ test "the keys get the same answer as a click, and leave the candle where it was
   var by_mouse = Visitor(is_on_phone: is_on_phone)
   by_mouse.tap_flame(place)
   expect by_mouse.narration() == answer
+}
+
+test "a click guesses while the ring is out, and gives the keys back to the candle" {
+  set_time_limit(2m)
+  var visitor = Visitor()
+  start = visitor.twin.game.candle.position
+  visitor.tab.press("g")
+  visitor.hold([])
+  expect visitor.color_beside(at(4.0, 2.5), 0.36, -0.1).b > 200 and visitor.tally()[2] == "0:01"
+  visitor.tap_flame(at(3.58, 1.31))
+  expect visitor.narration().starts_with("No, that’s your reflection in 2 mirrors.")
+  expect visitor.tally()[2] == "0:21"
+  visitor.hold([])
+  expect visitor.color_beside(at(4.0, 2.5), 0.36, -0.1).b < 150
+  visitor.hold(["down"], frames: 4)
+  visitor.hold([], frames: 15)
+  expect visitor.sees_flame_at(visitor.twin.game.candle.position)
+  expect not visitor.sees_flame_at(start)
 }
 
 test "the ring stays in the hall, and Escape or a new hall gives the keys back to the candle" {

@@ -8,6 +8,7 @@ import ./help
 import ./picture/answer
 import ./picture/brush { Brush }
 import ./picture/camera { Camera }
+import ./picture/flames { wick_under }
 import ./picture/picture
 import ./picture/sketch { Sketch }
 import ./picture/sprites { Sprites }
@@ -105,11 +106,6 @@ pub fn release_space(event: KeyEvent) {
 fn lift_chalk(grip: Grip, camera: Camera) {
   tapped = chalk.lift(grip, play.scene.game.hall.level) else return
   chalk.tag(wick_under(tapped, camera), play.scene)
-}
-
-// Where a flame stands if its body is at `place`.
-fn wick_under(place: Vector, camera: Camera) -> Vector {
-  place + camera.direction_in_hall(Vector { y: answer.flame_body })
 }
 
 fn run(canvas: HTMLCanvasElement) {

@@ -6,14 +6,12 @@ import ../rules/ramp { ramp }
 import ../rules/reflection { Reflection }
 import ../rules/vector { Vector }
 import ./brush { Brush, ember, gold, silver, tint }
+import ./flames
 import ./room
-
-// People point at the body of a flame, which is this many tiles above its wick.
-pub const flame_body = 0.1
 
 pub fn draw_aim(brush: Brush, place: Vector) {
   brush.standing_at(place)
-  brush.stroke_circle(Vector { y: -flame_body }, 0.36, tint(silver, 1.0), 0.05)
+  brush.stroke_circle(Vector { y: -flames.body_height }, 0.36, tint(silver, 1.0), 0.05)
 }
 
 pub fn draw(brush: Brush, guess: Guess, game: Game) {

@@ -25,6 +25,12 @@ pub fn Brush.clear(self) {
   @pen.clear_rect(0, 0, width, height)
 }
 
+// What's drawn next covers what's there, as paint does.
+pub fn Brush.use_paint(self) { @pen.global_composite_operation = :source_over }
+
+// What's drawn next adds to what's there, as light does, and comes out the same in any order.
+pub fn Brush.use_light(self) { @pen.global_composite_operation = :lighter }
+
 // What's drawn next is placed on the floor, and turns with the hall.
 pub fn Brush.on_floor(self) {
   corner = @camera.pixel_of(Vector {}) * @pixel_ratio

@@ -9,7 +9,16 @@ import ../rules/scene { Flame }
 import ../rules/sight { strength_of, visibility }
 import ../rules/vector { Vector }
 import ./brush { Brush, silver, tint }
+import ./camera { Camera }
 import ./sprites { Sprites }
+
+// People point at the body of a flame, which is this many tiles above its wick.
+pub const body_height = 0.1
+
+// Where a flame stands if its body is at `place`.
+pub fn wick_under(place: Vector, camera: Camera) -> Vector {
+  place + camera.direction_in_hall(Vector { y: body_height })
+}
 
 // How a flame looks in this frame.
 pub data Look { place: Vector, alpha: F64, size: F64, velocity: Vector }
@@ -65,7 +74,7 @@ pub fn draw_pools(brush: Brush, looks: [Look], sprites: Sprites) {
   pen = map.get_context("2d") else return
   coarse = Brush { ..brush, pen, pixel_ratio: light_map_ratio }
   coarse.clear()
-  pen.global_composite_operation = :lighter
+  coarse.use_light()
 
   // The more flames there are, the less each may add, or the floor would wash out.
   share = min(1.0, (45.0 / F64(looks.size + 1)).sqrt())

@@ -1,12 +1,11 @@
-// Puts the picture together, from the floor up.
+// Puts the picture together in six layers, from the floor up. Paint and light take turns.
 import browser
-import ../rules/game { Game, reach }
-import ../rules/ramp { ramp }
-import ../rules/scene { Scene }
-import ../rules/vector { Vector }
+import ../rules/game { Game }
+import ../rules/scene { Flame, Scene }
 import ./answer
-import ./brush { Brush, gold, tint }
+import ./brush { Brush }
 import ./flames
+import ./lamps
 import ./plan
 import ./room
 import ./sketch { Sketch }
@@ -23,57 +22,58 @@ pub fn draw(brush: Brush, scene: Scene, chalked: Sketch, sprites: Sprites) {
   }
 
   // A lamp is drawn from nothing but its place and whether it's lit.
-  claim before room.draw_lamps(_, lamps, is_lit) {
-    lamps == scene.game.hall.lamps() and is_lit == scene.game.is_lit
+  claim before lamps.draw_lanterns(_, places, is_lit) {
+    places == scene.game.hall.lamps() and is_lit == scene.game.is_lit
   }
 
-  (pen, game) = (brush.pen, scene.game)
+  (game, burning) = (scene.game, scene.flames())
+  looks = flames.looks_of(burning, game)
   brush.clear()
-  pen.global_composite_operation = :source_over
-  pen.fill_style = "#07060d"
-  pen.fill_rect(0, 0, pen.canvas.width, pen.canvas.height)
-  pen.line_cap = :round
-  pen.line_join = :round
+  brush.pen.line_cap = :round
+  brush.pen.line_join = :round
+
+  // 1. The bare floor.
+  brush.use_paint()
+  room.draw_night(brush)
   room.draw_floor(brush)
 
-  burning = scene.flames()
-  looks = flames.looks_of(burning, game)
-
-  // Light adds up the same in any order, so the real flame is neither above nor below the rest.
-  pen.global_composite_operation = :lighter
+  // 2. The pools, which brighten it.
+  brush.use_light()
   flames.draw_pools(brush, looks, sprites)
-  pen.global_composite_operation = :source_over
+
+  // 3. What darkens the floor and its pools, and has to leave the glass, chalk and flames alone.
+  brush.use_paint()
   room.draw_inlay(brush, game.hall)
-  room.draw_lamp_shadows(brush, game.dark_lamps())
-  pen.global_composite_operation = :lighter
+  lamps.draw_shadows(brush, game.dark_lamps())
+
+  // 4. The sheen on the glass, which is a faint light.
+  brush.use_light()
   room.draw_glimmer(brush, game.hall)
-  pen.global_composite_operation = :source_over
+
+  // 5. The chalk, which covers the sheen, so that it looks the same on glass as on bare floor.
+  brush.use_paint()
   if game.is_over() {
     sketch.draw_verdicts(brush, chalked.lines.verdicts(game), sprites)
   } else {
-    sketch.draw_lines(brush, chalked, sprites)
-    if chalked.lines.chalked.size > 0 { room.shade_lamps(brush, game.hall) }
-    sketch.draw_tags(brush, chalked.tags.shown_on(burning, game))
+    draw_chalk(brush, chalked, burning, game, sprites)
   }
 
-  pen.global_composite_operation = :lighter
+  // 6. All that shines. Since light adds up, the real flame is neither above nor below the rest.
+  brush.use_light()
   if game.is_over() { plan.draw(brush, game) }
   room.draw_walls(brush)
   room.draw_doors(brush, game)
-  room.draw_lamps(brush, game.hall.lamps(), game.is_lit)
+  lamps.draw_lanterns(brush, game.hall.lamps(), game.is_lit)
   flames.draw_flames(brush, looks, sprites)
   flames.draw_sparks(brush, burning, game)
   if scene.guesses.last() is some(guess) { answer.draw(brush, guess, game) }
-  if game.phase == :blinded(:dazzled) { draw_dazzle(brush, game) }
+  if game.phase == :blinded(:dazzled) { lamps.draw_flare(brush, game) }
 }
 
-// A lamp that has just caught swells with light, and sends a ring out across the floor.
-fn draw_dazzle(brush: Brush, game: Game) {
-  lamp = game.hall.lamps().first_where(it => it.is_within(reach, game.candle.position))
-    else panic("only a lamp dazzles")
-  (place, age) = (Vector.of(lamp), game.seconds_in_phase)
-  strength = ramp(age, 0.0, 0.4) * ramp(age, 2.1, 0.6)
-  brush.on_floor()
-  brush.glow(place, 2.0 + 3.0 * age, gold, 0.6 * strength)
-  brush.stroke_circle(place, 0.3 + 4.0 * age, tint(gold, 0.35 * strength), 0.02)
+// The lines go behind the lanterns, and the tags in front, since a lamp's own flame can have one.
+// With no lines to hide, a mask would only dim the floor.
+fn draw_chalk(brush: Brush, chalked: Sketch, burning: [Flame], game: Game, sprites: Sprites) {
+  sketch.draw_lines(brush, chalked, sprites)
+  if chalked.has_lines() { lamps.mask_chalk(brush, game.hall.lamps()) }
+  sketch.draw_tags(brush, chalked.tags.shown_on(burning, game))
 }

@@ -1,14 +1,18 @@
-// Draws what stands still: the floor, the walls, the glass, the doors and the lamps.
+// Draws what stands still: the floor, the walls, the glass and the doors.
 import browser
-import math { tau }
 import ../rules/game { Game }
 import ../rules/hall { Hall }
 import ../rules/level { Level }
 import ../rules/mirror { Mirror }
-import ../rules/point { Point }
 import ../rules/ramp { ramp }
 import ../rules/vector { Vector }
 import ./brush { Brush, gold, night, silver, tint }
+
+// It fills the whole canvas, so it comes straight after `Brush.clear`.
+pub fn draw_night(brush: Brush) {
+  brush.pen.fill_style = tint(night, 1.0)
+  brush.pen.fill_rect(0, 0, brush.pen.canvas.width, brush.pen.canvas.height)
+}
 
 pub fn draw_floor(brush: Brush) {
   brush.on_floor()
@@ -94,75 +98,4 @@ fn draw_door(brush: Brush, middle: Vector, color: Str) {
   }
 
   brush.stroke_line([middle + Vector { y: -0.36 }, middle + Vector { y: 0.36 }], color, 0.06)
-}
-
-// A reflection can stand on any lamp's wick, so a flame there says nothing. What tells lamps apart
-// is all around them, and much larger than a flame: a dark one's shadow, and a lit one's rays.
-const lantern_middle = Vector { y: -0.15 }
-const shadow_radius = 0.5
-const rays = 12
-
-// It only dims the floor, so it comes before the glass, the chalk and the flames.
-pub fn draw_lamp_shadows(brush: Brush, dark_lamps: [Point]) {
-  brush.pen.fill_style = "rgb(0 0 0 / 0.6)"
-  for lamp in dark_lamps {
-    brush.standing_at(Vector.of(lamp))
-    brush.pen.begin_path()
-    brush.pen.arc(lantern_middle.x, lantern_middle.y, shadow_radius, 0, tau)
-    brush.pen.fill()
-    brush.stroke(tint(silver, 0.35), 0.014)
-  }
-}
-
-// It's told nothing about the flames, so it can't give the real one away.
-pub fn draw_lamps(brush: Brush, lamps: [Point], is_lit: [Bool]) {
-  for i, lamp in lamps {
-    brush.standing_at(Vector.of(lamp))
-    if is_lit[i] {
-      brush.glow(lantern_middle, 0.75, gold, 0.24 + 0.07 * (brush.clock * 1.7 + F64(i)).sin())
-      draw_rays(brush)
-    }
-
-    draw_lantern(brush, tint(if is_lit[i] { gold } else { silver }, 0.95))
-  }
-}
-
-fn draw_rays(brush: Brush) {
-  for i in 0..rays {
-    way = Vector.at_angle((F64(i) + 0.5) * tau / F64(rays))
-    brush.stroke_line(
-      [lantern_middle + way * 0.44, lantern_middle + way * 0.64],
-      tint(gold, 0.8),
-      0.045,
-    )
-  }
-}
-
-// The right half of a lantern, from its roof down to its foot.
-const lantern_outline = [
-  (0.0, -0.47), (0.22, -0.34), (0.19, -0.34), (0.13, 0.12), (0.17, 0.18), (0.0, 0.18),
-]
-
-// A lantern is drawn in thin lines, which would be lost among chalk if its inside weren't dark.
-pub fn shade_lamps(brush: Brush, hall: Hall) {
-  brush.pen.fill_style = tint(night, 0.6)
-  for lamp in hall.lamps() {
-    brush.standing_at(Vector.of(lamp))
-    brush.pen.begin_path()
-    for (x, y) in lantern_outline { brush.pen.line_to(x, y) }
-    for (x, y) in reverse lantern_outline { brush.pen.line_to(-x, y) }
-    brush.pen.fill()
-    brush.stroke(tint(night, 0.6), 0.1)
-  }
-}
-
-fn draw_lantern(brush: Brush, color: Str) {
-  for side in [-1.0, 1.0] {
-    brush.stroke_line(lantern_outline.map(((x, y)) => Vector { x: x * side, y }), color, 0.022)
-  }
-
-  brush.stroke_line([Vector { x: -0.19, y: -0.34 }, Vector { x: 0.19, y: -0.34 }], color, 0.014)
-  brush.stroke_line([Vector { x: -0.13, y: 0.12 }, Vector { x: 0.13, y: 0.12 }], color, 0.014)
-  brush.stroke_line([Vector { y: 0.12 }, Vector { y: 0.02 }], color, 0.022)
-  brush.stroke_circle(Vector { y: -0.515 }, 0.045, color, 0.016)
 }

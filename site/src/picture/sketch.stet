@@ -18,6 +18,9 @@ pub data Sketch {
   ends: List<Point> = [],
 }
 
+// A line that's still being dragged doesn't count.
+pub fn Sketch.has_lines(self) -> Bool { @lines.chalked.size > 0 }
+
 // A drag shows what letting go would do: its run is bright if that would chalk it, and all but gone
 // if that would rub it out.
 pub fn draw_lines(brush: Brush, sketch: Sketch, sprites: Sprites) {

@@ -26,16 +26,6 @@ dt, .caption {
   text-transform: uppercase;
 }
 
-main {
-  /* The room that the dashboard takes from the hall. */
-  --dashboard-below: 4rem;
-  --dashboard-beside: 0rem;
-  position: relative;
-  display: grid;
-  grid-template: auto minmax(0, 1fr) auto / minmax(0, 1fr);
-  height: 100dvh;
-}
-
 main > header {
   display: grid;
   grid-template-columns: 1fr auto 1fr;
@@ -47,22 +37,16 @@ main > header {
 main > header.floating { position: fixed; right: 0; z-index: 1; }
 main > header h1 { margin: 0; font-size: 1.35rem; line-height: 1; }
 main > header hgroup p { margin: 0; color: var(--gold); font-size: 0.85rem; font-style: italic; line-height: 1; }
-main > footer { grid-row: 3; }
 .tools { display: flex; grid-area: 1 / -2; justify-self: end; }
 .floating .tools { border-radius: var(--radius); background: #07060dcc; }
 
 @media (max-width: 720px) {
-  main { --dashboard-below: 6.4rem; }
   main > header { grid-template-columns: 1fr auto; padding-inline: 1rem; }
   main > header dl { grid-area: 2 / 1 / 3 / 3; }
 }
 
-/* On a short screen the words go beside the hall, which needs all the height that it can get. */
 @media (max-height: 450px) and (orientation: landscape) {
-  main { --dashboard-below: 0rem; --dashboard-beside: 15rem; }
-  main { grid-template: auto minmax(0, 1fr) / minmax(0, 1fr) auto; }
-  main > header { grid-column: 1 / -1; grid-template-columns: auto 1fr auto; padding: 0.2rem 0.8rem 0; }
+  main > header { grid-template-columns: auto 1fr auto; padding: 0.2rem 0.8rem 0; }
   main > header h1 { font-size: 1.05rem; }
   main > header dl { grid-area: 1 / 2; }
-  main > footer { grid-area: 2 / 2; }
 }

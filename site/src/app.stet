@@ -7,6 +7,7 @@ import ./controls
 import ./foyer { Foyer }
 import ./help { Help }
 import ./hud { Dashboard, Tally }
+import ./layout { Frame }
 import ./picture/plan
 import ./play
 import ./records
@@ -60,7 +61,7 @@ fn release(event: KeyEvent) {
 view Page() {
   live is_over = play.scene.game.is_over()
 
-  <main class="dark" on.keydown={press(event)} on.keyup={release(event)}>
+  <Frame on.keydown={press(event)} on.keyup={release(event)}>
     <TopBar/>
     <Stage/>
     if play.is_in_foyer { <Foyer/> } else if @is_over { <Results/> } else { <Dashboard/> }
@@ -68,7 +69,7 @@ view Page() {
     <dialog.ConfirmDialog/>
     <toasts.ToastList/>
     <tooltips.Tooltips/>
-  </main>
+  </Frame>
 }
 
 view TopBar() {

@@ -2,14 +2,12 @@
 .tally div { display: flex; align-items: baseline; gap: 0.6rem; white-space: nowrap; }
 .tally dd { margin: 0; color: var(--gold); font-size: 1.15rem; font-variant-numeric: lining-nums tabular-nums; }
 
-/* Its height is fixed, or the hall would change size whenever the words took another line. */
+/* Its size is in layout.css, since that decides which way the hall lies. */
 .dashboard {
   display: grid;
   grid-template-columns: min(9rem, 11vw) minmax(0, 1fr) auto min(9rem, 11vw);
   align-items: center;
   gap: 0 min(2rem, 2vw);
-  width: min(100%, 76rem);
-  height: var(--dashboard-below);
   margin: 0 auto;
   padding: 0 1.5rem 0.6rem;
 }
@@ -32,7 +30,7 @@
 
 @media (max-height: 450px) and (orientation: landscape) {
   .tally { justify-content: center; gap: 0.8rem; }
-  .dashboard { grid-template: 1fr auto auto / 1fr 1fr; gap: 0 1rem; width: var(--dashboard-beside); height: auto; padding: 0 0.8rem 1rem; }
+  .dashboard { grid-template: 1fr auto auto / 1fr 1fr; gap: 0 1rem; padding: 0 0.8rem 1rem; }
   .dashboard p { grid-area: 1 / 1 / 2 / 3; font-size: 1rem; }
   .chalk { grid-area: 2 / 1 / 3 / 3; margin-bottom: 0.4rem; }
 }

@@ -1,12 +1,4 @@
-.stage { position: relative; grid-row: 2; overflow: hidden; }
-
-/* This is only there to be measured. It's where the stage would be beside the dashboard. */
-.room-in-play {
-  position: absolute;
-  grid-area: 2 / 1 / -1 / -1;
-  inset: 0 var(--dashboard-beside) var(--dashboard-below) 0;
-  pointer-events: none;
-}
+.stage { position: relative; overflow: hidden; }
 
 /* The mask keeps a glow from ending in a hard line at the canvas's edge. It never reaches a wall. */
 canvas {

@@ -5,6 +5,7 @@ import ./chalk { Grip }
 import ./controls
 import ./foyer
 import ./help
+import ./layout
 import ./picture/answer
 import ./picture/brush { Brush }
 import ./picture/camera { Camera }
@@ -20,7 +21,6 @@ import ./rules/vector { Vector }
 const longest_frame_ms = 100.0
 
 pub view Stage() {
-  <div class="room-in-play"></div>
   <div class="stage">
     <canvas
       role="img"
@@ -43,12 +43,8 @@ pub view Stage() {
   </div>
 }
 
-// The ending's words take more from the canvas than the dashboard does. So the hall is turned to
-// suit the room that it has in play, whatever the canvas's shape, and the plan lies the same way.
 fn camera_for(width: F64, height: F64) -> Camera {
-  room = page.rect(".room-in-play") else panic("the stage is always there")
-  is_turned = room.height.round() > room.width.round()
-  Camera.fitting(play.scene.game.hall.level, width, height, is_turned)
+  layout.game_camera(play.scene.game.hall.level, width, height)
 }
 
 fn camera_of(event: PointerEvent) -> Camera { camera_for(event.width, event.height) }
@@ -122,7 +118,7 @@ fn run(canvas: HTMLCanvasElement) {
     (width, height) = (F64(canvas.client_width), F64(canvas.client_height))
     (pixel_ratio, clock) = (min(window.device_pixel_ratio, 2.0), now / 1000.0)
     if play.is_in_foyer {
-      camera = Camera.filling(foyer.backdrop.game.hall.level, width, height)
+      camera = layout.backdrop_camera(foyer.backdrop.game.hall.level, width, height)
       foyer.drift(seconds)
       picture.draw(Brush { pen, camera, pixel_ratio, clock }, foyer.backdrop, Sketch {}, sprites)
     } else {

@@ -257,7 +257,7 @@ pub fn Visitor.gauge(self, label: Str) -> Int {
   value?.to_int() else panic("there's no {label} gauge")
 }
 
-// picture/camera.tests checks that the plan is turned as it should be.
+// layout.tests checks that the plan is turned as it should be.
 pub fn Visitor.camera(self) -> Camera {
   box = @tab.bounding_box(css("canvas"))
   room = if @twin.game.is_over() { @tab.bounding_box(css(".room-in-play")) } else { box }

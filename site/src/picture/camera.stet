@@ -1,4 +1,4 @@
-// Fits a hall on the canvas. On a tall screen it's given a quarter turn, with the entrance below.
+// Fits a hall on the canvas, either way up. layout.stet decides which way that is.
 import ../rules/level { Level }
 import ../rules/vector { Vector }
 
@@ -11,6 +11,7 @@ pub data Camera {
   // The hall's width and depth, in tiles.
   size: Vector = Vector {},
   pixels_per_tile: F64 = 1.0,
+  // The hall has had a quarter turn, so that its entrance is below.
   is_turned: Bool = false,
 }
 
@@ -28,9 +29,10 @@ pub fn Camera.fitting(level: Level, width: F64, height: F64, is_turned: Bool) ->
 }
 
 // Close enough that the floor fills the canvas, and the walls are out of sight.
-pub fn Camera.filling(level: Level, width: F64, height: F64) -> Camera {
-  camera = Camera.fitting(level, width, height, is_turned: height > width)
-  cover = max(max(width, height) / camera.size.x, min(width, height) / camera.size.y)
+pub fn Camera.filling(level: Level, width: F64, height: F64, is_turned: Bool) -> Camera {
+  camera = Camera.fitting(level, width, height, is_turned)
+  (along, across) = if is_turned { (height, width) } else { (width, height) }
+  cover = max(along / camera.size.x, across / camera.size.y)
   Camera { ..camera, pixels_per_tile: max(cover * 1.03, 1.0) }
 }
 
@@ -59,13 +61,13 @@ test "the whole hall is on the canvas, whichever way up that is" (level: Level) 
   expect (camera.place_at(pixel) - corner).length() < 0.000001
 }
 
-test "on a tall screen, up leads away from the entrance" {
+test "in a hall that's turned, up leads away from the entrance" {
   camera = Camera.fitting(:vestibule, 390.0, 700.0, is_turned: true)
   expect camera.direction_in_hall(Vector { y: -1.0 }) == Vector { x: 1.0 }
 }
 
 // The page tests find things on the canvas by this camera, so its answers are worked out by hand.
-test "the plan is turned on a tall screen, and never flipped" {
+test "a hall that's turned is never flipped" {
   (wide, tall) = (
     Camera.fitting(:vestibule, 910.0, 700.0, is_turned: false),
     Camera.fitting(:vestibule, 700.0, 910.0, is_turned: true),

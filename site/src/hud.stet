@@ -50,7 +50,7 @@ view ChalkButton() {
   <button
     class="chalk"
     aria-pressed={play.is_chalk_out}
-    aria-disabled={not play.can_steer}
+    aria-disabled={not play.is_awake}
     on.click={play.toggle_chalk()}
   >
     <Icon name={icons.pencil_line}/>

@@ -2,6 +2,7 @@
 import widgets/dialog
 import ./chalk
 import ./controls
+import ./help
 import ./invitation { Invitation }
 import ./narrator
 import ./records
@@ -19,9 +20,15 @@ const longest_step = 0.025
 pub var entered: Invitation? = none
 pub var scene = scene_for(Invitation { level: :vestibule, seed: 0 })
 
-// A game waits, just as it was left, while the player is in the foyer.
 pub var is_in_foyer = true
 pub live can_resume = @entered is not none and not @scene.game.is_over()
+
+// A game waits, just as it was left, while the foyer or the help covers it.
+pub live is_waiting = @is_in_foyer or help.is_open
+
+// It's neither dark nor over.
+pub live is_awake = @scene.game.phase == :gliding
+pub live can_steer = @is_awake and not @is_waiting
 
 // A game is practice if its hall's plan is shown before it ends. That's noted as it starts and as
 // it ends, and in between another tab may show the plan.
@@ -34,7 +41,6 @@ pub live is_practice =
 pub type Hand = candle | ring(Vector) | chalk(Vector)
 pub var hand = Hand.candle
 pub live is_chalk_out = @hand is :chalk(_)
-pub live can_steer = not @is_in_foyer and @scene.game.phase == :gliding
 
 // The ring and the tip move at this many tiles a second.
 const aim_speed = 2.5
@@ -81,6 +87,7 @@ pub fn toggle_pause() {
 }
 
 pub fn advance(steering: Vector, seconds: F64) {
+  if @is_waiting { return }
   push = if @hand is :candle { steering } else { Vector {} }
   steps = (seconds / longest_step).ceil().to_int_clamped(1, 10)
   for _ in 0..steps {

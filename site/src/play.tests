@@ -176,6 +176,15 @@ test "a paused game's chalk stays as it was, and a new game's is away until ther
   expect not visitor.has_chalk_out() and tab.attribute("Chalk", "aria-disabled") == "true"
 }
 
+test "no key reaches the game behind the help, where the chalk's button looks as it did" {
+  visitor = Visitor()
+  tab = visitor.tab
+  for key in ["?", "c", "g"] { tab.press(key) }
+  expect tab.attribute(css("button.chalk"), "aria-disabled") == "false"
+  tab.press("escape")
+  expect not visitor.has_chalk_out() and visitor.narration().starts_with("Which flame is yours?")
+}
+
 test "coasting into a lamp puts the chalk away" {
   set_time_limit(2m)
   var visitor = Visitor(seed: 34)

@@ -1,6 +1,5 @@
 // Tells when a press on the hall can't have been aimed at anything in it. It may still steer.
 import ./controls
-import ./help
 import ./play
 
 const double_click_ms = 500.0
@@ -11,9 +10,7 @@ var clicked_back_at: F64? = none
 // Call this for any click that might uncover the hall, once it has had its effect.
 pub fn note_click(click: PointerEvent) {
   // Pressing a button by the keys is a click too, but with a count of 0.
-  if click.click_count > 0 and not play.is_in_foyer and not help.is_open {
-    @clicked_back_at = click.time_stamp
-  }
+  if click.click_count > 0 and not play.is_waiting { @clicked_back_at = click.time_stamp }
 }
 
 // Whether this press may be the second half of a double click that went back to the hall.
@@ -27,7 +24,7 @@ var is_hall_blank = false
 pub fn note_blank_hall(is_blank: Bool) { @is_hall_blank = is_blank }
 
 // A press only makes a guess if this is true from its start to its end.
-pub live can_see_and_steer = play.can_steer and not help.is_open and not @is_hall_blank
+pub live can_see_and_steer = play.can_steer and not @is_hall_blank
 
 task spoil_held_press {
   run while not @can_see_and_steer

@@ -4,7 +4,6 @@ import page
 import ./chalk { Grip }
 import ./controls
 import ./foyer
-import ./help
 import ./layout
 import ./picture/answer
 import ./picture/brush { Brush }
@@ -78,7 +77,7 @@ fn cancel(event: PointerEvent) {
   chalk.cancel(:pointer(event.id))
 }
 
-live can_chalk = play.is_chalk_out and play.can_steer and not help.is_open
+live can_chalk = play.is_chalk_out and play.can_steer
 
 // A Space that was pressed for the chalk presses no button, even if the chalk has been put away.
 var is_space_taken = false
@@ -124,10 +123,7 @@ fn run(canvas: HTMLCanvasElement) {
     } else {
       level = play.scene.game.hall.level
       camera = camera_for(width, height)
-      if not help.is_open {
-        play.advance(camera.direction_in_hall(controls.steering()), seconds)
-      }
-
+      play.advance(camera.direction_in_hall(controls.steering()), seconds)
       brush = Brush { pen, camera, pixel_ratio, clock }
       picture.draw(brush, play.scene, chalk.to_draw(level), sprites)
       if play.hand is :ring(place) { answer.draw_aim(brush, place) }

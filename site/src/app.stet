@@ -3,6 +3,7 @@ import widgets/dialog
 import widgets/shortcuts { Command }
 import widgets/toasts
 import widgets/tooltips
+import ./chalk
 import ./controls
 import ./foyer { Foyer }
 import ./help { Help }
@@ -10,6 +11,7 @@ import ./hud { Dashboard, Tally }
 import ./layout { Frame }
 import ./picture/plan
 import ./play
+import ./presses
 import ./records
 import ./results { Results }
 import ./sound
@@ -40,7 +42,7 @@ const commands: List<Command<Shortcut>> = [
 
 var listener = shortcuts.Listener()
 
-fn press(event: KeyEvent) {
+fn key_down(event: KeyEvent) {
   match @listener.press(event, commands) {
     some(_) if event.repeat => return
     some(:guess) => play.aim_or_guess()
@@ -49,19 +51,25 @@ fn press(event: KeyEvent) {
     some(:mute) => sound.toggle()
     some(:help) => help.open()
     none if event.key == "Escape" => play.put_away()
-    none if event.code == "Space" => stage.press_space(event)
-    none => if not play.is_in_foyer { controls.press(event) }
+    none if event.code == "Space" => presses.space_down(event)
+    none => if not play.is_in_foyer { steer(event) }
   }
 }
 
-fn release(event: KeyEvent) {
-  if event.code == "Space" { stage.release_space(event) } else { controls.release(event) }
+fn steer(event: KeyEvent) {
+  // A Mac doesn't report a key that's let go while Command is held.
+  if event.meta { presses.let_go_of_everything() }
+  if controls.hold_key(event) and not event.repeat { chalk.show_tip() }
+}
+
+fn key_up(event: KeyEvent) {
+  if event.code == "Space" { presses.space_up(event) } else { controls.release_key(event) }
 }
 
 view Page() {
   live is_over = play.scene.game.is_over()
 
-  <Frame on.keydown={press(event)} on.keyup={release(event)}>
+  <Frame on.keydown={key_down(event)} on.keyup={key_up(event)}>
     <TopBar/>
     <Stage/>
     if play.is_in_foyer { <Foyer/> } else if @is_over { <Results/> } else { <Dashboard/> }

@@ -1,6 +1,5 @@
 // How to play. The game waits while this is open.
 import widgets/dialog
-import ./controls
 import ./presses
 import ./rules/game { spare_matches }
 import ./rules/guess { penalty_seconds }
@@ -9,7 +8,7 @@ pub var is_open = false
 
 pub fn open() {
   // The dialog keeps the keys to itself, so one that's held now might never be reported as let go.
-  controls.let_go()
+  presses.let_go_of_everything()
   @is_open = true
 }
 

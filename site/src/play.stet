@@ -1,10 +1,10 @@
 // The game that's being played.
 import widgets/dialog
 import ./chalk
-import ./controls
 import ./help
 import ./invitation { Invitation }
 import ./narrator
+import ./presses
 import ./records
 import ./rules/game { Event, Game }
 import ./rules/hall { Hall }
@@ -56,7 +56,7 @@ pub action enter(hall: Invitation) {
 
 fn agrees_to_give_up() -> Bool {
   // The dialog keeps the keys to itself, so one that's held now might never be reported as let go.
-  controls.let_go()
+  presses.let_go_of_everything()
   await dialog.confirm(
     "Give up your game in {@scene.game.hall.level.title.replace("The ", "the ")}?",
     accept: "Give it up",
@@ -83,7 +83,7 @@ pub fn go_to_foyer() { @is_in_foyer = true }
 // Pauses a game that's under way, or goes on with it, unless `enter` is waiting for an answer.
 pub fn toggle_pause() {
   if @can_resume and not enter.running { @is_in_foyer = not @is_in_foyer }
-  chalk.drop_stroke()
+  presses.drop_stroke()
 }
 
 pub fn advance(steering: Vector, seconds: F64) {
@@ -106,7 +106,7 @@ fn move_aim(step: Vector) {
     :chalk(tip) if @can_steer => {
       moved = kept_in_hall(tip + step)
       @hand = :chalk(moved)
-      chalk.move(:space, moved)
+      presses.follow_tip(moved)
     }
     :ring(_) | :chalk(_) => take_up(:candle)
   }
@@ -120,8 +120,7 @@ fn kept_in_hall(place: Vector) -> Vector {
 fn middle_of_hall() -> Vector { @scene.game.hall.level.size() / 2.0 }
 
 fn take_up(next: Hand) {
-  // A press that began as one thing mustn't end as another, such as a guess.
-  if @is_chalk_out or next is :chalk(_) { controls.drop_drag() }
+  if @is_chalk_out or next is :chalk(_) { presses.drop() }
   @hand = next
 }
 
@@ -151,7 +150,7 @@ pub fn put_away() {
 }
 
 pub fn guess(place: Vector) {
-  if @is_chalk_out or not allow_guess() { return }
+  if not allow_guess() { return }
   flame = @scene.guess(place) else return
   take_up(:candle)
   narrator.answer(flame)

@@ -103,6 +103,24 @@ test "a drag that begins just after going back steers" {
 // A reflection stands here as the player wakes in Vestibule 1.
 const flame = at(3.58, 1.31)
 
+test "a drag that starts and ends on a flame isn't a guess" {
+  visitor = Visitor()
+  visitor.press_at(flame)
+  visitor.move_to_pixel(visitor.pixel_of(flame) + Vector { x: 20.0 })
+  visitor.move_to(flame)
+  visitor.let_go()
+  expect visitor.narration().starts_with("Which flame is yours?") and visitor.tally()[2] == "0:01"
+}
+
+test "a press that's only released after pausing isn't a guess" {
+  visitor = Visitor()
+  visitor.press_at(flame)
+  visitor.tab.press("p")
+  visitor.let_go()
+  visitor.tab.press("p")
+  expect visitor.narration().starts_with("Which flame is yours?") and visitor.tally()[2] == "0:01"
+}
+
 fn press_flame_and_slip(visitor: Visitor, pixels: F64) {
   visitor.press_at(flame)
   visitor.move_to_pixel(visitor.pixel_of(flame) + Vector { x: pixels })
@@ -128,6 +146,17 @@ test "with the chalk out, a slip of 7 pixels still tags, and one of 9 makes no t
   expect tags_seen(edit visitor).is_empty() and lines_seen(edit visitor).is_empty()
   press_flame_and_slip(visitor, 7.0)
   expect tags_seen(edit visitor) == ["maybe 3.58 1.31"]
+}
+
+test "a stroke keeps its start on the floor if the phone is turned meanwhile" {
+  set_time_limit(2m)
+  var visitor = Visitor(is_on_phone: true)
+  visitor.tab.press("c")
+  visitor.press_at(at(4.0, 2.0))
+  visitor.tab.resize(700, 390)
+  visitor.move_to(at(5.0, 2.0))
+  visitor.let_go()
+  expect lines_seen(edit visitor) == ["4,2-5,2"]
 }
 
 test "a click that comes too soon after going back tags nothing, but does hide the tip" {

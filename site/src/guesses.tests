@@ -1,3 +1,4 @@
+// How a guess is made, by a tap or the ring, and how it's answered.
 import test_tabs
 import ./rules/point { Point }
 import ./rules/scene { Flame }
@@ -57,25 +58,6 @@ test "a wrong guess at a lamp, or at a lamp's reflection, is told so" {
   visitor.tap_flame(at(4.34, 0.40))
   expect visitor.narration()
     == "No, that’s a lamp’s reflection in 2 mirrors. The mistake costs 20 seconds."
-}
-
-test "a drag that starts and ends on a flame isn't a guess" {
-  visitor = Visitor()
-  place = reflection_in(visitor, 2).position
-  visitor.press_at(place)
-  visitor.move_to_pixel(visitor.pixel_of(place) + Vector { x: 20.0 })
-  visitor.move_to(place)
-  visitor.let_go()
-  expect visitor.narration().starts_with("Which flame is yours?") and visitor.tally()[2] == "0:01"
-}
-
-test "a press that's only released after pausing isn't a guess" {
-  visitor = Visitor()
-  visitor.press_at(reflection_in(visitor, 2).position)
-  visitor.tab.press("p")
-  visitor.let_go()
-  visitor.tab.press("p")
-  expect visitor.narration().starts_with("Which flame is yours?") and visitor.tally()[2] == "0:01"
 }
 
 // G brings up a ring in the middle of the hall, which moves a quarter of a tile in each frame.
